@@ -114,6 +114,14 @@ pub fn Bracket.contains(self, time: F64) -> Bool {
   @start.is_before(Cut { time, is_after: true }) and Cut { time, is_after: false }.is_before(@end)
 }
 
+// Says whether every time in `other` is in this bracket.
+internal fn Bracket.covers(self, other: Bracket) -> Bool {
+  not other.start.is_before(@start) and not @end.is_before(other.end)
+}
+
+// Says whether every time in this bracket is earlier than every time in `other`.
+internal fn Bracket.precedes(self, other: Bracket) -> Bool { not other.start.is_before(@end) }
+
 // Prints in the usual notation, as in (3, 6] or (9, Infinity).
 Bracket is Shown {
   fn text(self) -> Text {

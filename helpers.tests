@@ -1,0 +1,69 @@
+// Small generated surveys, and a plain model of them that shares no code with the package.
+
+import ./brackets { Bracket, End }
+
+// With so few days, ends often tie.
+pub type Day = Int where 0 <= it <= 7
+pub type Kind = closed | open | unbounded
+pub data Sighting { a: Day, b: Day, lower: Kind, upper: Kind }
+
+// Every end is a whole day, so these times stand for the whole time line: each day, a time between
+// each two, and a time beyond each end.
+pub fn probes() -> List<F64> { List.filled_by(17, i => F64(i - 1) / 2.0) }
+
+// A sighting on a single day, with both ends bounded, is an exact one.
+fn Sighting.ends(self) -> (End, End) {
+  first = F64(min(@a, @b))
+  last = F64(max(@a, @b))
+  if @a == @b and @lower != :unbounded and @upper != :unbounded {
+    return (:closed(first), :closed(last))
+  }
+
+  (end_of(@lower, first), end_of(@upper, last))
+}
+
+fn end_of(kind: Kind, time: F64) -> End {
+  match kind {
+    :closed => :closed(time)
+    :open => :open(time)
+    :unbounded => :unbounded
+  }
+}
+
+pub fn Sighting.allows(self, time: F64) -> Bool {
+  (lower, upper) = @ends()
+  if lower is :closed(t) and time < t { return false }
+  if lower is :open(t) and time <= t { return false }
+  if upper is :closed(t) and time > t { return false }
+  if upper is :open(t) and time >= t { return false }
+  true
+}
+
+pub fn brackets_of(sightings: [Sighting]) -> List<Bracket> {
+  sightings.map(sighting => {
+    (lower, upper) = sighting.ends()
+    Bracket(lower, upper)
+  })
+}
+
+pub fn probes_in(bracket: Bracket) -> List<F64> { probes().filter(time => bracket.contains(time)) }
+
+// The probes of each innermost overlap. A time is in one if no other time is allowed by the same
+// sightings and by more besides, and two times are in the same one if the same sightings allow
+// them.
+pub fn model_overlaps(sightings: [Sighting]) -> List<List<F64>> {
+  if sightings.is_empty() { return [] }
+  var groups = Map<List<Bool>, List<F64>>()
+  for time in probes() {
+    is_beaten = probes().any(other => {
+      sightings.all(s => s.allows(other) or not s.allows(time))
+        and sightings.any(s => s.allows(other) and not s.allows(time))
+    })
+
+    if not is_beaten {
+      groups.get_or_insert(sightings.map(s => s.allows(time)), []).push(time)
+    }
+  }
+
+  groups.values()
+}

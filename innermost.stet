@@ -1,0 +1,90 @@
+// Finds the innermost overlaps of some brackets, which are the only places where a best fit can put
+// probability.
+
+import ./brackets { Bracket, Cut }
+
+// An innermost overlap runs from some bracket's start to some bracket's end, and no bracket starts
+// or ends inside it.
+internal spec fn is_innermost(overlap: Bracket, brackets: [Bracket]) -> Bool {
+  (any bracket in brackets { bracket.start == overlap.start })
+    and (any bracket in brackets { bracket.end == overlap.end })
+    and every bracket in brackets {
+      is_outside(bracket.start, overlap) and is_outside(bracket.end, overlap)
+    }
+}
+
+spec fn is_outside(cut: Cut, overlap: Bracket) -> Bool {
+  not (overlap.start.is_before(cut) and cut.is_before(overlap.end))
+}
+
+internal spec fn are_in_order(overlaps: [Bracket]) -> Bool {
+  every i in 0..overlaps.size {
+    every j in i + 1..overlaps.size { overlaps[i].precedes(overlaps[j]) }
+  }
+}
+
+// Returns the innermost overlaps, earliest first.
+internal fn find(brackets: [Bracket]) -> List<Bracket> {
+  claim are_in_order(result)
+  claim every overlap in result { is_innermost(overlap, brackets) }
+  claim every overlap: Bracket {
+    if is_innermost(overlap, brackets) { result.has(overlap) }
+  }
+
+  pair_up(in_order(brackets.map(b => b.start)), in_order(brackets.map(b => b.end)))
+}
+
+spec fn is_rising(cuts: [Cut]) -> Bool {
+  every i in 0..cuts.size {
+    every j in 0..i { not cuts[i].is_before(cuts[j]) }
+  }
+}
+
+fn in_order(take cuts: List<Cut>) -> List<Cut> {
+  claim is_rising(result)
+  claim every cut in result { (old cuts).has(cut) }
+  claim every cut in old cuts { result.has(cut) }
+
+  cuts.sort_with((a, b) => a.is_before(b))
+  cuts
+}
+
+spec fn is_pair(overlap: Bracket, starts: [Cut], ends: [Cut]) -> Bool {
+  starts.has(overlap.start)
+    and ends.has(overlap.end)
+    and (every cut in starts { is_outside(cut, overlap) })
+    and (every cut in ends { is_outside(cut, overlap) })
+}
+
+// Walks along the time line, and keeps each start whose next cut is an end.
+fn pair_up(starts: [Cut], ends: [Cut]) -> List<Bracket> {
+  proved require is_rising(starts), is_rising(ends)
+
+  claim are_in_order(result)
+  claim every overlap in result { is_pair(overlap, starts, ends) }
+  claim every overlap: Bracket {
+    if is_pair(overlap, starts, ends) { result.has(overlap) }
+  }
+
+  var overlaps = List<Bracket>()
+  for at, start in starts {
+    invariant are_in_order(overlaps)
+    invariant every overlap in overlaps { is_pair(overlap, starts, ends) }
+    invariant every overlap in overlaps {
+      at == starts.size or not starts[at].is_before(overlap.end)
+    }
+
+    invariant every overlap: Bracket {
+      if is_pair(overlap, starts, ends)
+          and (at == starts.size or overlap.start.is_before(starts[at])) {
+        overlaps.has(overlap)
+      }
+    }
+
+    end = ends.get(ends.partition_point(cut => not start.is_before(cut))) else continue
+    if starts.get(at + 1) is some(next) and next.is_before(end) { continue }
+    overlaps.push(Bracket { start, end })
+  }
+
+  overlaps
+}
