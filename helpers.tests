@@ -67,3 +67,17 @@ pub fn model_overlaps(sightings: [Sighting]) -> List<List<F64>> {
 
   groups.values()
 }
+
+// The probability that a sighting gets, if each overlap's share is at the time that's given for it.
+fn model_probability(sighting: Sighting, shares: [(F64, F64)]) -> F64 {
+  shares.sum(((time, share)) => if sighting.allows(time) { share } else { 0.0 })
+}
+
+pub fn model_log_likelihood(sightings: [Sighting], shares: [(F64, F64)]) -> F64 {
+  sightings.sum(sighting => model_probability(sighting, shares).ln())
+}
+
+pub fn model_gain(sightings: [Sighting], shares: [(F64, F64)], time: F64) -> F64 {
+  allowing = sightings.filter(sighting => sighting.allows(time))
+  allowing.sum(sighting => 1.0 / model_probability(sighting, shares)) / F64(sightings.size)
+}

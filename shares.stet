@@ -1,0 +1,54 @@
+// A way of sharing probability among the overlaps.
+//
+// It's kept as running totals of whole units, so the probability of any run of overlaps is an exact
+// difference. With floats, a share of one in a million near the top of the curve would keep only
+// ten digits, which is too few for the optimality check.
+
+// About how many units there are in all. Rounding moves the true total a little.
+const scale = F64(1 << 61)
+
+// `levels[at]` counts the units before overlap `at`, and the last level counts them all.
+internal type Shares { internal readonly levels: List<Units> }
+  claim @levels.size >= 2 and @levels[0] == 0 and @levels[@levels.size - 1] > 0
+  claim every i in 0..@levels.size {
+    every j in 0..i { @levels[j] <= @levels[i] }
+  }
+
+type Units = Int where it >= 0
+
+// Shares out the probability in proportion to the weights. A weight of zero gets exactly none.
+internal fn Shares.of(weights: [F64]) -> Shares {
+  claim result.size() == weights.size
+
+  units_per_weight = scale / weights.sum()
+  var levels: List<Units> = [0], total = 0
+  for at, weight in weights {
+    invariant levels.size == at + 1 and levels[0] == 0 and levels[at] == total
+    invariant every i in 0..levels.size {
+      every j in 0..i { levels[j] <= levels[i] }
+    }
+
+    total += (weight * units_per_weight).round().to_int(0) else panic("a weight isn't usable")
+    levels.push(total)
+  }
+
+  if total == 0 { panic("there are no weights") }
+  Shares { levels }
+}
+
+// The number of overlaps.
+internal fn Shares.size(self) -> Int { @levels.size - 1 }
+
+internal fn Shares.total(self) -> Int { @levels[@size()] }
+
+// The units of the overlaps in `first..end`.
+internal fn Shares.units(self, first: Int, end: Int) -> Int { @levels[end] - @levels[first] }
+
+// The probability of the overlaps in `first..end`.
+internal fn Shares.within(self, first: Int, end: Int) -> F64 {
+  F64(@units(first, end)) / F64(@total())
+}
+
+internal fn Shares.share(self, at: Int) -> F64 { @within(at, at + 1) }
+
+internal fn Shares.has_share(self, at: Int) -> Bool { @units(at, at + 1) > 0 }

@@ -1,0 +1,15 @@
+test "shares are in proportion to the weights" {
+  shares = Shares.of([1.0, 0.0, 3.0])
+  expect [shares.share(0), shares.share(1), shares.share(2)] == [0.25, 0.0, 0.75]
+  expect shares.has_share(0) and not shares.has_share(1)
+}
+
+test "a small share at the top of the curve keeps its digits" {
+  expect Shares.of([999_999.0, 1.0]).share(1).is_near(1e-6, 1e-18)
+}
+
+test "the curve climbs from exactly 0 to exactly 1" (weights: List<u16>) {
+  shares = Shares.of(weights.map(weight => F64(weight)) + [0.1])
+  curve = List.filled_by(shares.size() + 1, end => shares.within(0, end))
+  expect curve.first() == 0.0 and curve.last() == 1.0 and curve.is_sorted()
+}

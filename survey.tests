@@ -1,0 +1,46 @@
+import random
+import ./helpers { Sighting, brackets_of, model_gain, model_log_likelihood, model_overlaps }
+
+test "brackets that hold the same overlaps are counted together" {
+  survey =
+    Survey([Bracket.between(0.0, 2.0), Bracket.after(0.5), Bracket.by(1.0), Bracket.exactly(5.0)])
+
+  expect survey.groups == [
+    Group { first: 0, end: 1, count: 2.0 },
+    Group { first: 0, end: 2, count: 1.0 },
+    Group { first: 1, end: 2, count: 1.0 },
+  ]
+}
+
+test "gains and likelihood follow their definitions" (
+  first: Sighting,
+  rest: List<Sighting>,
+  seed: u32,
+) {
+  sightings = rest + [first]
+  survey = Survey(brackets_of(sightings))
+  times = model_overlaps(sightings).map(probes => probes[0])
+  var rng = random.new(seed)
+  shares = Shares.of(List.filled_by(times.size, _ => 0.01 + rng.float()))
+  placed = List.filled_by(times.size, at => (times[at], shares.share(at)))
+
+  expect survey.log_likelihood(shares).is_near(model_log_likelihood(sightings, placed), 1e-10)
+  for at, gain in survey.gains(shares) {
+    expect gain.is_near(model_gain(sightings, placed, times[at]), 1e-12)
+  }
+}
+
+test "a huge gain doesn't spoil the gains after it" {
+  survey = Survey([Bracket.exactly(1.0), Bracket.exactly(2.0), Bracket.after(0.0)])
+  expect survey.gains(Shares.of([1e-15, 1.0]))[1].is_near(2.0 / 3.0, 1e-14)
+}
+
+test passes_check {
+  1.0, true, 0.01        => true
+  1.005, true, 0.01      => true
+  1.02, true, 0.01       => false
+  0.98, true, 0.01       => false
+  0.5, false, 0.01       => true
+  1.02, false, 0.01      => false
+  F64.nan(), false, 0.01 => false
+}
