@@ -92,3 +92,15 @@ internal fn passes_check(gain: F64, has_share: Bool, tolerance: F64) -> Bool {
 
   gain <= 1.0 + tolerance and (gain >= 1.0 - tolerance or not has_share)
 }
+
+internal fn is_optimal(shares: Shares, gains: [F64], tolerance: F64) -> Bool {
+  require gains.size == shares.size()
+
+  claim result == every at, gain in gains { passes_check(gain, shares.has_share(at), tolerance) }
+
+  for at, gain in gains {
+    if not passes_check(gain, shares.has_share(at), tolerance) { return false }
+  }
+
+  true
+}

@@ -3,7 +3,107 @@
 pub module
 
 import ./brackets
+import ./innermost
+import ./shares { Shares }
+import ./solver
+import ./survey { Survey, is_optimal, passes_check }
 
 pub type Bracket = brackets.Bracket
 pub type End = brackets.End
 pub type BadBracket = brackets.BadBracket
+
+pub type Tolerance = F64 where 0.0 <= it < 1.0
+
+pub data Options {
+  // How far an overlap's gain may be from 1 and still pass the optimality check.
+  tolerance: Tolerance = 1e-9,
+  max_rounds: Size = 10_000,
+}
+
+pub type FitError = no_brackets | not_converged(Options)
+
+FitError is Shown {
+  fn text(self) -> Text {
+    match self {
+      :no_brackets => "there are no brackets to fit"
+      :not_converged(Options { tolerance, max_rounds }) => "the optimality check still fails at tolerance {tolerance} after max_rounds, which is {max_rounds}"
+    }
+  }
+}
+
+// A fitted distribution of the events' times.
+pub type Estimate {
+  survey: Survey,
+  shares: Shares,
+  tolerance: Tolerance,
+  pub readonly rounds: Size,
+}
+  claim @shares.size() == @survey.overlaps.size
+
+// An innermost overlap. The data can't say where its probability lies within its span.
+pub data Overlap {
+  span: Bracket,
+  probability: F64,
+  // Above 1, moving probability here would improve the fit. Below 1, moving it away would.
+  gain: F64,
+  passes_check: Bool,
+}
+
+// Finds the distribution that makes the brackets likeliest, or fails if it can't confirm one.
+pub fn fit(observed: [Bracket], options: Options = Options {}) -> Estimate fails FitError {
+  claim if succeeds {
+    result.is_converged() and result.tolerance == options.tolerance
+  }
+
+  claim if succeeds { result.survey.overlaps == innermost.find(observed) }
+
+  estimate = fit_unconfirmed(observed, options)
+  if not estimate.is_converged() { fail FitError.not_converged(options) }
+  estimate
+}
+
+// Like `fit`, but if the rounds run out, it returns what it has. Ask that `is_converged`.
+pub fn fit_unconfirmed(observed: [Bracket], options: Options = Options {}) -> Estimate
+    fails FitError {
+  claim fails == observed.is_empty()
+  claim if succeeds {
+    result.tolerance == options.tolerance and result.rounds <= options.max_rounds
+  }
+
+  claim if succeeds { result.survey.overlaps == innermost.find(observed) }
+
+  if observed.is_empty() { fail FitError.no_brackets }
+  surveyed = Survey(observed)
+  (found, rounds) = solver.solve(surveyed, options.tolerance, options.max_rounds)
+  Estimate { survey: surveyed, shares: found, tolerance: options.tolerance, rounds }
+}
+
+// Every innermost overlap, earliest first, including those that got no probability.
+pub fn Estimate.overlaps(self) -> List<Overlap> {
+  claim result.size == @survey.overlaps.size
+  claim every at, overlap in result { overlap.span == @survey.overlaps[at] }
+
+  gains = @survey.gains(@shares)
+  List.filled_by(gains.size, at => Overlap {
+    span: @survey.overlaps[at],
+    probability: @shares.share(at),
+    gain: gains[at],
+    passes_check: passes_check(gains[at], @shares.has_share(at), @tolerance),
+  })
+}
+
+// Runs the optimality check, which asks whether any shift of probability would improve the fit.
+pub fn Estimate.is_converged(self) -> Bool {
+  claim if @overlaps() returns all {
+    result == every overlap in all { overlap.passes_check }
+  }
+
+  claim if result {
+    every overlap in @overlaps() { overlap.gain <= 1.0 + @tolerance }
+  }
+
+  is_optimal(@shares, @survey.gains(@shares), @tolerance)
+}
+
+// The sum of the natural logarithms of the brackets' probabilities.
+pub fn Estimate.log_likelihood(self) -> F64 { @survey.log_likelihood(@shares) }

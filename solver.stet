@@ -1,0 +1,29 @@
+// Searches for the shares with the highest likelihood. Nothing here is trusted: only the optimality
+// check decides whether the search has succeeded.
+
+import ./shares { Shares }
+import ./survey { Survey, is_optimal }
+
+// Returns the last shares that were tried, and the number of rounds that it took to reach them.
+internal fn solve(survey: Survey, tolerance: F64, max_rounds: Size) -> (Shares, Size) {
+  claim result.0.size() == survey.overlaps.size and result.1 <= max_rounds
+
+  var shares = Shares.of(List.filled(survey.overlaps.size, 1.0))
+  for round in 0..max_rounds {
+    invariant shares.size() == survey.overlaps.size
+
+    gains = survey.gains(shares)
+    if is_optimal(shares, gains, tolerance) { return (shares, round) }
+    shares = reweighted(shares, gains)
+  }
+
+  (shares, max_rounds)
+}
+
+// Turnbull's step. Each bracket divides one vote among its overlaps in proportion to their shares,
+// and the votes become the new shares. That comes to multiplying each share by its gain.
+fn reweighted(shares: Shares, gains: [F64]) -> Shares {
+  claim result.size() == shares.size()
+
+  Shares.of(List.filled_by(shares.size(), at => shares.share(at) * gains[at]))
+}
