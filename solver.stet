@@ -1,6 +1,7 @@
 // Searches for the shares with the highest likelihood. Nothing here is trusted: only the optimality
 // check decides whether the search has succeeded.
 
+import ./pooling
 import ./shares { Shares }
 import ./survey { Survey, is_optimal }
 
@@ -15,6 +16,7 @@ internal fn solve(survey: Survey, tolerance: F64, max_rounds: Size) -> (Shares, 
     gains = survey.gains(shares)
     if is_optimal(shares, gains, tolerance) { return (shares, round) }
     shares = reweighted(shares, gains)
+    shares = moved_toward(survey, shares, pooling.propose(survey, shares, survey.gains(shares)))
   }
 
   (shares, max_rounds)
@@ -26,4 +28,23 @@ fn reweighted(shares: Shares, gains: [F64]) -> Shares {
   claim result.size() == shares.size()
 
   Shares.of(List.filled_by(shares.size(), at => shares.share(at) * gains[at]))
+}
+
+// A proposal that doesn't help after this many halvings is dropped, and the round goes on.
+const max_halvings = 20
+
+// Takes the whole of a proposed move if that improves the fit, or else half of it, and so on.
+fn moved_toward(survey: Survey, shares: Shares, proposed: [F64]) -> Shares {
+  claim result.size() == shares.size()
+
+  var part = 1.0
+  for _ in 0..max_halvings {
+    moved = Shares.of(
+      List.filled_by(shares.size(), at => (1.0 - part) * shares.share(at) + part * proposed[at])
+    )
+    if survey.improvement(shares, moved) >= 0.0 { return moved }
+    part /= 2.0
+  }
+
+  shares
 }

@@ -51,6 +51,18 @@ internal fn Survey.log_likelihood(self, shares: Shares) -> F64 {
   @groups.sum(group => group.count * shares.within(group.first, group.end).ln())
 }
 
+// How much the log-likelihood rises. Near the best fit, subtracting one log-likelihood from the
+// other would leave only rounding errors, so this works from each group's exact change.
+internal fn Survey.improvement(self, from: Shares, to: Shares) -> F64 {
+  rise = @groups.sum(group => {
+    group.count * log_ratio(from.units(group.first, group.end), to.units(group.first, group.end))
+  })
+
+  rise - @bracket_count * log_ratio(from.total(), to.total())
+}
+
+fn log_ratio(from: Int, to: Int) -> F64 { (F64(to - from) / F64(from)).log1p() }
+
 // An overlap's gain is the mean, over all brackets, of 1 / (the bracket's probability) for those
 // that hold it, and 0 for the rest. Shifting a little probability from one overlap to another
 // improves the fit exactly when the second has the higher gain.

@@ -44,3 +44,12 @@ test passes_check {
   1.02, false, 0.01      => false
   F64.nan(), false, 0.01 => false
 }
+
+test "an improvement is seen even when it's too small to change the log-likelihood" {
+  survey = Survey([Bracket.exactly(1.0), Bracket.exactly(2.0)])
+  best = Shares.of([1.0, 1.0])
+  near = Shares.of([1.0 + 1e-10, 1.0 - 1e-10])
+  expect survey.improvement(near, best).is_near(1e-20, 1e-24)
+  expect survey.improvement(best, Shares.of([1.0, 3.0])).is_near((0.75).ln(), 1e-15)
+  expect survey.improvement(best, Shares.of([1.0, 0.0])) == -F64.infinity()
+}

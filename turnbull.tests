@@ -1,3 +1,5 @@
+import ./helpers { Sighting, brackets_of, model_gain, model_overlaps, probes, probes_in }
+
 fn spans(estimate: Estimate) -> Text { estimate.overlaps().map(o => "{o.span}").join(" ") }
 
 fn has_probabilities(estimate: Estimate, expected: [F64]) -> Bool {
@@ -56,4 +58,60 @@ test "a fit that runs out of rounds isn't called converged" {
   estimate = fit_unconfirmed(remissions(), options)
   expect not estimate.is_converged() and estimate.rounds == 0
   expect estimate.overlaps().any(overlap => overlap.gain > 1.0 and not overlap.passes_check)
+}
+
+test "an overlap that shouldn't have any probability gets exactly none" {
+  // With one visit each, the best curve is the share found failed, pooled where that would fall.
+  // That's 1/2 at day 1 and 2/7 at day 3, which pool to 1/3.
+  failed = [1.0, 3.0, 3.0].map(time => Bracket.by(time))
+  intact = [1.0, 3.0, 3.0, 3.0, 3.0, 3.0].map(time => Bracket.after(time))
+  estimate = fit(failed + intact)
+  expect spans(estimate) == "(-Infinity, 1] (1, 3] (3, Infinity)"
+  expect has_probabilities(estimate, [1.0 / 3.0, 0.0, 2.0 / 3.0])
+  expect estimate.overlaps()[1].probability == 0.0
+}
+
+// Puts each overlap's probability at one time inside it.
+fn placed(estimate: Estimate) -> List<(F64, F64)> {
+  estimate.overlaps().map(overlap => (probes_in(overlap.span)[0], overlap.probability))
+}
+
+test "no time at all, in an overlap or not, deserves more probability" (
+  first: Sighting,
+  rest: List<Sighting>,
+) {
+  sightings = rest + [first]
+  estimate = fit(brackets_of(sightings))
+  expect estimate.overlaps().map(overlap => probes_in(overlap.span)) == model_overlaps(sightings)
+  expect estimate.overlaps().sum(overlap => overlap.probability).is_near(1.0, 1e-14)
+
+  shares = placed(estimate)
+  for time in probes() {
+    expect model_gain(sightings, shares, time) <= 1.0 + 1e-9 + 1e-13
+  }
+}
+
+test "the check's verdict is right at every stage of a fit" (
+  first: Sighting,
+  rest: List<Sighting>,
+) {
+  sightings = rest + [first]
+  estimate = fit_unconfirmed(brackets_of(sightings), Options {
+    tolerance: 0.0123,
+    max_rounds: each(0, 1, 2),
+  })
+
+  shares = placed(estimate)
+  verdicts = shares.map(((time, share)) => {
+    gain = model_gain(sightings, shares, time)
+    if share == 0.0 { gain <= 1.0123 } else { gain.is_near(1.0, 0.0123) }
+  })
+
+  expect estimate.overlaps().map(overlap => overlap.passes_check) == verdicts
+  expect estimate.is_converged() == not verdicts.has(false)
+}
+
+test "the order of the brackets makes no difference" (first: Sighting, rest: List<Sighting>) {
+  observed = brackets_of(rest + [first])
+  expect fit(observed).overlaps() == fit(observed.reversed()).overlaps()
 }
