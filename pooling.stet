@@ -52,8 +52,7 @@ internal fn propose(survey: Survey, shares: Shares, gains: [F64]) -> List<F64> {
 fn stiffnesses_of(survey: Survey, shares: Shares) -> List<F64> {
   var stiffnesses = List.filled(shares.size() + 1, 0.0)
   for group in survey.groups {
-    held = shares.within(group.first, group.end)
-    stiffness = group.count / (survey.bracket_count * held * held)
+    stiffness = survey.stiffness(group, shares)
     stiffnesses[group.first] += stiffness
     stiffnesses[group.end] += stiffness
   }

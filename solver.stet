@@ -1,6 +1,7 @@
 // Searches for the shares with the highest likelihood. Nothing here is trusted: only the optimality
 // check decides whether the search has succeeded.
 
+import ./newton
 import ./pooling
 import ./shares { Shares }
 import ./survey { Survey, is_optimal }
@@ -17,6 +18,7 @@ internal fn solve(survey: Survey, tolerance: F64, max_rounds: Size) -> (Shares, 
     if is_optimal(shares, gains, tolerance) { return (shares, round) }
     shares = reweighted(shares, gains)
     shares = moved_toward(survey, shares, pooling.propose(survey, shares, survey.gains(shares)))
+    shares = moved_toward(survey, shares, newton.propose(survey, shares, survey.gains(shares)))
   }
 
   (shares, max_rounds)
@@ -40,7 +42,10 @@ fn moved_toward(survey: Survey, shares: Shares, proposed: [F64]) -> Shares {
   var part = 1.0
   for _ in 0..max_halvings {
     moved = Shares.of(
-      List.filled_by(shares.size(), at => (1.0 - part) * shares.share(at) + part * proposed[at])
+      List.filled_by(
+        shares.size(),
+        at => max(0.0, (1.0 - part) * shares.share(at) + part * proposed[at]),
+      )
     )
     if survey.improvement(shares, moved) >= 0.0 { return moved }
     part /= 2.0

@@ -86,6 +86,12 @@ internal fn Survey.gains(self, shares: Shares) -> List<F64> {
   gains
 }
 
+// How sharply the mean log-likelihood curves as a group's probability changes.
+internal fn Survey.stiffness(self, group: Group, shares: Shares) -> F64 {
+  held = shares.within(group.first, group.end)
+  group.count / (@bracket_count * held * held)
+}
+
 // A sum that keeps what rounding drops, so that its error doesn't grow with the number of brackets.
 type Sum { rounded: F64 = 0.0, lost: F64 = 0.0 }
 

@@ -17,7 +17,7 @@ pub type Tolerance = F64 where 0.0 <= it < 1.0
 pub data Options {
   // How far an overlap's gain may be from 1 and still pass the optimality check.
   tolerance: Tolerance = 1e-9,
-  max_rounds: Size = 10_000,
+  max_rounds: Size = 1000,
 }
 
 pub type FitError = no_brackets | not_converged(Options)

@@ -1,3 +1,4 @@
+import random
 import ./helpers { Sighting, brackets_of, model_gain, model_overlaps, probes, probes_in }
 
 fn spans(estimate: Estimate) -> Text { estimate.overlaps().map(o => "{o.span}").join(" ") }
@@ -114,4 +115,34 @@ test "the check's verdict is right at every stage of a fit" (
 test "the order of the brackets makes no difference" (first: Sighting, rest: List<Sighting>) {
   observed = brackets_of(rest + [first])
   expect fit(observed).overlaps() == fit(observed.reversed()).overlaps()
+}
+
+// Without Newton's step, this takes thousands of rounds.
+test "a long chain of short brackets converges in a few rounds" {
+  var observed = List<Bracket>()
+  for day in 0..200 {
+    observed.grow_by(20 + day % 3, Bracket.between(F64(day), F64(day + 2)))
+  }
+
+  expect fit(observed).rounds <= 30
+}
+
+// These have far more overlaps than the generated sightings do, and counts that are far apart.
+test "uneven surveys converge in a few rounds" (seed: u32) {
+  var rng = random.new(seed), observed = List<Bracket>()
+  days = 2 + rng.below(100)
+  widest = 1 + rng.below(days)
+  for _ in 0..=rng.below(100) {
+    day = F64(rng.below(days))
+    bracket = match rng.below(12) {
+      0 => Bracket.exactly(day)
+      1 => Bracket.after(day)
+      2 => Bracket.by(day)
+      else => Bracket.between(day, day + F64(1 + rng.below(widest)))
+    }
+
+    observed.grow_by(if rng.below(20) == 0 { 1 + rng.below(500) } else { 1 }, bracket)
+  }
+
+  expect fit(observed).rounds <= 100
 }
