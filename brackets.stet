@@ -14,7 +14,7 @@ BadBracket is Shown {
   }
 }
 
-internal type Time = F64 where not it.is_nan()
+pub type Time = F64 where not it.is_nan()
 
 // A place where the time line can be cut: just before a time, or just after it. All four kinds of
 // end become cuts, so one ordering settles every tie between open and closed ends.
@@ -121,6 +121,20 @@ internal fn Bracket.covers(self, other: Bracket) -> Bool {
 
 // Says whether every time in this bracket is earlier than every time in `other`.
 internal fn Bracket.precedes(self, other: Bracket) -> Bool { not other.start.is_before(@end) }
+
+// Says whether every time in the bracket is at or before `time`.
+internal fn Bracket.ends_by(self, time: Time) -> Bool {
+  claim result == (@end.time <= time)
+
+  not Cut { time, is_after: true }.is_before(@end)
+}
+
+// Says whether some time in the bracket is at or before `time`.
+internal fn Bracket.starts_by(self, time: Time) -> Bool {
+  claim result == (@start.time < time or (@start.time == time and not @start.is_after))
+
+  @start.is_before(Cut { time, is_after: true })
+}
 
 // Prints in the usual notation, as in (3, 6] or (9, Infinity).
 Bracket is Shown {

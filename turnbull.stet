@@ -2,7 +2,7 @@
 
 pub module
 
-import ./brackets
+import ./brackets { Cut }
 import ./innermost
 import ./shares { Shares }
 import ./solver
@@ -11,7 +11,7 @@ import ./survey { Survey, is_optimal, passes_check }
 pub type Bracket = brackets.Bracket
 pub type End = brackets.End
 pub type BadBracket = brackets.BadBracket
-
+pub type Time = brackets.Time
 pub type Tolerance = F64 where 0.0 <= it < 1.0
 
 pub data Options {
@@ -107,3 +107,53 @@ pub fn Estimate.is_converged(self) -> Bool {
 
 // The sum of the natural logarithms of the brackets' probabilities.
 pub fn Estimate.log_likelihood(self) -> F64 { @survey.log_likelihood(@shares) }
+
+// The lowest and the highest value that the fit allows. They're equal where the data settles it.
+pub data Bounds { lower: F64, upper: F64 }
+
+// The probability that the event has happened at or before `time`.
+pub fn Estimate.cumulative(self, time: Time) -> Bounds {
+  spec spans = @survey.overlaps
+
+  // The lower answer counts the overlaps that are over, and the upper one those that have begun.
+  claim identical(
+    result,
+    @bounds(spans.count(span => span.ends_by(time)), spans.count(span => span.starts_by(time))),
+  )
+  claim if not spans.any(span => span.contains(time)) { identical(result.lower, result.upper) }
+
+  ended = @survey.overlaps.partition_point(span => span.ends_by(time))
+  begun = @survey.overlaps.partition_point(span => span.starts_by(time))
+  @bounds(ended, begun)
+}
+
+fn Estimate.bounds(self, ended: Int, begun: Int) -> Bounds {
+  Bounds { lower: @shares.within(0, ended), upper: @shares.within(0, begun) }
+}
+
+// A part of the time line in which `cumulative` gives the same answer throughout.
+pub data Stretch { span: Bracket, cumulative: Bounds }
+
+// The whole cumulative curve, as stretches that cover the time line in order. Those whose bounds
+// differ are where the data cannot say more.
+pub fn Estimate.curve(self) -> List<Stretch> {
+  var stretches = List<Stretch>(), start = Cut { time: -F64.infinity(), is_after: true }
+  for at, span in @survey.overlaps {
+    if not @shares.has_share(at) { continue }
+    add_stretch(edit stretches, start, span.start, @bounds(at, at))
+
+    // At its last instant an overlap is over, so the answer there is certain again.
+    start = Cut { time: span.end.time, is_after: false }
+    add_stretch(edit stretches, span.start, start, @bounds(at, at + 1))
+  }
+
+  end = Cut { time: F64.infinity(), is_after: false }
+  add_stretch(edit stretches, start, end, @bounds(@shares.size(), @shares.size()))
+  stretches
+}
+
+fn add_stretch(edit stretches: List<Stretch>, start: Cut, end: Cut, cumulative: Bounds) {
+  if start.is_before(end) {
+    stretches.push(Stretch { span: Bracket { start, end }, cumulative })
+  }
+}

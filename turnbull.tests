@@ -146,3 +146,82 @@ test "uneven surveys converge in a few rounds" (seed: u32) {
 
   expect fit(observed).rounds <= 100
 }
+
+// A quarter fail on day 1 exactly, half between days 3 and 6, and a quarter outlast day 9.
+fn quarters() -> Estimate {
+  leak = Bracket.between(3.0, 6.0)
+  fit([Bracket.exactly(1.0), leak, leak, Bracket.after(9.0)])
+}
+
+fn shown(bounds: Bounds) -> Text { "{bounds.lower.round_to(8)} to {bounds.upper.round_to(8)}" }
+
+fn cumulative_of_quarters(time: Time) -> Text { shown(quarters().cumulative(time)) }
+
+test cumulative_of_quarters {
+  -F64.infinity() => "0 to 0"
+  0.5             => "0 to 0"
+  1.0             => "0.25 to 0.25"
+  3.0             => "0.25 to 0.25"
+  3.1             => "0.25 to 0.75"
+  6.0             => "0.75 to 0.75"
+  9.0             => "0.75 to 0.75"
+  1e300           => "0.75 to 1"
+  F64.infinity()  => "1 to 1"
+}
+
+test "the curve shows the stretches where the data can't say more" {
+  expect quarters().curve().map(stretch => "{stretch.span}: {shown(stretch.cumulative)}") == [
+    "(-Infinity, 1): 0 to 0",
+    "[1, 3]: 0.25 to 0.25",
+    "(3, 6): 0.25 to 0.75",
+    "[6, 9]: 0.75 to 0.75",
+    "(9, Infinity): 0.75 to 1",
+  ]
+}
+
+// Two of the distributions that fit equally well: each overlap's probability comes as early as it
+// can, or as late. A probe between two days stands for a whole open stretch, so it can go further.
+fn earliest_and_latest(estimate: Estimate) -> (List<(F64, F64)>, List<(F64, F64)>) {
+  var earliest = List<(F64, F64)>(), latest = List<(F64, F64)>()
+  for overlap in estimate.overlaps() {
+    times = probes_in(overlap.span)
+    (first, last) = (times[0], times[times.size - 1])
+    earliest.push((if first == first.floor() { first } else { first - 0.25 }, overlap.probability))
+    latest.push((if last == last.floor() { last } else { last + 0.25 }, overlap.probability))
+  }
+
+  (earliest, latest)
+}
+
+fn probability_by(shares: [(F64, F64)], time: F64) -> F64 {
+  shares.sum(((at, share)) => if at <= time { share } else { 0.0 })
+}
+
+test "the bounds are those of the earliest and the latest best fit" (
+  first: Sighting,
+  rest: List<Sighting>,
+) {
+  estimate = fit(brackets_of(rest + [first]))
+  (earliest, latest) = earliest_and_latest(estimate)
+  for time in probes() {
+    bounds = estimate.cumulative(time)
+    expect 0.0 <= bounds.lower <= bounds.upper <= 1.0
+    expect bounds.lower.is_near(probability_by(latest, time), 1e-14)
+    expect bounds.upper.is_near(probability_by(earliest, time), 1e-14)
+  }
+}
+
+test "each time is in one stretch of the curve, which agrees with a query" (
+  first: Sighting,
+  rest: List<Sighting>,
+) {
+  estimate = fit(brackets_of(rest + [first]))
+  curve = estimate.curve()
+  for time in probes() {
+    found = curve.filter(stretch => stretch.span.contains(time))
+    expect found.map(stretch => stretch.cumulative) == [estimate.cumulative(time)]
+  }
+
+  expect curve.map(stretch => stretch.cumulative.lower).is_sorted()
+  expect curve.map(stretch => stretch.cumulative.upper).is_sorted()
+}
