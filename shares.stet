@@ -52,3 +52,27 @@ internal fn Shares.within(self, first: Int, end: Int) -> F64 {
 internal fn Shares.share(self, at: Int) -> F64 { @within(at, at + 1) }
 
 internal fn Shares.has_share(self, at: Int) -> Bool { @units(at, at + 1) > 0 }
+
+// The level that stands for a cumulative probability. One beyond 0 or 1 means that end of the
+// curve.
+internal fn Shares.level_of(self, probability: F64) -> Int {
+  claim 0 <= result <= @total()
+
+  (probability * F64(@total())).to_int_clamped(0, @total())
+}
+
+// Returns the first and the last overlap in which the curve is at some level from `low` to `high`.
+internal fn Shares.crossing(self, low: Int, high: Int) -> (Int, Int) {
+  require 0 <= low <= high <= @total()
+
+  claim 0 <= result.0 <= result.1 < @size()
+  claim every at in 0..@size() { (result.0 <= at <= result.1) == @crosses(at, low, high) }
+
+  first = @levels[1..].partition_point(level => level < low)
+  end = @levels[..@size()].partition_point(level => level <= high)
+  (first, end - 1)
+}
+
+internal spec fn Shares.crosses(self, at: Int, low: Int, high: Int) -> Bool {
+  0 <= at < @levels.size - 1 and @levels[at] <= high and low <= @levels[at + 1]
+}

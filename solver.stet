@@ -11,14 +11,22 @@ internal fn solve(survey: Survey, tolerance: F64, max_rounds: Size) -> (Shares, 
   claim result.0.size() == survey.overlaps.size and result.1 <= max_rounds
 
   var shares = Shares.of(List.filled(survey.overlaps.size, 1.0))
+  var last_move = F64.infinity(), is_settled = false
   for round in 0..max_rounds {
     invariant shares.size() == survey.overlaps.size
 
     gains = survey.gains(shares)
-    if is_optimal(shares, gains, tolerance) { return (shares, round) }
+    if is_settled and is_optimal(shares, gains, tolerance) { return (shares, round) }
+    previous = shares
     shares = reweighted(shares, gains)
     shares = moved_toward(survey, shares, pooling.propose(survey, shares, survey.gains(shares)))
     shares = moved_toward(survey, shares, newton.propose(survey, shares, survey.gains(shares)))
+
+    // Gains are means over all the brackets, so where only a few say anything, the check can pass
+    // while the curve is still moving. It has settled once its moves are tiny, or stop shrinking.
+    move = farthest_move(previous, shares)
+    is_settled = move <= tolerance or move >= last_move
+    last_move = move
   }
 
   (shares, max_rounds)
@@ -52,4 +60,13 @@ fn moved_toward(survey: Survey, shares: Shares, proposed: [F64]) -> Shares {
   }
 
   shares
+}
+
+fn farthest_move(from: Shares, to: Shares) -> F64 {
+  var farthest = 0.0
+  for end in 1..from.size() {
+    farthest = max(farthest, (to.within(0, end) - from.within(0, end)).abs())
+  }
+
+  farthest
 }

@@ -157,3 +157,28 @@ fn add_stretch(edit stretches: List<Stretch>, start: Cut, end: Cut, cumulative: 
     stretches.push(Stretch { span: Bracket { start, end }, cumulative })
   }
 }
+
+pub type Percent = F64 where 0.0 <= it <= 100.0
+
+// The curve counts as being at a probability if it's this near. Otherwise, where it's flat at
+// exactly 50%, the last digits of the fit would decide which side of the flat part the median is
+// on.
+const tie_margin = 1e-8
+
+// The times at which the cumulative probability may reach `percent`. If the curve stays at exactly
+// that level for a while, the range takes in that stretch and the overlaps on both sides of it.
+pub fn Estimate.percentile(self, percent: Percent) -> Bracket {
+  spec near = @levels_near(percent)
+
+  claim every at, span in @survey.overlaps {
+    result.covers(span) == @shares.crosses(at, near.0, near.1)
+  }
+
+  (low, high) = @levels_near(percent)
+  (first, last) = @shares.crossing(low, high)
+  Bracket { start: @survey.overlaps[first].start, end: @survey.overlaps[last].end }
+}
+
+fn Estimate.levels_near(self, percent: Percent) -> (Int, Int) {
+  (@shares.level_of(percent / 100.0 - tie_margin), @shares.level_of(percent / 100.0 + tie_margin))
+}

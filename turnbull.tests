@@ -225,3 +225,51 @@ test "each time is in one stretch of the curve, which agrees with a query" (
   expect curve.map(stretch => stretch.cumulative.lower).is_sorted()
   expect curve.map(stretch => stretch.cumulative.upper).is_sorted()
 }
+
+fn percentile_of_quarters(percent: Percent) -> Text { "{quarters().percentile(percent)}" }
+
+test percentile_of_quarters {
+  0.0   => "[1, 1]"
+  10.0  => "[1, 1]"
+  25.0  => "[1, 6]"
+  25.01 => "(3, 6]"
+  50.0  => "(3, 6]"
+  75.0  => "(3, Infinity)"
+  90.0  => "(9, Infinity)"
+  100.0 => "(9, Infinity)"
+}
+
+test "a tie is seen even at a level that no float holds" {
+  estimate = fit(List.filled_by(10, day => Bracket.exactly(F64(day + 1))))
+  for tenth in 1..10 {
+    expect "{estimate.percentile(F64(tenth * 10))}" == "[{tenth}, {tenth + 1}]"
+  }
+}
+
+// Twelfths include the halves, thirds and quarters at which small surveys tie.
+type Twelfths = Int where 1 <= it <= 11
+
+test "a percentile's range is the times that some best fit allows" (
+  first: Sighting,
+  rest: List<Sighting>,
+  twelfths: Twelfths,
+) {
+  estimate = fit(brackets_of(rest + [first]))
+  (earliest, latest) = earliest_and_latest(estimate)
+  wanted = F64(twelfths) / 12.0
+  allowed = probes().filter(time => {
+    probability_by(earliest, time) >= wanted - 1e-8
+      and probability_by(latest, time - 0.125) <= wanted + 1e-8
+  })
+
+  expect probes_in(estimate.percentile(100.0 * wanted)) == allowed
+}
+
+test "a tie is seen even when nearly all the brackets say nothing about it" {
+  // Of the six units that were seen again, half had failed by day 2.
+  seen = [1.0, 2.0, 2.0].map(day => Bracket.exactly(day))
+    + [Bracket.after(2.5), Bracket.between(3.0, 5.0), Bracket.exactly(6.0)]
+  estimate = fit(seen + List.filled(each(1000, 10_000, 100_000), Bracket.after(0.0)))
+  expect estimate.cumulative(2.0).lower.is_near(0.5, 1e-9)
+  expect "{estimate.percentile(50.0)}" == "[2, 5]"
+}
