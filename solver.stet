@@ -17,19 +17,26 @@ internal fn solve(survey: Survey, tolerance: F64, max_rounds: Size) -> (Shares, 
 
     gains = survey.gains(shares)
     if is_settled and is_optimal(shares, gains, tolerance) { return (shares, round) }
-    previous = shares
-    shares = reweighted(shares, gains)
-    shares = moved_toward(survey, shares, pooling.propose(survey, shares, survey.gains(shares)))
-    shares = moved_toward(survey, shares, newton.propose(survey, shares, survey.gains(shares)))
+    next = improved(survey, shares, gains)
 
     // Gains are means over all the brackets, so where only a few say anything, the check can pass
     // while the curve is still moving. It has settled once its moves are tiny, or stop shrinking.
-    move = farthest_move(previous, shares)
+    move = farthest_move(shares, next)
     is_settled = move <= tolerance or move >= last_move
     last_move = move
+    shares = next
   }
 
   (shares, max_rounds)
+}
+
+// One round: reweighting, then pooling, then Newton's step.
+fn improved(survey: Survey, shares: Shares, gains: [F64]) -> Shares {
+  claim result.size() == shares.size()
+
+  voted = reweighted(shares, gains)
+  pooled = moved_toward(survey, voted, pooling.propose(survey, voted, survey.gains(voted)))
+  moved_toward(survey, pooled, newton.propose(survey, pooled, survey.gains(pooled)))
 }
 
 // Turnbull's step. Each bracket divides one vote among its overlaps in proportion to their shares,
@@ -49,12 +56,11 @@ fn moved_toward(survey: Survey, shares: Shares, proposed: [F64]) -> Shares {
 
   var part = 1.0
   for _ in 0..max_halvings {
-    moved = Shares.of(
-      List.filled_by(
-        shares.size(),
-        at => max(0.0, (1.0 - part) * shares.share(at) + part * proposed[at]),
-      )
-    )
+    mixed =
+      List.filled_by(shares.size(), at => (1.0 - part) * shares.share(at) + part * proposed[at])
+
+    // An overlap that the move would take below zero is emptied.
+    moved = Shares.of(mixed.map(weight => max(weight, 0.0)))
     if survey.improvement(shares, moved) >= 0.0 { return moved }
     part /= 2.0
   }
