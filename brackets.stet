@@ -116,15 +116,28 @@ pub fn Bracket.contains(self, time: F64) -> Bool {
 
 // Says whether every time in `other` is in this bracket.
 internal fn Bracket.covers(self, other: Bracket) -> Bool {
+  claim if result {
+    every time: F64 { @contains(time) or not other.contains(time) }
+  }
+
   not other.start.is_before(@start) and not @end.is_before(other.end)
 }
 
 // Says whether every time in this bracket is earlier than every time in `other`.
-internal fn Bracket.precedes(self, other: Bracket) -> Bool { not other.start.is_before(@end) }
+internal fn Bracket.precedes(self, other: Bracket) -> Bool {
+  claim if result {
+    every time: F64 { not (@contains(time) and other.contains(time)) }
+  }
+
+  not other.start.is_before(@end)
+}
 
 // Says whether every time in the bracket is at or before `time`.
 internal fn Bracket.ends_by(self, time: Time) -> Bool {
   claim result == (@end.time <= time)
+  claim if result {
+    every later: F64 { not (later > time and @contains(later)) }
+  }
 
   not Cut { time, is_after: true }.is_before(@end)
 }
@@ -132,6 +145,9 @@ internal fn Bracket.ends_by(self, time: Time) -> Bool {
 // Says whether some time in the bracket is at or before `time`.
 internal fn Bracket.starts_by(self, time: Time) -> Bool {
   claim result == (@start.time < time or (@start.time == time and not @start.is_after))
+  claim if not result {
+    every earlier: F64 { not (earlier <= time and @contains(earlier)) }
+  }
 
   @start.is_before(Cut { time, is_after: true })
 }

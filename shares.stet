@@ -46,6 +46,9 @@ internal fn Shares.units(self, first: Int, end: Int) -> Int { @levels[end] - @le
 
 // The probability of the overlaps in `first..end`.
 internal fn Shares.within(self, first: Int, end: Int) -> F64 {
+  claim if @units(first, end) == 0 { result == 0.0 }
+  claim if first <= end { result >= 0.0 }
+
   F64(@units(first, end)) / F64(@total())
 }
 

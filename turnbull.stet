@@ -83,6 +83,17 @@ pub fn Estimate.overlaps(self) -> List<Overlap> {
   claim result.size == @survey.overlaps.size
   claim every at, overlap in result { overlap.span == @survey.overlaps[at] }
 
+  // No time is counted twice.
+  claim every at, overlap in result {
+    every earlier in result[..at] {
+      every time: F64 {
+        not (earlier.span.contains(time) and overlap.span.contains(time))
+      }
+    }
+  }
+
+  claim every overlap in result { overlap.probability >= 0.0 }
+
   gains = @survey.gains(@shares)
   List.filled_by(gains.size, at => Overlap {
     span: @survey.overlaps[at],
@@ -99,7 +110,10 @@ pub fn Estimate.is_converged(self) -> Bool {
   }
 
   claim if result {
-    every overlap in @overlaps() { overlap.gain <= 1.0 + @tolerance }
+    every overlap in @overlaps() {
+      overlap.gain <= 1.0 + @tolerance
+        and (overlap.probability == 0.0 or overlap.gain >= 1.0 - @tolerance)
+    }
   }
 
   is_optimal(@shares, @survey.gains(@shares), @tolerance)
@@ -120,6 +134,7 @@ pub fn Estimate.cumulative(self, time: Time) -> Bounds {
     result,
     @bounds(spans.count(span => span.ends_by(time)), spans.count(span => span.starts_by(time))),
   )
+  tested claim 0.0 <= result.lower <= result.upper <= 1.0
   claim if not spans.any(span => span.contains(time)) { identical(result.lower, result.upper) }
 
   ended = @survey.overlaps.partition_point(span => span.ends_by(time))

@@ -24,17 +24,18 @@ type Shape =
 fn observe(shape: Shape, edit rng: random.Rng) -> Bracket {
   life = days * rng.float()
   visit = days * rng.float()
+  visits = [visit, visit + 300.0 * rng.float()]
   match shape {
     :exact => Bracket.exactly(life)
     :some_unfinished => if life <= visit { Bracket.exactly(life) } else { Bracket.after(visit) }
     :one_visit => seen_at([visit], life)
-    :two_visits => seen_at([visit, visit + 300.0 * rng.float()], life)
+    :two_visits => seen_at(visits, life)
     :random_visits => Bracket.between(life - random_wait(edit rng), life + random_wait(edit rng))
     :monthly_together => on_schedule(0.0, 30.0, life)
     :weekly => on_schedule(visit, 7.0, life)
     :weekly_by_date => on_schedule(visit.floor(), 7.0, life)
     :daily_closed => Bracket(:closed(life.floor()), :closed(life.floor() + 1.0))
-    :some_exact => observe(if rng.below(10) == 0 { :exact } else { :two_visits }, edit rng)
+    :some_exact => if rng.below(10) == 0 { Bracket.exactly(life) } else { seen_at(visits, life) }
   }
 }
 
