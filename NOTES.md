@@ -12,3 +12,14 @@
 4. Asked about a time inside an overlap, I get the lowest and the highest answer that the fit allows, and never a guess between them. Anywhere else the two agree.
 5. A percentile's range holds every time that the fit allows for that percentile.
 6. A fit is called converged only when the optimality check passes for every overlap, including those that got no probability.
+
+## Other rules
+- Times are compared exactly, so 0.1 + 0.2 and 0.3 are different times. Negative zero is zero.
+- An infinite end is an unbounded one, whether it's written as open or closed.
+- Every bracket counts once, so repeat one for each unit that it stands for. Their order doesn't change any digit of the answer.
+- The curve counts as being at a percentile when it's within 1e-8 of it, whatever the tolerance.
+- Percentiles 0 and 100 are the first and the last overlap.
+- An overlap with no probability is listed by `overlaps()`, but makes no stretch in `curve()`. Where its gain is exactly 1, a trace of probability may be left on it.
+- Rounds go on after the check first passes, until the curve stops moving. If they run out while the check passes, the fit is still converged.
+- A tolerance below about 1e-12 may be out of reach of the arithmetic. The fit then uses all its rounds, and isn't converged.
+- A NaN query, a percent outside 0 to 100, and a tolerance that isn't at least 0 and below 1 are the caller's mistakes, and panic.
