@@ -1,7 +1,7 @@
 # Notes
 
 ## Open questions about the spec
-- **Is reweighting the only step allowed?** Reweighting alone never takes a share to exactly zero, so it can't pass a strict optimality check, and on ordinary data it needs millions of rounds to come near. Each round here reweights, and may also take other steps that raise the likelihood. The best fit is unique, so they change how soon it's reached and not what it is.
+- **Is reweighting the only step allowed?** Reweighting alone never takes a share to exactly zero, and nears the best fit very slowly, so it often can't pass a strict optimality check. Each round here reweights, and may also take other steps that raise the likelihood. The best fit is unique, so they change how soon it's reached and not what it is.
 - **What is a percentile where the curve is flat at exactly that level?** Every time along the flat part qualifies, so the range runs from the overlap before it through the overlap after it. Tools that report one number take the first of those, or a midpoint.
 - **Truncation** (units that are only in the data because they lasted long enough to be seen) is part of Turnbull's paper but not of the spec, and isn't handled.
 

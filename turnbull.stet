@@ -130,10 +130,8 @@ pub fn Estimate.cumulative(self, time: Time) -> Bounds {
   spec spans = @survey.overlaps
 
   // The lower answer counts the overlaps that are over, and the upper one those that have begun.
-  claim identical(
-    result,
-    @bounds(spans.count(span => span.ends_by(time)), spans.count(span => span.starts_by(time))),
-  )
+  claim identical(result.lower, @shares.within(0, spans.count(span => span.ends_by(time))))
+  claim identical(result.upper, @shares.within(0, spans.count(span => span.starts_by(time))))
   tested claim 0.0 <= result.lower <= result.upper <= 1.0
   claim if not spans.any(span => span.contains(time)) { identical(result.lower, result.upper) }
 

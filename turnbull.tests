@@ -273,3 +273,26 @@ test "a tie is seen even when nearly all the brackets say nothing about it" {
   expect estimate.cumulative(2.0).lower.is_near(0.5, 1e-9)
   expect "{estimate.percentile(50.0)}" == "[2, 5]"
 }
+
+test "a tolerance that can't be met leaves the best fit as it is" (
+  first: Sighting,
+  rest: List<Sighting>,
+) {
+  observed = brackets_of(rest + [first])
+  strict = fit_unconfirmed(observed, Options { tolerance: 0.0, max_rounds: 40 })
+  expect has_probabilities(strict, fit(observed).overlaps().map(overlap => overlap.probability))
+}
+
+test "times at the ends of the floats' range work like any others" {
+  (least, most) = (F64.min_value(), F64.max_value())
+  estimate = fit([Bracket.exactly(least), Bracket.between(0.0, 5e-324), Bracket.after(most)])
+  expect has_probabilities(estimate, [1.0 / 3.0; 3])
+  expect estimate.percentile(50.0) == Bracket.between(0.0, 5e-324)
+  expect estimate.cumulative(most).upper.is_near(2.0 / 3.0, 1e-12)
+}
+
+test "a bracket that says nothing leaves everything open" {
+  estimate = fit([Bracket(:unbounded, :unbounded)])
+  expect estimate.curve().map(stretch => shown(stretch.cumulative)) == ["0 to 1"]
+  expect "{estimate.percentile(each(0.0, 50.0, 100.0))}" == "(-Infinity, Infinity)"
+}
