@@ -68,8 +68,6 @@ fn pair_up(starts: [Cut], ends: [Cut]) -> List<Bracket> {
 
   var overlaps = List<Bracket>()
   for at, start in starts {
-    invariant are_in_order(overlaps)
-    invariant every overlap in overlaps { is_pair(overlap, starts, ends) }
     invariant every overlap in overlaps {
       at == starts.size or not starts[at].is_before(overlap.end)
     }

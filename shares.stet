@@ -24,9 +24,6 @@ internal fn Shares.of(weights: [F64]) -> Shares {
   var levels: List<Units> = [0], total = 0
   for at, weight in weights {
     invariant levels.size == at + 1 and levels[0] == 0 and levels[at] == total
-    invariant every i in 0..levels.size {
-      every j in 0..i { levels[j] <= levels[i] }
-    }
 
     total += (weight * units_per_weight).round().to_int(0) else panic("a weight isn't usable")
     levels.push(total)

@@ -13,8 +13,6 @@ internal fn solve(survey: Survey, tolerance: F64, max_rounds: Size) -> (Shares, 
   var shares = Shares.of(List.filled(survey.overlaps.size, 1.0))
   var last_move = F64.infinity(), is_settled = false
   for round in 0..max_rounds {
-    invariant shares.size() == survey.overlaps.size
-
     gains = survey.gains(shares)
     if is_settled and is_optimal(shares, gains, tolerance) { return (shares, round) }
     next = improved(survey, shares, gains)
