@@ -43,9 +43,14 @@ internal fn Shares.units(self, first: Int, end: Int) -> Int { @levels[end] - @le
 
 // The probability of the overlaps in `first..end`.
 internal fn Shares.within(self, first: Int, end: Int) -> F64 {
-  claim if @units(first, end) == 0 { result == 0.0 }
+  claim (result == 0.0) == (@levels[first] == @levels[end])
   claim if first <= end { result >= 0.0 }
 
+  prove 1.0 <= F64(@total()) <= 1e19
+  prove if @units(first, end) > 0 { F64(@units(first, end)) >= 1.0 }
+  prove if @units(first, end) < 0 { F64(@units(first, end)) <= -1.0 }
+  prove if @units(first, end) > 0 { F64(@units(first, end)) / F64(@total()) >= 1e-20 }
+  prove if @units(first, end) < 0 { F64(@units(first, end)) / F64(@total()) <= -1e-20 }
   F64(@units(first, end)) / F64(@total())
 }
 

@@ -94,6 +94,18 @@ pub fn Estimate.overlaps(self) -> List<Overlap> {
 
   claim every overlap in result { overlap.probability >= 0.0 }
 
+  // The numbers are the fit's own, and each verdict follows from the numbers beside it.
+  claim every at, overlap in result {
+    identical(overlap.probability, @shares.share(at))
+      and identical(overlap.gain, @survey.gains(@shares)[at])
+  }
+
+  claim every overlap in result {
+    overlap.passes_check
+      == (overlap.gain <= 1.0 + @tolerance
+        and (overlap.probability == 0.0 or overlap.gain >= 1.0 - @tolerance))
+  }
+
   gains = @survey.gains(@shares)
   List.filled_by(gains.size, at => Overlap {
     span: @survey.overlaps[at],

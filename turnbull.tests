@@ -1,5 +1,7 @@
 import random
-import ./helpers { Sighting, brackets_of, model_gain, model_overlaps, probes, probes_in }
+import ./helpers {
+  Sighting, brackets_of, model_gain, model_log_likelihood, model_overlaps, probes, probes_in,
+}
 
 fn spans(estimate: Estimate) -> Text { estimate.overlaps().map(o => "{o.span}").join(" ") }
 
@@ -70,6 +72,9 @@ test "an overlap that shouldn't have any probability gets exactly none" {
   expect spans(estimate) == "(-Infinity, 1] (1, 3] (3, Infinity)"
   expect has_probabilities(estimate, [1.0 / 3.0, 0.0, 2.0 / 3.0])
   expect estimate.overlaps()[1].probability == 0.0
+
+  // It's held by one bracket whose probability is 2/3, and two whose probability is 1/3.
+  expect estimate.overlaps()[1].gain.is_near((1.5 + 3.0 + 3.0) / 9.0, 1e-8)
 }
 
 // Puts each overlap's probability at one time inside it.
@@ -110,6 +115,20 @@ test "the check's verdict is right at every stage of a fit" (
 
   expect estimate.overlaps().map(overlap => overlap.passes_check) == verdicts
   expect estimate.is_converged() == not verdicts.has(false)
+}
+
+test "the reported gains and likelihood are right at every stage of a fit" (
+  first: Sighting,
+  rest: List<Sighting>,
+) {
+  sightings = rest + [first]
+  estimate = fit_unconfirmed(brackets_of(sightings), Options { max_rounds: each(0, 1, 1000) })
+  shares = placed(estimate)
+  for at, overlap in estimate.overlaps() {
+    expect overlap.gain.is_near(model_gain(sightings, shares, shares[at].0), 1e-12)
+  }
+
+  expect estimate.log_likelihood().is_near(model_log_likelihood(sightings, shares), 1e-10)
 }
 
 test "the order of the brackets makes no difference" (first: Sighting, rest: List<Sighting>) {
