@@ -25,7 +25,10 @@ internal fn Cut.is_before(self, other: Cut) -> Bool {
 }
 
 // The times from one cut to a later one. An unbounded end is an open end at infinity.
-pub type Bracket { internal start: Cut, internal end: Cut } where start.is_before(end)
+pub type Bracket { internal start: Cut, internal end: Cut }
+  where start.is_before(end)
+    and (start.is_after or start.time != -F64.infinity())
+    and (not end.is_after or end.time != F64.infinity())
 
 Bracket is Equal
 
@@ -33,9 +36,12 @@ Bracket is Equal
 pub fn Bracket.new(lower: End, upper: End) -> Bracket fails BadBracket {
   claim if succeeds {
     every time: F64 {
-      if time.is_finite() { result.contains(time) == is_within(time, lower, upper) }
+      result.contains(time) == (time.is_finite() and is_within(time, lower, upper))
     }
   }
+
+  // A bracket with no time in it is refused, and so is one with a NaN.
+  claim succeeds == has_room(lower, upper)
 
   // A bracket is never refused if some time fits it.
   claim if fails {
@@ -74,6 +80,21 @@ spec fn is_within(time: F64, lower: End, upper: End) -> Bool {
   is_late_enough and is_early_enough
 }
 
+// Says whether some real number fits the ends. It needn't be one that a float can hold.
+spec fn has_room(lower: End, upper: End) -> Bool {
+  from = match lower {
+    :closed(t) | :open(t) => t
+    :unbounded => -F64.infinity()
+  }
+
+  to = match upper {
+    :closed(t) | :open(t) => t
+    :unbounded => F64.infinity()
+  }
+
+  from < to or (from == to and from.is_finite() and lower is :closed(_) and upper is :closed(_))
+}
+
 fn cut(time: F64, is_after: Bool) -> Cut {
   if time.is_nan() { fail BadBracket.not_a_number }
 
@@ -83,21 +104,47 @@ fn cut(time: F64, is_after: Bool) -> Cut {
 
 // The event hadn't happened at one inspection, and had by a later one: (last_clear, first_found].
 pub fn Bracket.between(last_clear: F64, first_found: F64) -> Bracket fails BadBracket {
+  claim succeeds == (last_clear < first_found)
+  claim if succeeds {
+    every time: F64 {
+      result.contains(time) == (time.is_finite() and last_clear < time <= first_found)
+    }
+  }
+
   Bracket(:open(last_clear), :closed(first_found))
 }
 
 // The event was seen as it happened: [time, time].
 pub fn Bracket.exactly(time: F64) -> Bracket fails BadBracket {
+  claim succeeds == time.is_finite()
+  claim if succeeds {
+    every other: F64 { result.contains(other) == (other == time) }
+  }
+
   Bracket(:closed(time), :closed(time))
 }
 
 // An unfinished case, where the event still hadn't happened at the last inspection.
 pub fn Bracket.after(last_clear: F64) -> Bracket fails BadBracket {
+  claim succeeds == (last_clear < F64.infinity())
+  claim if succeeds {
+    every time: F64 {
+      result.contains(time) == (time.is_finite() and last_clear < time)
+    }
+  }
+
   Bracket(:open(last_clear), :unbounded)
 }
 
 // The event had already happened at the first inspection.
 pub fn Bracket.by(first_found: F64) -> Bracket fails BadBracket {
+  claim succeeds == (first_found > -F64.infinity())
+  claim if succeeds {
+    every time: F64 {
+      result.contains(time) == (time.is_finite() and time <= first_found)
+    }
+  }
+
   Bracket(:unbounded, :closed(first_found))
 }
 
@@ -110,6 +157,9 @@ fn end_at(time: F64, is_closed: Bool) -> End {
 }
 
 pub fn Bracket.contains(self, time: F64) -> Bool {
+  // The ends that a caller reads describe the same times.
+  claim if time.is_finite() { result == is_within(time, @lower(), @upper()) }
+
   if time.is_nan() { return false }
   @start.is_before(Cut { time, is_after: true }) and Cut { time, is_after: false }.is_before(@end)
 }

@@ -31,6 +31,19 @@ test "a bracket with no time in it is refused" {
 test "an end has to be a number" {
   expect Bracket.between(F64.nan(), 1.0) fails :not_a_number
   expect Bracket.between(1.0, F64.nan()) fails :not_a_number
+  expect Bracket.exactly(F64.nan()) fails :not_a_number
+  expect Bracket.after(F64.nan()) fails :not_a_number
+  expect Bracket.by(F64.nan()) fails :not_a_number
+}
+
+test "a refusal says what was wrong" {
+  expect "{BadBracket.not_a_number}" == "an end of the bracket isn't a number"
+  expect "{BadBracket.empty}" == "no time lies between the bracket's ends"
+}
+
+test "times are compared exactly" {
+  expect not Bracket.exactly(0.3).contains(0.1 + 0.2)
+  expect Bracket.between(0.3, 0.1 + 0.2).contains(0.1 + 0.2)
 }
 
 test "an infinite end is an unbounded one" {
