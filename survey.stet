@@ -5,60 +5,168 @@ import ./innermost
 import ./shares { Shares }
 
 // `count` brackets that each hold just the overlaps in `first..end`.
-internal data Group { first: Size, end: Size, count: F64 } where first < end
+internal data Group { first: Size, end: Size, count: Size } where first < end
 
 internal type Survey {
   internal readonly overlaps: List<Bracket>,
   internal readonly groups: List<Group>,
-  internal readonly bracket_count: F64,
+  internal readonly bracket_count: Size,
 }
   claim innermost.are_in_order(@overlaps)
 
-internal fn Survey.new(brackets: [Bracket]) -> Survey {
-  claim result.overlaps == innermost.find(brackets)
-
-  overlaps = innermost.find(brackets)
-  var runs = brackets.map(bracket => run_held_by(bracket, overlaps))
-
-  // Sorting also keeps the order of the brackets from changing how any sum rounds.
-  runs.sort_by_int(run => run.1)
-  runs.sort_by_int(run => run.0)
-
-  var groups = List<Group>()
-  for (first, end) in runs {
-    if edit groups.last() is some(group) and group.first == first and group.end == end {
-      group.count += 1.0
-    } else {
-      groups.push(Group { first, end, count: 1.0 })
+// Says that each bracket is counted exactly once, in a group with just the overlaps that it holds.
+internal spec fn Survey.counts(self, brackets: [Bracket]) -> Bool {
+  @bracket_count == brackets.size
+    and @groups.sum(group => group.count) == brackets.size
+    and are_different(@groups)
+    and every group in @groups {
+      group.end <= @overlaps.size
+        and group.count > 0
+        and group.count
+          == brackets.count(bracket => holds_just(bracket, @overlaps, group.first, group.end))
     }
-  }
-
-  Survey { overlaps, groups, bracket_count: F64(brackets.size) }
 }
 
-// Returns the start and the end of the run of overlaps that lie within the bracket.
-fn run_held_by(bracket: Bracket, overlaps: [Bracket]) -> (Size, Size) {
+spec fn holds_just(bracket: Bracket, overlaps: [Bracket], first: Int, end: Int) -> Bool {
+  every at, overlap in overlaps { (first <= at < end) == bracket.covers(overlap) }
+}
+
+spec fn are_different(groups: [Group]) -> Bool {
+  every i in 0..groups.size {
+    every j in 0..i {
+      groups[j].first != groups[i].first or groups[j].end != groups[i].end
+    }
+  }
+}
+
+internal fn Survey.new(brackets: [Bracket]) -> Survey {
+  claim result.overlaps == innermost.find(brackets)
+  claim result.counts(brackets)
+
+  overlaps = innermost.find(brackets)
+  runs = brackets.map(bracket => run_held_by(bracket, overlaps))
+  spec unsorted = runs
+  sorted = in_order(runs)
+  groups = grouped(sorted)
+  prove every run in unsorted { run.0 < run.1 }
+  prove every group in groups {
+    group.end <= overlaps.size
+      and group.count
+        == brackets.count(bracket => holds_just(bracket, overlaps, group.first, group.end))
+  } by {
+    permutation_count_of(sorted, unsorted, (group.first, group.end))
+    runs_count_brackets(brackets, overlaps, unsorted, (group.first, group.end))
+  }
+
+  Survey { overlaps, groups, bracket_count: brackets.size }
+}
+
+proof fn runs_count_brackets(brackets: [Bracket], overlaps: [Bracket], runs: [Run], run: Run) {
+  require runs.size == brackets.size, run.0 < run.1 <= overlaps.size
+  require every at, own in runs {
+    own.0 < own.1 <= overlaps.size and holds_just(brackets[at], overlaps, own.0, own.1)
+  }
+
+  claim runs.count_of(run) == brackets.count(bracket => holds_just(bracket, overlaps, run.0, run.1))
+
+  if runs.size > 0 {
+    last = runs.size - 1
+    own = runs[last]
+    runs_count_brackets(brackets[..last], overlaps, runs[..last], run)
+    if holds_just(brackets[last], overlaps, run.0, run.1) {
+      prove brackets[last].covers(overlaps[own.0]) and brackets[last].covers(overlaps[own.1 - 1])
+      prove brackets[last].covers(overlaps[run.0]) and brackets[last].covers(overlaps[run.1 - 1])
+      prove own == run
+    }
+  }
+}
+
+// The start and the end of some consecutive overlaps.
+type Run = (Size, Size)
+
+// Returns the run of overlaps that lie within the bracket.
+fn run_held_by(bracket: Bracket, overlaps: [Bracket]) -> Run {
   proved require innermost.are_in_order(overlaps)
 
-  claim every at, overlap in overlaps { (result.0 <= at < result.1) == bracket.covers(overlap) }
+  claim holds_just(bracket, overlaps, result.0, result.1) and result.1 <= overlaps.size
 
   first = overlaps.partition_point(overlap => overlap.start.is_before(bracket.start))
   end = overlaps.partition_point(overlap => not bracket.end.is_before(overlap.end))
   (first, end)
 }
 
+spec fn is_rising(runs: [Run]) -> Bool {
+  every i in 0..runs.size {
+    every j in 0..i {
+      runs[j].0 < runs[i].0 or (runs[j].0 == runs[i].0 and runs[j].1 <= runs[i].1)
+    }
+  }
+}
+
+// Sorting also keeps the order of the brackets from changing how any sum rounds.
+fn in_order(take runs: List<Run>) -> List<Run> {
+  claim is_rising(result) and is_permutation(result, old runs)
+
+  runs.sort_by_int(run => run.1)
+  runs.sort_by_int(run => run.0)
+  runs
+}
+
+fn grouped(runs: [Run]) -> List<Group> {
+  proved require is_rising(runs)
+
+  claim are_different(result)
+  claim result.sum(group => group.count) == runs.size
+  claim every group in result {
+    group.count > 0 and group.count == runs.count_of((group.first, group.end))
+  }
+
+  claim every run in runs { run.0 < run.1 }
+
+  var groups = List<Group>()
+  for at, (first, end) in runs {
+    invariant groups.sum(group => group.count) == at
+    invariant every run in runs[..at] { run.0 < run.1 }
+    invariant (at == 0) == groups.is_empty()
+    invariant if at > 0 {
+      groups[groups.size - 1].first == runs[at - 1].0
+        and groups[groups.size - 1].end == runs[at - 1].1
+    }
+
+    invariant every i in 0..groups.size {
+      every j in 0..i {
+        groups[j].first < groups[i].first
+          or (groups[j].first == groups[i].first and groups[j].end < groups[i].end)
+      }
+    }
+
+    invariant every group in groups {
+      group.count > 0 and group.count == runs[..at].count_of((group.first, group.end))
+    }
+
+    if edit groups.last() is some(group) and group.first == first and group.end == end {
+      group.count += 1
+    } else {
+      groups.push(Group { first, end, count: 1 })
+    }
+  }
+
+  groups
+}
+
 internal fn Survey.log_likelihood(self, shares: Shares) -> F64 {
-  @groups.sum(group => group.count * shares.within(group.first, group.end).ln())
+  @groups.sum(group => F64(group.count) * shares.within(group.first, group.end).ln())
 }
 
 // How much the log-likelihood rises. Near the best fit, subtracting one log-likelihood from the
 // other would leave only rounding errors, so this works from each group's exact change.
 internal fn Survey.improvement(self, from: Shares, to: Shares) -> F64 {
   rise = @groups.sum(group => {
-    group.count * log_ratio(from.units(group.first, group.end), to.units(group.first, group.end))
+    F64(group.count)
+      * log_ratio(from.units(group.first, group.end), to.units(group.first, group.end))
   })
 
-  rise - @bracket_count * log_ratio(from.total(), to.total())
+  rise - F64(@bracket_count) * log_ratio(from.total(), to.total())
 }
 
 fn log_ratio(from: Int, to: Int) -> F64 { (F64(to - from) / F64(from)).log1p() }
@@ -71,7 +179,7 @@ internal fn Survey.gains(self, shares: Shares) -> List<F64> {
 
   var changes = List.filled(@overlaps.size + 1, Sum {})
   for group in @groups {
-    part = group.count / (@bracket_count * shares.within(group.first, group.end))
+    part = F64(group.count) / (F64(@bracket_count) * shares.within(group.first, group.end))
     changes[group.first].add(part)
     changes[group.end].add(-part)
   }
@@ -89,7 +197,7 @@ internal fn Survey.gains(self, shares: Shares) -> List<F64> {
 // How sharply the mean log-likelihood curves as a group's probability changes.
 internal fn Survey.stiffness(self, group: Group, shares: Shares) -> F64 {
   held = shares.within(group.first, group.end)
-  group.count / (@bracket_count * held * held)
+  F64(group.count) / (F64(@bracket_count) * held * held)
 }
 
 // A sum that keeps what rounding drops, so that its error doesn't grow with the number of brackets.

@@ -6,9 +6,9 @@ test "brackets that hold the same overlaps are counted together" {
     Survey([Bracket.between(0.0, 2.0), Bracket.after(0.5), Bracket.by(1.0), Bracket.exactly(5.0)])
 
   expect survey.groups == [
-    Group { first: 0, end: 1, count: 2.0 },
-    Group { first: 0, end: 2, count: 1.0 },
-    Group { first: 1, end: 2, count: 1.0 },
+    Group { first: 0, end: 1, count: 2 },
+    Group { first: 0, end: 2, count: 1 },
+    Group { first: 1, end: 2, count: 1 },
   ]
 }
 

@@ -55,7 +55,9 @@ pub fn fit(observed: [Bracket], options: Options = Options {}) -> Estimate fails
     result.is_converged() and result.tolerance == options.tolerance
   }
 
-  claim if succeeds { result.survey.overlaps == innermost.find(observed) }
+  claim if succeeds {
+    result.survey.overlaps == innermost.find(observed) and result.survey.counts(observed)
+  }
 
   estimate = fit_unconfirmed(observed, options)
   if not estimate.is_converged() { fail FitError.not_converged(options) }
@@ -70,7 +72,9 @@ pub fn fit_unconfirmed(observed: [Bracket], options: Options = Options {}) -> Es
     result.tolerance == options.tolerance and result.rounds <= options.max_rounds
   }
 
-  claim if succeeds { result.survey.overlaps == innermost.find(observed) }
+  claim if succeeds {
+    result.survey.overlaps == innermost.find(observed) and result.survey.counts(observed)
+  }
 
   if observed.is_empty() { fail FitError.no_brackets }
   surveyed = Survey(observed)
