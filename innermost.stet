@@ -31,7 +31,43 @@ internal fn find(brackets: [Bracket]) -> List<Bracket> {
     if is_innermost(overlap, brackets) { result.has(overlap) }
   }
 
+  // Where an overlap's probability lies within it makes no difference to any bracket.
+  claim every bracket in brackets {
+    every overlap in result {
+      bracket.covers(overlap) or bracket.precedes(overlap) or overlap.precedes(bracket)
+    }
+  }
+
+  // No bracket is left with nowhere for its probability to sit.
+  claim every bracket in brackets {
+    any overlap in result { bracket.covers(overlap) }
+  }
+
+  prove every bracket in brackets {
+    any overlap: Bracket { bracket.covers(overlap) and is_innermost(overlap, brackets) }
+  } by {
+    overlap = narrowed(bracket, brackets)
+    prove bracket.covers(overlap) and is_innermost(overlap, brackets)
+  }
+
   pair_up(in_order(brackets.map(b => b.start)), in_order(brackets.map(b => b.end)))
+}
+
+// Cuts a span down to the part that it shares with each bracket in turn, where it shares any.
+spec fn narrowed(span: Bracket, brackets: [Bracket]) -> Bracket {
+  claim span.covers(result)
+  claim result.start == span.start or any bracket in brackets { bracket.start == result.start }
+  claim result.end == span.end or any bracket in brackets { bracket.end == result.end }
+  claim every bracket in brackets {
+    is_outside(bracket.start, result) and is_outside(bracket.end, result)
+  }
+
+  last = brackets.last() else return span
+  so_far = narrowed(span, brackets[..brackets.size - 1])
+  Bracket {
+    start: if is_outside(last.start, so_far) { so_far.start } else { last.start },
+    end: if is_outside(last.end, so_far) { so_far.end } else { last.end },
+  }
 }
 
 spec fn is_rising(cuts: [Cut]) -> Bool {
