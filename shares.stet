@@ -44,7 +44,8 @@ internal fn Shares.units(self, first: Int, end: Int) -> Int { @levels[end] - @le
 // The probability of the overlaps in `first..end`.
 internal fn Shares.within(self, first: Int, end: Int) -> F64 {
   claim (result == 0.0) == (@levels[first] == @levels[end])
-  claim if first <= end { result >= 0.0 }
+  claim if first <= end { 0.0 <= result <= 1.0 }
+  claim if first == 0 and end == @size() { result == 1.0 }
 
   prove 1.0 <= F64(@total()) <= 1e19
   prove if @units(first, end) > 0 { F64(@units(first, end)) >= 1.0 }
@@ -52,6 +53,13 @@ internal fn Shares.within(self, first: Int, end: Int) -> F64 {
   prove if @units(first, end) > 0 { F64(@units(first, end)) / F64(@total()) >= 1e-20 }
   prove if @units(first, end) < 0 { F64(@units(first, end)) / F64(@total()) <= -1e-20 }
   F64(@units(first, end)) / F64(@total())
+}
+
+// Rounding to a float never makes the curve fall.
+internal proof fn curve_never_falls(shares: Shares, earlier: Int, later: Int) {
+  require 0 <= earlier <= later <= shares.size()
+
+  claim shares.within(0, earlier) <= shares.within(0, later)
 }
 
 internal fn Shares.share(self, at: Int) -> F64 { @within(at, at + 1) }

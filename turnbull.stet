@@ -4,7 +4,7 @@ pub module
 
 import ./brackets { Cut }
 import ./innermost
-import ./shares { Shares }
+import ./shares { Shares, curve_never_falls }
 import ./solver
 import ./survey { Survey, is_optimal, passes_check }
 
@@ -148,12 +148,37 @@ pub fn Estimate.cumulative(self, time: Time) -> Bounds {
   // The lower answer counts the overlaps that are over, and the upper one those that have begun.
   claim identical(result.lower, @shares.within(0, spans.count(span => span.ends_by(time))))
   claim identical(result.upper, @shares.within(0, spans.count(span => span.starts_by(time))))
-  tested claim 0.0 <= result.lower <= result.upper <= 1.0
+  claim 0.0 <= result.lower <= result.upper <= 1.0
   claim if not spans.any(span => span.contains(time)) { identical(result.lower, result.upper) }
+
+  // The curve climbs from exactly 0 to exactly 1.
+  claim if not spans[0].starts_by(time) { result.upper == 0.0 }
+  claim if spans[spans.size - 1].ends_by(time) { result.lower == 1.0 }
 
   ended = @survey.overlaps.partition_point(span => span.ends_by(time))
   begun = @survey.overlaps.partition_point(span => span.starts_by(time))
+  proof curve_never_falls(@shares, ended, begun)
   @bounds(ended, begun)
+}
+
+// Neither answer is lower at a later time.
+pub proof fn cumulative_never_falls(estimate: Estimate, earlier: Time, later: Time) {
+  require earlier <= later
+
+  claim estimate.cumulative(earlier).lower <= estimate.cumulative(later).lower
+  claim estimate.cumulative(earlier).upper <= estimate.cumulative(later).upper
+
+  spans = estimate.survey.overlaps
+  curve_never_falls(
+    estimate.shares,
+    spans.count(span => span.ends_by(earlier)),
+    spans.count(span => span.ends_by(later)),
+  )
+  curve_never_falls(
+    estimate.shares,
+    spans.count(span => span.starts_by(earlier)),
+    spans.count(span => span.starts_by(later)),
+  )
 }
 
 fn Estimate.bounds(self, ended: Int, begun: Int) -> Bounds {
