@@ -2,6 +2,8 @@
 
 pub module
 
+part proofs/curve
+
 import ./brackets { Cut }
 import ./innermost
 import ./shares { Shares, curve_never_falls }
@@ -191,9 +193,31 @@ pub data Stretch { span: Bracket, cumulative: Bounds }
 // The whole cumulative curve, as stretches that cover the time line in order. Those whose bounds
 // differ are where the data cannot say more.
 pub fn Estimate.curve(self) -> List<Stretch> {
-  var stretches = List<Stretch>(), start = Cut { time: -F64.infinity(), is_after: true }
+  claim reaches(result, end_of_time)
+  claim every stretch in result {
+    every time: Time {
+      if stretch.span.contains(time) { identical(@cumulative(time), stretch.cumulative) }
+    }
+  }
+
+  // An overlap with no probability makes no stretch.
+  claim every stretch in result { @may_break_at(stretch.span.start) }
+
+  var stretches = List<Stretch>(), start = start_of_time
   for at, span in @survey.overlaps {
+    invariant reaches(stretches, start) and @may_break_at(start)
+    invariant every stretch in stretches {
+      @agrees_with(stretch) and @may_break_at(stretch.span.start)
+    }
+
+    invariant @is_flat_from(start, at)
+    invariant start.time != F64.infinity() or not start.is_after
+    invariant start.time != -F64.infinity() or start.is_after
+    invariant at == @survey.overlaps.size or not @survey.overlaps[at].start.is_before(start)
+
     if not @shares.has_share(at) { continue }
+    proof is_certain_before(self, start, at)
+    proof is_open_inside(self, at)
     add_stretch(edit stretches, start, span.start, @bounds(at, at))
 
     // At its last instant an overlap is over, so the answer there is certain again.
@@ -201,9 +225,28 @@ pub fn Estimate.curve(self) -> List<Stretch> {
     add_stretch(edit stretches, span.start, start, @bounds(at, at + 1))
   }
 
-  end = Cut { time: F64.infinity(), is_after: false }
-  add_stretch(edit stretches, start, end, @bounds(@shares.size(), @shares.size()))
+  proof is_certain_before(self, start, @shares.size())
+  add_stretch(edit stretches, start, end_of_time, @bounds(@shares.size(), @shares.size()))
   stretches
+}
+
+const start_of_time = Cut { time: -F64.infinity(), is_after: true }
+const end_of_time = Cut { time: F64.infinity(), is_after: false }
+
+// Says that the stretches run up to `end` from the start of time, with no gap and no time twice.
+spec fn reaches(stretches: [Stretch], end: Cut) -> Bool {
+  (every at, stretch in stretches {
+    stretch.span.start == if at == 0 { start_of_time } else { stretches[at - 1].span.end }
+  })
+    and end
+      == if stretches.is_empty() { start_of_time } else { stretches[stretches.size - 1].span.end }
+}
+
+// Says that the cut is where time starts, or at an end of an overlap that has probability.
+spec fn Estimate.may_break_at(self, cut: Cut) -> Bool {
+  cut == start_of_time or any at, span in @survey.overlaps {
+    @shares.has_share(at) and (cut.time == span.start.time or cut.time == span.end.time)
+  }
 }
 
 fn add_stretch(edit stretches: List<Stretch>, start: Cut, end: Cut, cumulative: Bounds) {

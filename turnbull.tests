@@ -63,12 +63,16 @@ test "a fit that runs out of rounds isn't called converged" {
   expect estimate.overlaps().any(overlap => overlap.gain > 1.0 and not overlap.passes_check)
 }
 
-test "an overlap that shouldn't have any probability gets exactly none" {
-  // With one visit each, the best curve is the share found failed, pooled where that would fall.
-  // That's 1/2 at day 1 and 2/7 at day 3, which pool to 1/3.
+// With one visit each, the best curve is the share found failed, pooled where that would fall.
+// That's 1/2 at day 1 and 2/7 at day 3, which pool to 1/3.
+fn pooled() -> Estimate {
   failed = [1.0, 3.0, 3.0].map(time => Bracket.by(time))
   intact = [1.0, 3.0, 3.0, 3.0, 3.0, 3.0].map(time => Bracket.after(time))
-  estimate = fit(failed + intact)
+  fit(failed + intact)
+}
+
+test "an overlap that shouldn't have any probability gets exactly none" {
+  estimate = pooled()
   expect spans(estimate) == "(-Infinity, 1] (1, 3] (3, Infinity)"
   expect has_probabilities(estimate, [1.0 / 3.0, 0.0, 2.0 / 3.0])
   expect estimate.overlaps()[1].probability == 0.0
@@ -195,6 +199,14 @@ test "the curve shows the stretches where the data can't say more" {
     "(3, 6): 0.25 to 0.75",
     "[6, 9]: 0.75 to 0.75",
     "(9, Infinity): 0.75 to 1",
+  ]
+}
+
+test "an overlap with no probability makes no stretch" {
+  expect pooled().curve().map(stretch => "{stretch.span}: {shown(stretch.cumulative)}") == [
+    "(-Infinity, 1): 0 to 0.33333333",
+    "[1, 3]: 0.33333333 to 0.33333333",
+    "(3, Infinity): 0.33333333 to 1",
   ]
 }
 
