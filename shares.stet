@@ -7,9 +7,12 @@
 // About how many units there are in all. Rounding moves the true total a little.
 const scale = F64(1 << 61)
 
+// Rounding never comes near this, so one unit is far too small to matter to a percentile.
+const least_total = 1 << 60
+
 // `levels[at]` counts the units before overlap `at`, and the last level counts them all.
 internal type Shares { internal readonly levels: List<Units> }
-  claim @levels.size >= 2 and @levels[0] == 0 and @levels[@levels.size - 1] > 0
+  claim @levels.size >= 2 and @levels[0] == 0 and @levels[@levels.size - 1] >= least_total
   claim every i in 0..@levels.size {
     every j in 0..i { @levels[j] <= @levels[i] }
   }
@@ -29,7 +32,7 @@ internal fn Shares.of(weights: [F64]) -> Shares {
     levels.push(total)
   }
 
-  if total == 0 { panic("there are no weights") }
+  if total < least_total { panic("there are no weights") }
   Shares { levels }
 }
 
@@ -70,6 +73,17 @@ internal fn Shares.has_share(self, at: Int) -> Bool { @units(at, at + 1) > 0 }
 // curve.
 internal fn Shares.level_of(self, probability: F64) -> Int {
   claim 0 <= result <= @total()
+  claim if -1.0 <= probability <= 0.0 { result == 0 }
+  claim if 0.0 <= probability <= 1.0 + 1e-13 {
+    (F64(result) / F64(@total()) - probability).abs() <= 1e-12
+  }
+
+  claim if 1.0 + 1e-13 <= probability <= 2.0 { result == @total() }
+
+  prove if -1.0 <= probability <= 0.0 { -1e19 <= probability * F64(@total()) <= 0.0 }
+  prove if 1.0 + 1e-13 <= probability <= 2.0 {
+    F64(@total()) + 1e4 < probability * F64(@total()) <= 2e19
+  }
 
   (probability * F64(@total())).to_int_clamped(0, @total())
 }

@@ -2,7 +2,7 @@
 
 pub module
 
-part proofs/curve
+part proofs/curve, proofs/percentile
 
 import ./brackets { Cut }
 import ./innermost
@@ -271,11 +271,52 @@ pub fn Estimate.percentile(self, percent: Percent) -> Bracket {
     result.covers(span) == @shares.crosses(at, near.0, near.1)
   }
 
+  // The margin is written out here, with room for rounding, so that a change to it is noticed.
+  claim every at, span in @survey.overlaps {
+    if @comes_within(at, percent, 0.999e-8) { result.covers(span) }
+  }
+
+  claim every at, span in @survey.overlaps {
+    if result.covers(span) { @comes_within(at, percent, 1.001e-8) }
+  }
+
+  // The range reaches no further than the overlaps that it covers.
+  claim @survey.overlaps.any(span => span.start == result.start)
+  claim @survey.overlaps.any(span => span.end == result.end)
+
   (low, high) = @levels_near(percent)
   (first, last) = @shares.crossing(low, high)
   Bracket { start: @survey.overlaps[first].start, end: @survey.overlaps[last].end }
 }
 
+// Says whether the curve comes within `margin` of the percent as it crosses an overlap.
+spec fn Estimate.comes_within(self, at: Int, percent: Percent, margin: F64) -> Bool {
+  0 <= at < @shares.size()
+    and @shares.within(0, at) <= percent / 100.0 + margin
+    and @shares.within(0, at + 1) >= percent / 100.0 - margin
+}
+
 fn Estimate.levels_near(self, percent: Percent) -> (Int, Int) {
+  claim 0 <= result.0 <= result.1 <= @shares.total()
+  claim every level in 0..=@shares.total() {
+    if F64(level) / F64(@shares.total()) >= percent / 100.0 - 0.999e-8 { level >= result.0 }
+  }
+
+  claim every level in 0..=@shares.total() {
+    if level >= result.0 {
+      F64(level) / F64(@shares.total()) >= percent / 100.0 - 1.001e-8
+    }
+  }
+
+  claim every level in 0..=@shares.total() {
+    if F64(level) / F64(@shares.total()) <= percent / 100.0 + 0.999e-8 { level <= result.1 }
+  }
+
+  claim every level in 0..=@shares.total() {
+    if level <= result.1 {
+      F64(level) / F64(@shares.total()) <= percent / 100.0 + 1.001e-8
+    }
+  }
+
   (@shares.level_of(percent / 100.0 - tie_margin), @shares.level_of(percent / 100.0 + tie_margin))
 }

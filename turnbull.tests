@@ -260,14 +260,18 @@ test "each time is in one stretch of the curve, which agrees with a query" (
 fn percentile_of_quarters(percent: Percent) -> Text { "{quarters().percentile(percent)}" }
 
 test percentile_of_quarters {
-  0.0   => "[1, 1]"
-  10.0  => "[1, 1]"
-  25.0  => "[1, 6]"
-  25.01 => "(3, 6]"
-  50.0  => "(3, 6]"
-  75.0  => "(3, Infinity)"
-  90.0  => "(9, Infinity)"
-  100.0 => "(9, Infinity)"
+  0.0        => "[1, 1]"
+  10.0       => "[1, 1]"
+  24.9999989 => "[1, 1]"
+  24.9999991 => "[1, 6]"  // A tie is within 1e-8 of the probability, which is 1e-6 of the percent.
+  25.0       => "[1, 6]"
+  25.0000009 => "[1, 6]"
+  25.0000011 => "(3, 6]"
+  25.01      => "(3, 6]"
+  50.0       => "(3, 6]"
+  75.0       => "(3, Infinity)"
+  90.0       => "(9, Infinity)"
+  100.0      => "(9, Infinity)"
 }
 
 test "a tie is seen even at a level that no float holds" {
@@ -275,6 +279,23 @@ test "a tie is seen even at a level that no float holds" {
   for tenth in 1..10 {
     expect "{estimate.percentile(F64(tenth * 10))}" == "[{tenth}, {tenth + 1}]"
   }
+}
+
+test "the margin for a tie doesn't depend on the tolerance" {
+  options = Options { tolerance: each(1e-12, 1e-3, 0.5) }
+  estimate = fit([Bracket.exactly(1.0), Bracket.exactly(2.0)], options)
+  expect "{estimate.percentile(each(49.9999991, 50.0000009))}" == "[1, 2]"
+  expect "{estimate.percentile(49.9999989)}" == "[1, 1]"
+  expect "{estimate.percentile(50.0000011)}" == "[2, 2]"
+}
+
+test "percentiles 0 and 100 are the first and the last overlap" (
+  first: Sighting,
+  rest: List<Sighting>,
+) {
+  estimate = fit(brackets_of(rest + [first]))
+  expect estimate.percentile(0.0) == estimate.overlaps().first()?.span
+  expect estimate.percentile(100.0) == estimate.overlaps().last()?.span
 }
 
 // Twelfths include the halves, thirds and quarters at which small surveys tie.

@@ -1,0 +1,63 @@
+// How a percentile's range relates to the answers that `cumulative` gives.
+
+part of turnbull
+
+// No time is wrongly ruled out. Before a percentile's range, no best fit has reached that percent,
+// and after the range, every best fit has passed it.
+pub proof fn percentile_misses_no_time(estimate: Estimate, percent: Percent, time: Time) {
+  claim if not estimate.percentile(percent).starts_by(time) {
+    estimate.cumulative(time).upper < percent / 100.0 or estimate.cumulative(time).upper == 0.0
+  }
+
+  claim if estimate.percentile(percent).ends_by(time) {
+    estimate.cumulative(time).lower > percent / 100.0 or estimate.cumulative(time).lower == 1.0
+  }
+
+  spans = estimate.survey.overlaps
+  (low, high) = estimate.levels_near(percent)
+  (first, last) = estimate.shares.crossing(low, high)
+  range = estimate.percentile(percent)
+  counts_are_positions(spans, time)
+  begun = spans.count(span => span.starts_by(time))
+  ended = spans.count(span => span.ends_by(time))
+  prove range.covers(spans[first]) and range.covers(spans[last])
+  if not range.starts_by(time) and begun > 0 {
+    prove not spans[first].starts_by(time)
+    prove begun <= first
+    prove not estimate.shares.crosses(begun - 1, low, high)
+    prove estimate.shares.levels[begun] < low
+    is_below(estimate, percent, begun)
+  }
+
+  if range.ends_by(time) and ended < spans.size {
+    prove spans[last].ends_by(time)
+    prove ended > last
+    prove not estimate.shares.crosses(ended, low, high)
+    prove estimate.shares.levels[ended] > high
+    is_above(estimate, percent, ended)
+  }
+}
+
+proof fn is_below(estimate: Estimate, percent: Percent, end: Int) {
+  require 0 <= end <= estimate.shares.size()
+  require estimate.shares.levels[end] < estimate.levels_near(percent).0
+
+  claim estimate.shares.within(0, end) < percent / 100.0
+
+  prove estimate.shares.units(0, end) == estimate.shares.levels[end]
+  prove not (F64(estimate.shares.levels[end]) / F64(estimate.shares.total())
+    >= percent / 100.0 - 0.999e-8)
+  prove estimate.shares.within(0, end) < percent / 100.0 - 0.999e-8
+}
+
+proof fn is_above(estimate: Estimate, percent: Percent, end: Int) {
+  require 0 <= end <= estimate.shares.size()
+  require estimate.shares.levels[end] > estimate.levels_near(percent).1
+
+  claim estimate.shares.within(0, end) > percent / 100.0
+
+  prove estimate.shares.units(0, end) == estimate.shares.levels[end]
+  prove not (F64(estimate.shares.levels[end]) / F64(estimate.shares.total())
+    <= percent / 100.0 + 0.999e-8)
+  prove estimate.shares.within(0, end) > percent / 100.0 + 0.999e-8
+}
