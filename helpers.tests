@@ -1,5 +1,6 @@
-// Small generated surveys, and a plain model of them that shares no code with the package.
+// Generated surveys, and a plain model of them that shares no code with the package.
 
+import random
 import ./brackets { Bracket, End }
 
 // With so few days, ends often tie.
@@ -32,6 +33,10 @@ fn end_of(kind: Kind, time: F64) -> End {
 
 pub fn Sighting.allows(self, time: F64) -> Bool {
   (lower, upper) = @ends()
+  lies_between(lower, upper, time)
+}
+
+fn lies_between(lower: End, upper: End, time: F64) -> Bool {
   if lower is :closed(t) and time < t { return false }
   if lower is :open(t) and time <= t { return false }
   if upper is :closed(t) and time > t { return false }
@@ -80,4 +85,41 @@ pub fn model_log_likelihood(sightings: [Sighting], shares: [(F64, F64)]) -> F64 
 pub fn model_gain(sightings: [Sighting], shares: [(F64, F64)], time: F64) -> F64 {
   allowing = sightings.filter(sighting => sighting.allows(time))
   allowing.sum(sighting => 1.0 / model_probability(sighting, shares)) / F64(sightings.size)
+}
+
+// Some units that were all seen in the same way.
+pub data Batch { lower: End, upper: End, count: Size }
+
+// A survey with more overlaps than sightings can make, at fractional and negative times, and with
+// counts that are far apart. Its ends are tenths, from -50 to 150.
+pub fn random_batches(seed: u32) -> List<Batch> {
+  var rng = random.new(seed)
+  spread = 1 + rng.below(each(20, 1000))
+  widest = 1 + rng.below(1 + rng.below(spread))
+  List.filled_by(1 + rng.below(80), _ => {
+    first = rng.below(spread) - 500
+    (from, to) = (F64(first) / 10.0, F64(first + 1 + rng.below(widest)) / 10.0)
+    count = if rng.below(20) == 0 { 1 + rng.below(500) } else { 1 }
+    match rng.below(12) {
+      0 => Batch { lower: :closed(from), upper: :closed(from), count }
+      1 => Batch { lower: :open(from), upper: :unbounded, count }
+      2 => Batch { lower: :unbounded, upper: :closed(to), count }
+      3 | 4 => Batch { lower: :closed(from), upper: :open(to), count }
+      5 | 6 => Batch { lower: :closed(from), upper: :closed(to), count }
+      7 | 8 => Batch { lower: :open(from), upper: :open(to), count }
+      else => Batch { lower: :open(from), upper: :closed(to), count }
+    }
+  })
+}
+
+pub fn Batch.allows(self, time: F64) -> Bool { lies_between(@lower, @upper, time) }
+
+pub fn Batch.brackets(self) -> List<Bracket> { List.filled(@count, Bracket(@lower, @upper)) }
+
+// Each end, and a time just to either side of it, which together stand for the whole time line.
+pub fn Batch.probes(self) -> List<F64> {
+  [@lower, @upper].flat_map(end => match end {
+    :closed(time) | :open(time) => [time - 0.05, time, time + 0.05]
+    :unbounded => List<F64>()
+  })
 }

@@ -1,6 +1,7 @@
 import random
 import ./helpers {
   Sighting, brackets_of, model_gain, model_log_likelihood, model_overlaps, probes, probes_in,
+  random_batches,
 }
 
 fn spans(estimate: Estimate) -> Text { estimate.overlaps().map(o => "{o.span}").join(" ") }
@@ -168,6 +169,47 @@ test "uneven surveys converge in a few rounds" (seed: u32) {
   }
 
   expect fit(observed).rounds <= 100
+}
+
+test "uneven surveys get the best fit, by the plain model's own check" (seed: u32) {
+  batches = random_batches(seed)
+  observed = batches.flat_map(batch => batch.brackets())
+  estimate = fit(observed)
+  overlaps = estimate.overlaps()
+  times = batches.flat_map(batch => batch.probes())
+  shares = overlaps.map(overlap => {
+    (times.first_where(time => overlap.span.contains(time)) else F64.nan(), overlap.probability)
+  })
+
+  // Each batch, with the probability that the fit gives to one of its brackets.
+  held = batches.map(
+    batch => (batch, shares.sum(((time, share)) => if batch.allows(time) { share } else { 0.0 }))
+  )
+  likelihood = held.sum(((batch, probability)) => F64(batch.count) * probability.ln())
+  expect estimate.log_likelihood().is_near(likelihood, 1e-9)
+  expect shares.sum(((_, share)) => share).is_near(1.0, 1e-14)
+
+  for time in times {
+    gain = held.sum(((batch, probability)) => if batch.allows(time) {
+      F64(batch.count) / probability
+    } else {
+      0.0
+    }) / F64(observed.size)
+
+    expect gain <= 1.0 + 1e-9 + 1e-13
+    if overlaps.first_where(overlap => overlap.span.contains(time)) is some(overlap) {
+      expect overlap.gain.is_near(gain, 1e-12)
+    }
+  }
+}
+
+test "shuffling the brackets changes no digit of the answer" (seed: u32) {
+  var observed = random_batches(seed).flat_map(batch => batch.brackets()), rng = random.new(seed)
+  estimate = fit(observed)
+  rng.shuffle(edit observed)
+  shuffled = fit(observed)
+  expect shuffled.overlaps() == estimate.overlaps()
+  expect shuffled.log_likelihood() == estimate.log_likelihood()
 }
 
 // A quarter fail on day 1 exactly, half between days 3 and 6, and a quarter outlast day 9.
