@@ -61,6 +61,9 @@ pub fn fit(observed: [Bracket], options: Options = Options {}) -> Estimate fails
     result.survey.overlaps == innermost.find(observed) and result.survey.counts(observed)
   }
 
+  // A fit that passes the check is never refused.
+  claim if fit_unconfirmed(observed, options) returns found { succeeds == found.is_converged() }
+
   estimate = fit_unconfirmed(observed, options)
   if not estimate.is_converged() { fail FitError.not_converged(options) }
   estimate

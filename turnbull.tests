@@ -52,6 +52,7 @@ test "Gentleman and Geyer's example gets a third on each overlap" {
 test "there has to be a bracket" {
   expect fit([]) fails :no_brackets
   expect fit_unconfirmed([]) fails :no_brackets
+  expect "{FitError.no_brackets}" == "there are no brackets to fit"
 }
 
 test "a fit that runs out of rounds isn't called converged" {
@@ -62,6 +63,36 @@ test "a fit that runs out of rounds isn't called converged" {
   estimate = fit_unconfirmed(remissions(), options)
   expect not estimate.is_converged() and estimate.rounds == 0
   expect estimate.overlaps().any(overlap => overlap.gain > 1.0 and not overlap.passes_check)
+}
+
+test "a fit that passes the check is converged, even if its rounds ran out" {
+  // The equal shares that a fit starts from are already the best here.
+  estimate = fit([Bracket.exactly(1.0), Bracket.exactly(2.0)], Options { max_rounds: 0 })
+  expect estimate.is_converged() and estimate.rounds == 0
+}
+
+test "a fit counts its rounds, and uses them all while the check fails" {
+  rounds = each(1, 2)
+  estimate = fit_unconfirmed(remissions(), Options { max_rounds: rounds })
+  expect not estimate.is_converged() and estimate.rounds == rounds
+}
+
+test "the default options are the documented ones" {
+  expect Options {} == Options { tolerance: 1e-9, max_rounds: 1000 }
+}
+
+test "a caller's mistakes have no value of the type that's asked for" {
+  expect Time.of(F64.nan()) is none
+  expect Percent.of(each(-1e-9, 100.000001, F64.nan())) is none
+  expect Tolerance.of(each(-1e-300, 1.0, F64.nan())) is none
+}
+
+test "a loose fit's likelihood is as near to the best as its tolerance promises" (seed: u32) {
+  observed = random_batches(seed).flat_map(batch => batch.brackets())
+  tolerance = 0.05
+  loose = fit_unconfirmed(observed, Options { tolerance, max_rounds: each(1, 2, 1000) })
+  shortfall = fit(observed).log_likelihood() - loose.log_likelihood()
+  expect shortfall <= tolerance * F64(observed.size) or not loose.is_converged()
 }
 
 // With one visit each, the best curve is the share found failed, pooled where that would fall.
