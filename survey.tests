@@ -35,6 +35,11 @@ test "a huge gain doesn't spoil the gains after it" {
   expect survey.gains(Shares.of([1e-15, 1.0]))[1].is_near(2.0 / 3.0, 1e-14)
 }
 
+test "a huge gain is given in full" {
+  survey = Survey([Bracket.exactly(1.0), Bracket.exactly(2.0)])
+  expect survey.gains(Shares.of([1.0, 999_999_999.0]))[0].is_near(5e8, 1.0)
+}
+
 test passes_check {
   1.0, true, 0.01        => true
   1.005, true, 0.01      => true

@@ -77,6 +77,13 @@ test "a fit counts its rounds, and uses them all while the check fails" {
   expect not estimate.is_converged() and estimate.rounds == rounds
 }
 
+test "the rounds that a fit reports are those that it took" {
+  estimate = fit(remissions())
+  expect fit(remissions(), Options { max_rounds: estimate.rounds }).overlaps()
+    == estimate.overlaps()
+  expect estimate.rounds > 2
+}
+
 test "the default options are the documented ones" {
   expect Options {} == Options { tolerance: 1e-9, max_rounds: 1000 }
 }
