@@ -1,0 +1,36 @@
+// Times the shapes of survey that are slowest to fit, for the table in README.md. It takes a few
+// minutes, so the gate doesn't run it. It fails if a fit doesn't converge.
+
+import random
+import turnbull { Bracket }
+
+// Each bracket starts a day after the one before it, so they form one long chain.
+fn chain(size: Size, width: Int) -> List<Bracket> {
+  List.filled_by(size, day => Bracket.between(F64(day), F64(day + width)))
+}
+
+// Starts are spread evenly from 0 to 1000, and widths logarithmically from 0.001 to 1000.
+fn mixed_widths(size: Size) -> List<Bracket> {
+  var rng = random.new(1)
+  List.filled_by(size, _ => {
+    start = 1000.0 * rng.float()
+    Bracket.between(start, start + (10.0).pow(6.0 * rng.float() - 3.0))
+  })
+}
+
+fn report(shape: Str, observed: [Bracket]) {
+  start = Clock.monotonic()
+  estimate = turnbull.fit(observed)
+  taken = Clock.monotonic() - start
+  cost = "{estimate.overlaps().size} overlaps, {estimate.rounds} rounds, {taken.ms()} ms"
+  Console.print("{shape.pad_end(13)} {observed.size} brackets, {cost}")
+}
+
+fn main() {
+  for size in [10_000, 30_000, 100_000] {
+    report("(i, i + 2]", chain(size, 2))
+    report("(i, i + 10]", chain(size, 10))
+  }
+
+  for size in [10_000, 100_000, 300_000, 1_000_000] { report("mixed widths", mixed_widths(size)) }
+}
