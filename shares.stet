@@ -80,11 +80,6 @@ internal fn Shares.level_of(self, probability: F64) -> Int {
 
   claim if 1.0 + 1e-13 <= probability <= 2.0 { result == @total() }
 
-  prove if -1.0 <= probability <= 0.0 { -1e19 <= probability * F64(@total()) <= 0.0 }
-  prove if 1.0 + 1e-13 <= probability <= 2.0 {
-    F64(@total()) + 1e4 < probability * F64(@total()) <= 2e19
-  }
-
   (probability * F64(@total())).to_int_clamped(0, @total())
 }
 

@@ -48,19 +48,18 @@ internal fn Survey.new(brackets: [Bracket]) -> Survey {
   spec unsorted = runs
   sorted = in_order(runs)
   groups = grouped(sorted)
-  prove every run in unsorted { run.0 < run.1 }
   prove every group in groups {
     group.end <= overlaps.size
       and group.count
         == brackets.count(bracket => holds_just(bracket, overlaps, group.first, group.end))
   } by {
-    permutation_count_of(sorted, unsorted, (group.first, group.end))
     runs_count_brackets(brackets, overlaps, unsorted, (group.first, group.end))
   }
 
   Survey { overlaps, groups, bracket_count: brackets.size }
 }
 
+// A run comes up once for each bracket that holds just its overlaps.
 proof fn runs_count_brackets(brackets: [Bracket], overlaps: [Bracket], runs: [Run], run: Run) {
   require runs.size == brackets.size, run.0 < run.1 <= overlaps.size
   require every at, own in runs {
@@ -76,6 +75,8 @@ proof fn runs_count_brackets(brackets: [Bracket], overlaps: [Bracket], runs: [Ru
     if holds_just(brackets[last], overlaps, run.0, run.1) {
       prove brackets[last].covers(overlaps[own.0]) and brackets[last].covers(overlaps[own.1 - 1])
       prove brackets[last].covers(overlaps[run.0]) and brackets[last].covers(overlaps[run.1 - 1])
+
+      // Each run holds both ends of the other, so they're the same.
       prove own == run
     }
   }
@@ -126,8 +127,6 @@ fn grouped(runs: [Run]) -> List<Group> {
   var groups = List<Group>()
   for at, (first, end) in runs {
     invariant groups.sum(group => group.count) == at
-    invariant every run in runs[..at] { run.0 < run.1 }
-    invariant (at == 0) == groups.is_empty()
     invariant if at > 0 {
       groups[groups.size - 1].first == runs[at - 1].0
         and groups[groups.size - 1].end == runs[at - 1].1

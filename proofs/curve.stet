@@ -47,12 +47,10 @@ proof fn is_certain_before(estimate: Estimate, start: Cut, at: Int) {
     }
   } by {
     counts_are_positions(spans, time)
+
+    // Any overlap before `at` that isn't over yet is empty, so counting it changes nothing.
     ended = spans.count(span => span.ends_by(time))
-    begun = spans.count(span => span.starts_by(time))
-    prove ended <= begun <= at
-    prove if ended < at { not spans[ended].ends_by(time) }
     prove estimate.shares.levels[ended] == estimate.shares.levels[at]
-    prove estimate.shares.levels[begun] == estimate.shares.levels[at]
   }
 }
 
@@ -69,7 +67,5 @@ proof fn is_open_inside(estimate: Estimate, at: Int) {
     counts_are_positions(spans, time)
     prove if at > 0 { spans[at - 1].ends_by(time) }
     prove if at + 1 < spans.size { not spans[at + 1].starts_by(time) }
-    prove spans.count(span => span.ends_by(time)) == at
-    prove spans.count(span => span.starts_by(time)) == at + 1
   }
 }

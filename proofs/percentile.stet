@@ -23,17 +23,11 @@ pub proof fn percentile_misses_no_time(estimate: Estimate, percent: Percent, tim
   prove range.covers(spans[first]) and range.covers(spans[last])
   if not range.starts_by(time) and begun > 0 {
     prove not spans[first].starts_by(time)
-    prove begun <= first
-    prove not estimate.shares.crosses(begun - 1, low, high)
-    prove estimate.shares.levels[begun] < low
     is_below(estimate, percent, begun)
   }
 
   if range.ends_by(time) and ended < spans.size {
     prove spans[last].ends_by(time)
-    prove ended > last
-    prove not estimate.shares.crosses(ended, low, high)
-    prove estimate.shares.levels[ended] > high
     is_above(estimate, percent, ended)
   }
 }
