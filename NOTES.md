@@ -15,6 +15,7 @@
 
 ## Other rules
 - Times are compared exactly, so 0.1 + 0.2 and 0.3 are different times. Negative zero is zero.
+- A bracket that's open at both ends isn't refused just because no float lies between them.
 - An infinite end is an unbounded one, whether it's written as open or closed.
 - Every bracket counts once, so repeat one for each unit that it stands for. Their order doesn't change any digit of the answer.
 - The curve counts as being at a percentile when it's within 1e-8 of it, whatever the tolerance.

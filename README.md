@@ -51,16 +51,52 @@ These fail with `BadBracket` if an end is NaN, or if no time lies between the en
 
 **The check.** An overlap's gain is the sum of 1 / (the bracket's probability) over the brackets that hold it, divided by the number of all brackets. Shifting a little probability to an overlap with a higher gain improves the fit. So an overlap passes if its gain is 1, or if it has no probability and its gain is below 1, within the tolerance. When all pass, no distribution's log-likelihood is higher by more than the tolerance times the number of brackets.
 
-**The method.** Each round reweights the overlaps as Turnbull did, and then tries a convex minorant step and a Newton step, which it keeps only if they don't worsen the fit. Most data takes 5 to 20 rounds. A million brackets took from 0.1 to 3.5 seconds, depending on their shape, and under 200 MB.
+**The method.** Each round reweights the overlaps as Turnbull did, and then tries a convex minorant step and a Newton step, which it keeps only if they don't worsen the fit. Most data takes 5 to 20 rounds.
+
+## Speed
+The time depends far more on the brackets' shape than on their number. Most shapes are quick, but **some take minutes or longer.** These are from one ordinary core, and each needed under 200 MB.
+
+| Brackets | How many | Seconds |
+|-|-:|-:|
+| Exact times, unfinished cases, one or two visits each, or visits on a schedule or at random, over 1,000 days | 1,000,000 | 0.1 to 3.5 |
+| Starts spread over 0 to 1000, and widths spread logarithmically from 0.001 to 1000 | 100,000 | 2 |
+| | 300,000 | 11 to 15 |
+| | 1,000,000 | 130 |
+| A chain of (i, i + 2], one for each i | 10,000 | 1 |
+| | 30,000 | 8 |
+| | 100,000 | 70 to 100 |
+| A chain of (i, i + 10], one for each i | 10,000 | 2 |
+| | 30,000 | 21 |
+| | 100,000 | 200 |
+
+The slow shapes have tens of thousands of overlaps, and many short brackets that each hold a few of them. There the time grows about as the square of the size, so a chain of a million would take hours. That time is spent inside Newton's step, in 20 rounds or fewer, so `max_rounds` isn't a useful limit on it. If your times are finer than you need, rounding each bracket outward, say to whole days, leaves fewer overlaps. test/large_surveys.stet times the first row, and slow/timings.stet the rest.
 
 ## What's proved
-- A bracket from `Bracket(lower, upper)` holds just the times that its ends describe, and isn't refused if some time fits them.
+The proofs cover every call that returns. That no call panics is only tested.
+
+**Brackets**
+- `Bracket(lower, upper)`, `between`, `exactly`, `after` and `by` each hold just the times that the table above gives. They're refused just when an end is NaN or no time lies between the ends. Which of those two errors you get is only tested.
+- `lower()` and `upper()` describe the same times as `contains`.
+
+**Overlaps**
 - The overlaps are exactly the innermost ones: each runs from a bracket's start to a bracket's end with no other end inside it, and none is missed. They're in order, and no two share a time.
+- Every bracket holds at least one overlap, and holds each of them wholly or not at all.
 - No overlap's probability is negative.
+
+**The check**
+- The fit and its check work from a tally that counts each of your brackets exactly once, with just the overlaps that it holds. Working out the gains from that tally is only tested.
+- `overlaps()` reports the same gains that the check used. An overlap passes exactly when its reported gain and probability meet the rule above, and `is_converged()` is true exactly when every overlap passes.
+- `fit` succeeds exactly when the estimate that `fit_unconfirmed` finds is converged.
+
+**Answers.** These are proved of whatever probabilities the fit found.
 - `cumulative`'s lower answer counts just the overlaps that are over, and its upper answer just those that have begun. Outside every overlap the two are equal.
-- A percentile's range covers just the overlaps in which the curve passes through a band around that percent. Turning the percent into that band is only tested.
-- `is_converged()` is true exactly when every overlap passes the check, and then each gain is within the tolerance as described above. Working out the gains is only tested.
+- Even after rounding, 0 <= lower <= upper <= 1, and neither falls as time goes on. Both are exactly 0 before the first overlap, and exactly 1 after the last.
+- `curve()`'s stretches cover the time line in order, with no gap and no time twice. Each gives the same answer as `cumulative` at every time in it, and two only meet at an end of an overlap that has probability.
+- A percentile's range covers just the overlaps in which the curve comes within 1e-8 of that probability, give or take 1e-11, and reaches no further than they do. Before the range, the upper answer is below that probability or is 0. After it, the lower answer is above it or is 1.
 
-**Checked on every call:** `fit` runs the check on its final answer, and fails if it doesn't pass. That the search gets there is only tested.
+**Checked on every call:** `fit` runs the check on its final answer, and fails if it doesn't pass. That the search gets there is only tested. A query's time, a percent and a tolerance are checked to be in range.
 
-**Only tested:** the gains, the likelihood, the sums of probability, `curve()` and the four shorthand brackets. Generated surveys are compared with a plain model that tries every time. There are also two published examples (Freireich's remissions, and Gentleman and Geyer's), and ten surveys of a million brackets whose true curve is known.
+**Only tested:** the gains, the likelihood and its distance from the best, that the overlaps' probabilities add up to `cumulative`'s answers, that the brackets' order changes no digit, and how a bracket prints.
+- Generated surveys are compared with a plain model that tries every time. Small ones have many tied ends, and larger ones have up to 80 different brackets, some repeated hundreds of times.
+- Eleven surveys of a million brackets have their gains and likelihood worked out again from the brackets, and are compared with their true curve.
+- There are two published examples, Freireich's remissions and Gentleman and Geyer's.

@@ -44,6 +44,7 @@ test "a refusal says what was wrong" {
 test "times are compared exactly" {
   expect not Bracket.exactly(0.3).contains(0.1 + 0.2)
   expect Bracket.between(0.3, 0.1 + 0.2).contains(0.1 + 0.2)
+  expect Bracket(:open(0.3), :open(0.1 + 0.2)) succeeds
 }
 
 test "an infinite end is an unbounded one" {
