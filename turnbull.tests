@@ -406,6 +406,22 @@ test "a tie is seen even when nearly all the brackets say nothing about it" {
   expect "{estimate.percentile(50.0)}" == "[2, 5]"
 }
 
+// One bracket starts on each day. If `days` is a multiple of `width`, the best fit has equal shares
+// on just the days before each multiple, such as (3, 4] and (7, 8] for a width of 4.
+fn chain(days: Size, width: Int) -> List<Bracket> {
+  List.filled_by(days, day => Bracket.between(F64(day), F64(day + width)))
+}
+
+test "brackets that say nothing don't narrow a chain's percentiles" {
+  estimate = fit(chain(2160, 6) + List.filled(500_000, Bracket.after(0.0)))
+  expect "{estimate.percentile(25.0)}" == "(539, 546]"
+  expect "{estimate.percentile(75.0)}" == "(1619, 1626]"
+}
+
+test "a looser tolerance doesn't narrow a chain's median" {
+  expect "{fit(chain(216, 4), Options { tolerance: 1e-6 }).percentile(50.0)}" == "(107, 112]"
+}
+
 test "a tolerance that can't be met leaves the best fit as it is" (
   first: Sighting,
   rest: List<Sighting>,
