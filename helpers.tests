@@ -123,3 +123,35 @@ pub fn Batch.probes(self) -> List<F64> {
     :unbounded => List<F64>()
   })
 }
+
+// A survey that's built from its own best fit, which gives each span a share in proportion to its
+// count.
+pub data Solved { observed: List<Bracket>, spans: List<Bracket>, counts: List<Int> }
+
+// Each inspector sees `counts[at]` units fail between visits `at` and `at + 1`, and makes each
+// visit within the same few days as the others do. Putting those units on the days that all the
+// inspectors agree on is the best fit for each one's brackets, and so for all of them.
+pub fn random_solved(seed: u32) -> Solved {
+  var rng = random.new(seed), observed = List<Bracket>()
+  period = 2 + rng.below(8)
+  most_units = 1 + rng.below(5)
+  counts = List.filled_by(2 + rng.below(60), _ => 1 + rng.below(most_units))
+  is_regular = rng.chance(0.5)
+  schedules = List.filled_by(period, inspector => List.filled_by(counts.size + 1, visit => {
+    F64(visit * period + if is_regular { inspector } else { rng.below(period) })
+  }))
+
+  var spans = List<Bracket>()
+  for at, count in counts {
+    var last_clear = -F64.infinity(), first_found = F64.infinity()
+    for visits in schedules {
+      observed.grow_by(count, Bracket.between(visits[at], visits[at + 1]))
+      last_clear = max(last_clear, visits[at])
+      first_found = min(first_found, visits[at + 1])
+    }
+
+    spans.push(Bracket.between(last_clear, first_found))
+  }
+
+  Solved { observed, spans, counts }
+}

@@ -1,7 +1,7 @@
 import random
 import ./helpers {
   Sighting, brackets_of, model_gain, model_log_likelihood, model_overlaps, probes, probes_in,
-  random_batches,
+  random_batches, random_solved,
 }
 
 fn spans(estimate: Estimate) -> Text { estimate.overlaps().map(o => "{o.span}").join(" ") }
@@ -420,6 +420,20 @@ test "brackets that say nothing don't narrow a chain's percentiles" {
 
 test "a looser tolerance doesn't narrow a chain's median" {
   expect "{fit(chain(216, 4), Options { tolerance: 1e-6 }).percentile(50.0)}" == "(107, 112]"
+}
+
+test "a fit finds a known curve and all its ties, whatever the tolerance" (seed: u32) {
+  solved = random_solved(seed)
+  uninformed = List.filled(each(0, 10_000), Bracket(:unbounded, :unbounded))
+  estimate = fit(solved.observed + uninformed, Options { tolerance: each(1e-9, 1e-6, 0.5) })
+  for end in 1..solved.counts.size {
+    (before, after) = (solved.spans[end - 1], solved.spans[end])
+    level = F64(solved.counts[..end].sum()) / F64(solved.counts.sum())
+    expect estimate.percentile(100.0 * level) == Bracket(before.lower(), after.upper())
+
+    // The curve has to be well within the margin for a tie, or finding one would be luck.
+    expect estimate.cumulative(before.end.time).lower.is_near(level, 1e-9)
+  }
 }
 
 test "a tolerance that can't be met leaves the best fit as it is" (
