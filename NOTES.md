@@ -21,6 +21,6 @@
 - The curve counts as being at a percentile when it's within 1e-8 of it, whatever the tolerance.
 - Percentiles 0 and 100 are the first and the last overlap.
 - An overlap with no probability is listed by `overlaps()`, but makes no stretch in `curve()`. Where its gain is exactly 1, a trace of probability may be left on it.
-- Rounds go on after the check first passes, until the curve stops moving. If they run out while the check passes, the fit is still converged.
+- Rounds go on after the check first passes, until one moves the curve by no more than 1e-10. So a looser tolerance saves few rounds, if any. If they run out while the check passes, the fit is still converged.
 - A tolerance below about 1e-12 may be out of reach of the arithmetic. The fit then uses all its rounds, and isn't converged.
 - A NaN query, a percent outside 0 to 100, and a tolerance that isn't at least 0 and below 1 are the caller's mistakes, and panic.

@@ -6,22 +6,24 @@ import ./pooling
 import ./shares { Shares }
 import ./survey { Survey, is_optimal }
 
+// The curve has settled once a round moves it no further than this. That's a hundredth of the
+// margin for a percentile's tie, and like that margin it doesn't depend on the tolerance.
+const settled_move = 1e-10
+
 // Returns the last shares that were tried, and the number of rounds that it took to reach them.
 internal fn solve(survey: Survey, tolerance: F64, max_rounds: Size) -> (Shares, Size) {
   claim result.0.size() == survey.overlaps.size and result.1 <= max_rounds
 
   var shares = Shares.of(List.filled(survey.overlaps.size, 1.0))
-  var last_move = F64.infinity(), is_settled = false
+  var is_settled = false
   for round in 0..max_rounds {
     gains = survey.gains(shares)
     if is_settled and is_optimal(shares, gains, tolerance) { return (shares, round) }
     next = improved(survey, shares, gains)
 
     // Gains are means over all the brackets, so where only a few say anything, the check can pass
-    // while the curve is still moving. It has settled once its moves are tiny, or stop shrinking.
-    move = farthest_move(shares, next)
-    is_settled = move <= tolerance or move >= last_move
-    last_move = move
+    // while the curve is still moving.
+    is_settled = farthest_move(shares, next) <= settled_move
     shares = next
   }
 
