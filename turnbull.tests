@@ -422,6 +422,10 @@ test "a looser tolerance doesn't narrow a chain's median" {
   expect "{fit(chain(216, 4), Options { tolerance: 1e-6 }).percentile(50.0)}" == "(107, 112]"
 }
 
+test "a chain of 30,000 brackets is fitted within a test's time limit" {
+  expect "{fit(chain(30_000, 10)).percentile(50.0)}" == "(14999, 15010]"
+}
+
 test "a fit finds a known curve and all its ties, whatever the tolerance" (seed: u32) {
   solved = random_solved(seed)
   uninformed = List.filled(each(0, 10_000), Bracket(:unbounded, :unbounded))
