@@ -54,22 +54,16 @@ These fail with `BadBracket` if an end is NaN, or if no time lies between the en
 **The method.** Each round reweights the overlaps as Turnbull did, and then tries a convex minorant step and a Newton step, which it keeps only if they don't worsen the fit. Most data takes 5 to 20 rounds.
 
 ## Speed
-The time depends far more on the brackets' shape than on their number. Most shapes are quick, but **some take minutes or longer.** These are from one ordinary core, and each needed under 200 MB.
+The time depends on the brackets' shape as well as their number, and grows a little faster than the number does. These are from one ordinary core, and each needed under 450 MB.
 
-| Brackets | How many | Seconds |
+| Brackets | Seconds for 100,000 | For 1,000,000 |
 |-|-:|-:|
-| Exact times, unfinished cases, one or two visits each, or visits on a schedule or at random, over 1,000 days | 1,000,000 | 0.1 to 3.5 |
-| Starts spread over 0 to 1000, and widths spread logarithmically from 0.001 to 1000 | 100,000 | 2 |
-| | 300,000 | 11 to 15 |
-| | 1,000,000 | 130 |
-| A chain of (i, i + 2], one for each i | 10,000 | 1 |
-| | 30,000 | 8 |
-| | 100,000 | 70 to 100 |
-| A chain of (i, i + 10], one for each i | 10,000 | 2 |
-| | 30,000 | 21 |
-| | 100,000 | 200 |
+| Exact times, unfinished cases, one or two visits each, or visits on a schedule or at random, over 1,000 days | | 0.1 to 3.5 |
+| Starts spread over 0 to 1000, and widths spread logarithmically from 0.001 to 1000 | 0.3 | 9 |
+| A chain of (i, i + 2], one for each i | 0.3 | 6 |
+| A chain of (i, i + 10], one for each i | 1.3 | 21 |
 
-The slow shapes have tens of thousands of overlaps, and many short brackets that each hold a few of them. There the time grows about as the square of the size, so a chain of a million would take hours. That time is spent inside Newton's step, in 20 rounds or fewer, so `max_rounds` isn't a useful limit on it. If your times are finer than you need, rounding each bracket outward, say to whole days, leaves fewer overlaps. test/large_surveys.stet times the first row, and slow/timings.stet the rest.
+Rounds cost much the same as each other, so `max_rounds` limits the time. If your times are finer than you need, rounding each bracket outward, say to whole days, leaves fewer overlaps. test/large_surveys.stet times the first row, and slow/timings.stet the rest.
 
 ## What's proved
 The proofs cover every call that returns. That no call panics is only tested.
@@ -99,4 +93,5 @@ The proofs cover every call that returns. That no call panics is only tested.
 **Only tested:** the gains, the likelihood and its distance from the best, that the overlaps' probabilities add up to `cumulative`'s answers, that the brackets' order changes no digit, and how a bracket prints.
 - Generated surveys are compared with a plain model that tries every time. Small ones have many tied ends, and larger ones have up to 80 different brackets, some repeated hundreds of times.
 - Eleven surveys of a million brackets have their gains and likelihood worked out again from the brackets, and are compared with their true curve.
+- Two dozen surveys of 100,000 brackets, in shapes drawn at random, have to converge without taking far longer than exact times do.
 - There are two published examples, Freireich's remissions and Gentleman and Geyer's.

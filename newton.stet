@@ -2,14 +2,12 @@
 // one overlap to the next, which takes very many rounds when short brackets form a long chain, as
 // they do when units are inspected every few days. This step moves the whole chain at once.
 
+import ./elimination { Elimination, Spring }
 import ./shares { Shares }
 import ./survey { Survey }
 
-// To second order, a group of brackets acts as a spring between the levels at its two ends.
-data Spring { low: Int, high: Int, stiffness: F64 }
-
-// Returns the weights at the top of the log-likelihood's quadratic approximation. They may be a
-// worse fit, or even negative.
+// Returns the weights at the top of the log-likelihood's quadratic approximation, with a little
+// damping. They may be a worse fit, or even negative.
 internal fn propose(survey: Survey, shares: Shares, gains: [F64]) -> List<F64> {
   // The levels on both sides of an empty overlap move as one, so they get the same number.
   var used = List<Int>(), numbers: List<Int> = [0]
@@ -18,11 +16,17 @@ internal fn propose(survey: Survey, shares: Shares, gains: [F64]) -> List<F64> {
     numbers.push(used.size)
   }
 
-  springs = survey.groups.map(group => Spring {
+  // To second order, a group of brackets acts as a spring between the levels at its two ends.
+  var springs = survey.groups.map(group => Spring {
     low: numbers[group.first],
     high: numbers[group.end],
     stiffness: survey.stiffness(group, shares),
   })
+
+  damping = damping_of(shares, gains)
+  for level, at in used {
+    springs.push(Spring { low: level, high: level + 1, stiffness: damping / shares.share(at) })
+  }
 
   var pulls = List.filled(used.size + 1, 0.0)
   for level in 1..used.size { pulls[level] = gains[used[level - 1]] - gains[used[level]] }
@@ -36,18 +40,31 @@ internal fn propose(survey: Survey, shares: Shares, gains: [F64]) -> List<F64> {
   weights
 }
 
+// A long chain is so slack that a full step would empty thousands of overlaps that the best fit
+// needs, and pooling only refills a few in a round. So each overlap also gets a weak spring of its
+// own, which is stiffer the less it has left. These fade as the gains near 1, so the last steps are
+// still full ones. Any factor from 0.003 to 0.1 works about as well.
+fn damping_of(shares: Shares, gains: [F64]) -> F64 {
+  var variance = 0.0
+  for at, gain in gains { variance += shares.share(at) * (gain - 1.0).powi(2) }
+  0.01 * variance.sqrt()
+}
+
 // The next round corrects what's left, so a step needn't be exact.
 const energy_to_leave = 1e-4
 
-// Returns how far each level moves before the springs balance its pull, by preconditioned conjugate
-// gradients. The first and last levels are fixed.
+// Twenty are nearly always enough. The limit keeps a round short even if they aren't.
+const max_refinements = 50
+
+// Returns how far each level moves before the springs balance its pull, by refining a rough answer
+// with conjugate gradients. The first and last levels are fixed.
 fn settle(springs: [Spring], pulls: [F64]) -> List<F64> {
-  chain = Chain(springs, pulls.size)
+  rough = Elimination(springs, pulls.size)
   var moves = List.filled(pulls.size, 0.0), unbalanced = copy pulls
-  var direction = chain.settle(unbalanced)
+  var direction = rough.settle(unbalanced)
   var energy = dot(unbalanced, direction)
   enough = energy * energy_to_leave
-  for _ in 0..pulls.size {
+  for _ in 0..max_refinements {
     if not (energy > enough) { break }
     forces = forces_of(springs, direction)
     length = energy / dot(direction, forces)
@@ -56,7 +73,7 @@ fn settle(springs: [Spring], pulls: [F64]) -> List<F64> {
       unbalanced[level] -= length * forces[level]
     }
 
-    guess = chain.settle(unbalanced)
+    guess = rough.settle(unbalanced)
     carried = dot(unbalanced, guess) / replace(edit energy, dot(unbalanced, guess))
     for level in 0..pulls.size { direction[level] = guess[level] + carried * direction[level] }
   }
@@ -79,45 +96,4 @@ fn dot(a: [F64], b: [F64]) -> F64 {
   var sum = 0.0
   for at, x in a { sum += x * b[at] }
   sum
-}
-
-// The preconditioner: the same springs, but with each one that skips a level tied to the ground.
-// That leaves a tridiagonal system, which is solved directly. It's exact if every bracket is an
-// exact time or has an unbounded end.
-type Chain { links: List<F64>, pivots: List<F64> }
-
-fn Chain.new(springs: [Spring], size: Size) -> Chain {
-  // `links[level]` joins a level to the next one.
-  var links = List.filled(size, 0.0), grounded = List.filled(size, 0.0)
-  for spring in springs {
-    if spring.high == spring.low + 1 {
-      links[spring.low] += spring.stiffness
-    } else {
-      grounded[spring.low] += spring.stiffness
-      grounded[spring.high] += spring.stiffness
-    }
-  }
-
-  // `held` is how stiffly a level is held by the ground and by all the levels below it.
-  var pivots = List.filled(size, 0.0), through_below = links[0]
-  for level in 1..size - 1 {
-    held = grounded[level] + through_below
-    pivots[level] = held + links[level]
-    through_below = held * links[level] / pivots[level]
-  }
-
-  Chain { links, pivots }
-}
-
-fn Chain.settle(self, pulls: [F64]) -> List<F64> {
-  var moves = List.filled(pulls.size, 0.0)
-  for level in 1..pulls.size - 1 {
-    moves[level] = (pulls[level] + @links[level - 1] * moves[level - 1]) / @pivots[level]
-  }
-
-  for level in reverse 1..pulls.size - 1 {
-    moves[level] += @links[level] * moves[level + 1] / @pivots[level]
-  }
-
-  moves
 }

@@ -189,6 +189,11 @@ test "a long chain of short brackets converges in a few rounds" {
   expect fit(observed).rounds <= 30
 }
 
+// Without damping, Newton's step empties too many overlaps, and this takes hundreds of rounds.
+test "a chain among much longer brackets converges in a few rounds" {
+  expect fit(chain(5000, 3) + chain(5000, 8284)).rounds <= 30
+}
+
 // These have far more overlaps than the generated sightings do, and counts that are far apart.
 test "uneven surveys converge in a few rounds" (seed: u32) {
   var rng = random.new(seed), observed = List<Bracket>()

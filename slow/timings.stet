@@ -1,5 +1,5 @@
-// Times the shapes of survey that are slowest to fit, for the table in README.md. It takes a few
-// minutes, so the gate doesn't run it. It fails if a fit doesn't converge.
+// Times the shapes of survey that are slowest to fit, for the table in README.md. It takes about a
+// minute, so the gate doesn't run it. It fails if a fit doesn't converge.
 
 import random
 import turnbull { Bracket }
@@ -27,10 +27,9 @@ fn report(shape: Str, observed: [Bracket]) {
 }
 
 fn main() {
-  for size in [10_000, 30_000, 100_000] {
+  for size in [100_000, 1_000_000] {
     report("(i, i + 2]", chain(size, 2))
     report("(i, i + 10]", chain(size, 10))
+    report("mixed widths", mixed_widths(size))
   }
-
-  for size in [10_000, 100_000, 300_000, 1_000_000] { report("mixed widths", mixed_widths(size)) }
 }
