@@ -49,9 +49,11 @@ These fail with `BadBracket` if an end is NaN, or if no time lies between the en
 | `is_converged()` | Whether every overlap passes the check |
 | `log_likelihood()`, `rounds` | How well it fits, and how many rounds that took |
 
+An overlap that should be empty can be left with a trace of probability. So to find where the data can't say more, look for bounds that are more than 1e-8 apart, and not just unequal.
+
 **The check.** An overlap's gain is the sum of 1 / (the bracket's probability) over the brackets that hold it, divided by the number of all brackets. Shifting a little probability to an overlap with a higher gain improves the fit. So an overlap passes if its gain is 1, or if it has no probability and its gain is below 1, within the tolerance. When all pass, no distribution's log-likelihood is higher by more than the tolerance times the number of brackets.
 
-**The method.** Each round reweights the overlaps as Turnbull did, and then tries a convex minorant step and a Newton step, which it keeps only if they don't worsen the fit. Most data takes 5 to 20 rounds.
+**The method.** Each round reweights the overlaps as Turnbull did, and then tries a convex minorant step and a Newton step, which it keeps only if they don't worsen the fit. The check can pass while the curve is still moving, so rounds go on until it has stopped too. Most data takes 5 to 20 rounds. If `rounds` has reached `max_rounds`, even a converged curve may not have settled.
 
 ## Speed
 The time depends on the brackets' shape as well as their number, and grows a little faster than the number does. These are from one ordinary core, and each needed under 450 MB.
@@ -82,7 +84,7 @@ The proofs cover every call that returns. That no call panics is only tested.
 - `overlaps()` reports the same gains that the check used. An overlap passes exactly when its reported gain and probability meet the rule above, and `is_converged()` is true exactly when every overlap passes.
 - `fit` succeeds exactly when the estimate that `fit_unconfirmed` finds is converged.
 
-**Answers.** These are proved of whatever probabilities the fit found.
+**Answers.** These are proved of whatever probabilities the fit found. That those are near enough to the best fit's to get a percentile's tie right is only tested.
 - `cumulative`'s lower answer counts just the overlaps that are over, and its upper answer just those that have begun. Outside every overlap the two are equal.
 - Even after rounding, 0 <= lower <= upper <= 1, and neither falls as time goes on. Both are exactly 0 before the first overlap, and exactly 1 after the last.
 - `curve()`'s stretches cover the time line in order, with no gap and no time twice. Each gives the same answer as `cumulative` at every time in it, and two only meet at an end of an overlap that has probability.
@@ -92,6 +94,7 @@ The proofs cover every call that returns. That no call panics is only tested.
 
 **Only tested:** the gains, the likelihood and its distance from the best, that the overlaps' probabilities add up to `cumulative`'s answers, that the brackets' order changes no digit, and how a bracket prints.
 - Generated surveys are compared with a plain model that tries every time. Small ones have many tied ends, and larger ones have up to 80 different brackets, some repeated hundreds of times.
+- Surveys that are built from a known curve have to give it back to 1e-9, with every tie, at tight and loose tolerances.
 - Eleven surveys of a million brackets have their gains and likelihood worked out again from the brackets, and are compared with their true curve.
 - Two dozen surveys of 100,000 brackets, in shapes drawn at random, have to converge without taking far longer than exact times do.
 - There are two published examples, Freireich's remissions and Gentleman and Geyer's.
