@@ -71,6 +71,27 @@ test "a fit that passes the check is converged, even if its rounds ran out" {
   expect estimate.is_converged() and estimate.rounds == 0
 }
 
+fn brackets_between(ends: [(Int, Int)]) -> List<Bracket> {
+  ends.map(((from, to)) => Bracket.between(F64(from), F64(to)))
+}
+
+test "a fit whose rounds run out is refused, or has the right median" {
+  observed = brackets_between([(0, 4), (1, 2), (2, 3), (3, 8), (6, 11), (7, 9)])
+  for max_rounds in 0..=10 {
+    early = fit(observed, Options { tolerance: 1e-6, max_rounds }) catch :not_converged(_) {
+      continue
+    }
+
+    expect "{early.percentile(50.0)}" == "(2, 8]"
+  }
+
+  estimate = fit(observed, Options { tolerance: 1e-6 })
+  expect "{estimate.percentile(50.0)}" == "(2, 8]"
+
+  again = fit(observed, Options { tolerance: 1e-6, max_rounds: estimate.rounds })
+  expect again.overlaps() == estimate.overlaps() and again.rounds == estimate.rounds
+}
+
 test "a fit counts its rounds, and uses them all while the check fails" {
   rounds = each(1, 2)
   estimate = fit_unconfirmed(remissions(), Options { max_rounds: rounds })
