@@ -155,3 +155,18 @@ pub fn random_solved(seed: u32) -> Solved {
 
   Solved { observed, spans, counts }
 }
+
+// Units that fail within two years, and are each inspected about quarterly, on whole days.
+pub fn random_quarterly(seed: u32, units: Size) -> List<Bracket> {
+  var rng = random.new(seed)
+  List.filled_by(units, _ => {
+    life = 1 + rng.below(730)
+    var last_clear = 0, first_found = 1 + rng.below(91)
+    while first_found < life {
+      last_clear = first_found
+      first_found += 84 + rng.below(15)
+    }
+
+    Bracket.between(F64(last_clear), F64(first_found))
+  })
+}

@@ -1,7 +1,7 @@
 import random
 import ./helpers {
   Sighting, brackets_of, model_gain, model_log_likelihood, model_overlaps, probes, probes_in,
-  random_batches, random_solved,
+  random_batches, random_quarterly, random_solved,
 }
 
 fn spans(estimate: Estimate) -> Text { estimate.overlaps().map(o => "{o.span}").join(" ") }
@@ -90,6 +90,38 @@ test "a fit whose rounds run out is refused, or has the right median" {
 
   again = fit(observed, Options { tolerance: 1e-6, max_rounds: estimate.rounds })
   expect again.overlaps() == estimate.overlaps() and again.rounds == estimate.rounds
+}
+
+// Says whether the curve is within 1e-10 of where it was, at the end of every overlap.
+fn has_stayed(before: Estimate, after: Estimate) -> Bool {
+  after.overlaps().all(overlap => {
+    time = overlap.span.end.time
+    (after.cumulative(time).lower - before.cumulative(time).lower).abs() <= 1e-10
+  })
+}
+
+// Allows one more round at a time. The fit has to be converged just when it has settled and passes
+// the check, and from then on more rounds mustn't change anything.
+fn expect_verdict_at_each_round(observed: [Bracket], tolerance: Tolerance) {
+  finished = fit(observed, Options { tolerance })
+  var before = fit_unconfirmed(observed, Options { tolerance, max_rounds: 0 })
+  expect not before.is_converged()
+
+  for max_rounds in 1..=finished.rounds {
+    estimate = fit_unconfirmed(observed, Options { tolerance, max_rounds })
+    passes = estimate.overlaps().all(overlap => overlap.passes_check)
+    expect estimate.is_converged() == (passes and has_stayed(before, estimate))
+    expect estimate.is_converged() == (max_rounds == finished.rounds)
+    before = estimate
+  }
+
+  expect before.overlaps() == finished.overlaps() and before.curve() == finished.curve()
+}
+
+test "a fit is converged once it has settled and passes, and more rounds change nothing" (
+  seed: u32,
+) {
+  expect_verdict_at_each_round(random_quarterly(seed, 30), each(1e-9, 1e-6, 0.5))
 }
 
 test "a fit counts its rounds, and uses them all while the check fails" {
