@@ -1,10 +1,7 @@
 # Notes
 
 ## Open questions about the spec
-- **Is reweighting the only step allowed?** Reweighting alone never takes a share to exactly zero, and nears the best fit very slowly, so it often can't pass a strict optimality check. Each round here reweights, and may also take other steps that raise the likelihood. The best fit is unique, so they change how soon it's reached and not what it is.
-- **What is a percentile where the curve is flat at exactly that level?** Every time along the flat part qualifies, so the range runs from the overlap before it through the overlap after it. Tools that report one number take the first of those, or a midpoint.
 - **Should a trace of probability be rounded away?** Where the best fit gives an overlap no probability and a gain of exactly 1, a trace is often left on it. `curve()` then shows a stretch there whose bounds differ only by that trace. About one small survey in a hundred has one, and (i, i + 20] for i from 0 to 99 gets 43 stretches where 11 would do. Traces are kept, since a true share can be nearly as small, such as 6e-10 in a large survey, and a cutoff could erase it.
-- **Should a fit count as converged if its rounds run out while the curve is still moving?** It does if the check passes, since the spec names no other condition. But with a low `max_rounds`, and a loose tolerance or a great many brackets that say nothing, a percentile can then miss a tie. The alternative is to refuse such a fit.
 - **Truncation** (units that are only in the data because they lasted long enough to be seen) is part of Turnbull's paper but not of the spec, and isn't handled.
 
 ## Rules that must always hold
@@ -13,7 +10,8 @@
 3. All the probability sits on those overlaps. No share is negative, and the curve climbs from exactly 0 to exactly 1.
 4. Asked about a time inside an overlap, I get the lowest and the highest answer that the fit allows, and never a guess between them. Anywhere else the two agree.
 5. A percentile's range holds every time that the fit allows for that percentile.
-6. A fit is called converged only when the optimality check passes for every overlap, including those that got no probability.
+6. A fit is called converged only when its curve has settled and the optimality check passes for every overlap, including those that got no probability, on the very probabilities that I'm given.
+7. Allowing more rounds never changes a percentile of a converged fit.
 
 ## Other rules
 - Times are compared exactly, so 0.1 + 0.2 and 0.3 are different times. Negative zero is zero.
@@ -21,8 +19,9 @@
 - An infinite end is an unbounded one, whether it's written as open or closed.
 - Every bracket counts once, so repeat one for each unit that it stands for. Their order doesn't change any digit of the answer.
 - The curve counts as being at a percentile when it's within 1e-8 of it, whatever the tolerance.
+- Where the curve is flat at a percentile, the range runs from the overlap before the flat part through the overlap after it.
 - Percentiles 0 and 100 are the first and the last overlap.
 - An overlap with no probability is listed by `overlaps()`, but makes no stretch in `curve()`.
-- Rounds go on after the check first passes, until one moves the curve by no more than 1e-10. So a looser tolerance saves few rounds, if any.
+- Whether the curve has settled doesn't depend on the tolerance, so a looser one saves few rounds, if any.
 - A tolerance below about 1e-12 may be out of reach of the arithmetic. The fit then uses all its rounds, and isn't converged.
 - A NaN query, a percent outside 0 to 100, and a tolerance that isn't at least 0 and below 1 are the caller's mistakes, and panic.

@@ -38,7 +38,7 @@ A time is an F64 in any unit, and may be negative.
 These fail with `BadBracket` if an end is NaN, or if no time lies between the ends, as in `between(3.0, 3.0)`. Spans in the answers are Brackets too. Read one with `lower()`, `upper()` and `contains(time)`, or print it.
 
 ## Fitting
-`fit(brackets)` returns an `Estimate`. It fails with `FitError` if there are no brackets, or if the fit doesn't pass the optimality check. `fit_unconfirmed` returns that unfinished estimate instead. Both can also take `Options { tolerance: 1e-9, max_rounds: 1000 }`, which are the defaults.
+`fit(brackets)` returns an `Estimate`. It fails with `FitError` if there are no brackets, or if the fit isn't converged after `max_rounds`. `fit_unconfirmed` returns that unfinished estimate instead. Both can also take `Options { tolerance: 1e-9, max_rounds: 1000 }`, which are the defaults.
 
 | An Estimate's | Is |
 |-|-|
@@ -46,14 +46,14 @@ These fail with `BadBracket` if an end is NaN, or if no time lies between the en
 | `curve()` | The whole curve, as stretches that each have a `span` and those `cumulative` bounds |
 | `percentile(percent)` | The range of times for a percent from 0 to 100. It has no upper end if it falls beyond the last inspection |
 | `overlaps()` | Each innermost overlap's `span`, `probability`, `gain` and `passes_check` |
-| `is_converged()` | Whether every overlap passes the check |
+| `is_converged()` | Whether the curve has settled and every overlap passes the check |
 | `log_likelihood()`, `rounds` | How well it fits, and how many rounds that took |
 
 An overlap that should be empty can be left with a trace of probability. So to find where the data can't say more, look for bounds that are more than 1e-8 apart, and not just unequal.
 
 **The check.** An overlap's gain is the sum of 1 / (the bracket's probability) over the brackets that hold it, divided by the number of all brackets. Shifting a little probability to an overlap with a higher gain improves the fit. So an overlap passes if its gain is 1, or if it has no probability and its gain is below 1, within the tolerance. When all pass, no distribution's log-likelihood is higher by more than the tolerance times the number of brackets.
 
-**The method.** Each round reweights the overlaps as Turnbull did, and then tries a convex minorant step and a Newton step, which it keeps only if they don't worsen the fit. The check can pass while the curve is still moving, so rounds go on until it has stopped too. Most data takes 5 to 20 rounds. If `rounds` has reached `max_rounds`, even a converged curve may not have settled.
+**The method.** Each round reweights the overlaps as Turnbull did, and then tries a convex minorant step and a Newton step, which it keeps only if they don't worsen the fit. The check can pass while the curve is still moving, so the curve also has to settle, which means that the last round moved it by no more than 1e-10. A fit that took no rounds hasn't settled. Most data takes 5 to 20 rounds, and once a fit is converged, allowing more changes nothing.
 
 ## Speed
 The time depends on the brackets' shape as well as their number, and grows a little faster than the number does. These are from one ordinary core, and each needed under 450 MB.
@@ -81,8 +81,8 @@ The proofs cover every call that returns. That no call panics is only tested.
 
 **The check**
 - The fit and its check work from a tally that counts each of your brackets exactly once, with just the overlaps that it holds. Working out the gains from that tally is only tested.
-- `overlaps()` reports the same gains that the check used. An overlap passes exactly when its reported gain and probability meet the rule above, and `is_converged()` is true exactly when every overlap passes.
-- `fit` succeeds exactly when the estimate that `fit_unconfirmed` finds is converged.
+- `overlaps()` reports the same gains that the check used. An overlap passes exactly when its reported gain and probability meet the rule above, and `is_converged()` is true exactly when every overlap passes and the search found the curve settled, which takes at least one round. That it measures the last round's move rightly is only tested.
+- `fit` succeeds exactly when the estimate that `fit_unconfirmed` finds is converged. Neither gives up while it has rounds left.
 
 **Answers.** These are proved of whatever probabilities the fit found. That those are near enough to the best fit's to get a percentile's tie right is only tested.
 - `cumulative`'s lower answer counts just the overlaps that are over, and its upper answer just those that have begun. Outside every overlap the two are equal.
@@ -92,7 +92,7 @@ The proofs cover every call that returns. That no call panics is only tested.
 
 **Checked on every call:** `fit` runs the check on its final answer, and fails if it doesn't pass. That the search gets there is only tested. A query's time, a percent and a tolerance are checked to be in range.
 
-**Only tested:** the gains, the likelihood and its distance from the best, that the overlaps' probabilities add up to `cumulative`'s answers, that the brackets' order changes no digit, and how a bracket prints.
+**Only tested:** the gains, the likelihood and its distance from the best, that the overlaps' probabilities add up to `cumulative`'s answers, that the brackets' order changes no digit, that more rounds don't change a converged fit, and how a bracket prints.
 - Generated surveys are compared with a plain model that tries every time. Small ones have many tied ends, and larger ones have up to 80 different brackets, some repeated hundreds of times.
 - Surveys that are built from a known curve have to give it back to 1e-9, with every tie, at tight and loose tolerances.
 - Eleven surveys of a million brackets have their gains and likelihood worked out again from the brackets, and are compared with their true curve.

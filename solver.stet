@@ -1,5 +1,5 @@
-// Searches for the shares with the highest likelihood. Nothing here is trusted: only the optimality
-// check decides whether the search has succeeded.
+// Searches for the shares with the highest likelihood. No step here is trusted: the search has
+// succeeded only when the curve has settled and the optimality check passes.
 
 import ./newton
 import ./pooling
@@ -10,24 +10,32 @@ import ./survey { Survey, is_optimal }
 // margin for a percentile's tie, and like that margin it doesn't depend on the tolerance.
 const settled_move = 1e-10
 
-// Returns the last shares that were tried, and the number of rounds that it took to reach them.
-internal fn solve(survey: Survey, tolerance: F64, max_rounds: Size) -> (Shares, Size) {
-  claim result.0.size() == survey.overlaps.size and result.1 <= max_rounds
+// The last shares that were tried, and the number of rounds that it took to reach them.
+internal data Outcome { shares: Shares, rounds: Size, is_settled: Bool }
+
+// `max_rounds` only cuts the search short, so raising it can't change an outcome that's converged.
+internal fn solve(survey: Survey, tolerance: F64, max_rounds: Size) -> Outcome {
+  claim result.shares.size() == survey.overlaps.size and result.rounds <= max_rounds
+  claim if result.is_settled { result.rounds > 0 }
+  claim result.rounds == max_rounds
+    or (result.is_settled and is_optimal(result.shares, survey.gains(result.shares), tolerance))
 
   var shares = Shares.of(List.filled(survey.overlaps.size, 1.0))
-  var is_settled = false
+  var gains = survey.gains(shares), is_settled = false
   for round in 0..max_rounds {
-    gains = survey.gains(shares)
-    if is_settled and is_optimal(shares, gains, tolerance) { return (shares, round) }
     next = improved(survey, shares, gains)
+    gains = survey.gains(next)
 
     // Gains are means over all the brackets, so where only a few say anything, the check can pass
     // while the curve is still moving.
     is_settled = farthest_move(shares, next) <= settled_move
     shares = next
+    if is_settled and is_optimal(shares, gains, tolerance) {
+      return Outcome { shares, rounds: round + 1, is_settled }
+    }
   }
 
-  (shares, max_rounds)
+  Outcome { shares, rounds: max_rounds, is_settled }
 }
 
 // One round: reweighting, then pooling, then Newton's step.

@@ -28,7 +28,7 @@ FitError is Shown {
   fn text(self) -> Text {
     match self {
       :no_brackets => "there are no brackets to fit"
-      :not_converged(Options { tolerance, max_rounds }) => "the optimality check still fails at tolerance {tolerance} after max_rounds, which is {max_rounds}"
+      :not_converged(Options { tolerance, max_rounds }) => "the curve hasn't settled, or the optimality check fails at tolerance {tolerance}, after max_rounds, which is {max_rounds}"
     }
   }
 }
@@ -39,8 +39,10 @@ pub type Estimate {
   shares: Shares,
   tolerance: Tolerance,
   pub readonly rounds: Size,
+  is_settled: Bool,
 }
   claim @shares.size() == @survey.overlaps.size
+  claim if @is_settled { @rounds > 0 }
 
 // An innermost overlap. The data can't say where its probability lies within its span.
 pub data Overlap {
@@ -61,7 +63,7 @@ pub fn fit(observed: [Bracket], options: Options = Options {}) -> Estimate fails
     result.survey.overlaps == innermost.find(observed) and result.survey.counts(observed)
   }
 
-  // A fit that passes the check is never refused.
+  // A fit that has settled and passes the check is never refused.
   claim if fit_unconfirmed(observed, options) returns found { succeeds == found.is_converged() }
 
   estimate = fit_unconfirmed(observed, options)
@@ -81,10 +83,19 @@ pub fn fit_unconfirmed(observed: [Bracket], options: Options = Options {}) -> Es
     result.survey.overlaps == innermost.find(observed) and result.survey.counts(observed)
   }
 
+  // It never gives up while it has rounds left.
+  claim if succeeds { result.rounds == options.max_rounds or result.is_converged() }
+
   if observed.is_empty() { fail FitError.no_brackets }
   surveyed = Survey(observed)
-  (found, rounds) = solver.solve(surveyed, options.tolerance, options.max_rounds)
-  Estimate { survey: surveyed, shares: found, tolerance: options.tolerance, rounds }
+  found = solver.solve(surveyed, options.tolerance, options.max_rounds)
+  Estimate {
+    survey: surveyed,
+    shares: found.shares,
+    tolerance: options.tolerance,
+    rounds: found.rounds,
+    is_settled: found.is_settled,
+  }
 }
 
 // Every innermost overlap, earliest first, including those that got no probability.
@@ -124,11 +135,14 @@ pub fn Estimate.overlaps(self) -> List<Overlap> {
   })
 }
 
-// Runs the optimality check, which asks whether any shift of probability would improve the fit.
+// Says whether the curve has settled, and passes the optimality check, which asks whether any shift
+// of probability would improve the fit.
 pub fn Estimate.is_converged(self) -> Bool {
   claim if @overlaps() returns all {
-    result == every overlap in all { overlap.passes_check }
+    result == (@is_settled and every overlap in all { overlap.passes_check })
   }
+
+  claim if result { @rounds > 0 }
 
   claim if result {
     every overlap in @overlaps() {
@@ -137,7 +151,7 @@ pub fn Estimate.is_converged(self) -> Bool {
     }
   }
 
-  is_optimal(@shares, @survey.gains(@shares), @tolerance)
+  @is_settled and is_optimal(@shares, @survey.gains(@shares), @tolerance)
 }
 
 // The sum of the natural logarithms of the brackets' probabilities.

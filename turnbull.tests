@@ -58,17 +58,25 @@ test "there has to be a bracket" {
 test "a fit that runs out of rounds isn't called converged" {
   options = Options { max_rounds: 0 }
   expect fit(remissions(), options) fails :not_converged(_)
-  expect "{FitError.not_converged(options)}".contains("max_rounds")
+  expect "{FitError.not_converged(options)}"
+    == "the curve hasn't settled, or the optimality check fails at tolerance 1e-9, after max_rounds, which is 0"
 
   estimate = fit_unconfirmed(remissions(), options)
   expect not estimate.is_converged() and estimate.rounds == 0
   expect estimate.overlaps().any(overlap => overlap.gain > 1.0 and not overlap.passes_check)
 }
 
-test "a fit that passes the check is converged, even if its rounds ran out" {
+test "a fit that passes the check isn't converged until a round has left it where it was" {
   // The equal shares that a fit starts from are already the best here.
-  estimate = fit([Bracket.exactly(1.0), Bracket.exactly(2.0)], Options { max_rounds: 0 })
-  expect estimate.is_converged() and estimate.rounds == 0
+  observed = [Bracket.exactly(1.0), Bracket.exactly(2.0)]
+  expect fit(observed, Options { max_rounds: 0 }) fails :not_converged(_)
+
+  unsettled = fit_unconfirmed(observed, Options { max_rounds: 0 })
+  expect not unsettled.is_converged() and unsettled.rounds == 0
+  expect unsettled.overlaps().all(overlap => overlap.probability == 0.5 and overlap.passes_check)
+
+  settled = fit(observed, Options { max_rounds: 1 })
+  expect settled.is_converged() and settled.rounds == 1
 }
 
 fn brackets_between(ends: [(Int, Int)]) -> List<Bracket> {
@@ -92,12 +100,16 @@ test "a fit whose rounds run out is refused, or has the right median" {
   expect again.overlaps() == estimate.overlaps() and again.rounds == estimate.rounds
 }
 
-// Says whether the curve is within 1e-10 of where it was, at the end of every overlap.
+// Says whether the curve is within 1e-10 of where it was, between every two overlaps.
 fn has_stayed(before: Estimate, after: Estimate) -> Bool {
-  after.overlaps().all(overlap => {
-    time = overlap.span.end.time
-    (after.cumulative(time).lower - before.cumulative(time).lower).abs() <= 1e-10
-  })
+  var moved = 0.0
+  was = before.overlaps()
+  for at, overlap in after.overlaps() {
+    moved += overlap.probability - was[at].probability
+    if moved.abs() > 1e-10 { return false }
+  }
+
+  true
 }
 
 // Allows one more round at a time. The fit has to be converged just when it has settled and passes
@@ -152,7 +164,8 @@ test "a loose fit's likelihood is as near to the best as its tolerance promises"
   tolerance = 0.05
   loose = fit_unconfirmed(observed, Options { tolerance, max_rounds: each(1, 2, 1000) })
   shortfall = fit(observed).log_likelihood() - loose.log_likelihood()
-  expect shortfall <= tolerance * F64(observed.size) or not loose.is_converged()
+  expect shortfall <= tolerance * F64(observed.size)
+    or loose.overlaps().any(overlap => not overlap.passes_check)
 }
 
 // With one visit each, the best curve is the share found failed, pooled where that would fall.
@@ -198,10 +211,12 @@ test "the check's verdict is right at every stage of a fit" (
   rest: List<Sighting>,
 ) {
   sightings = rest + [first]
-  estimate = fit_unconfirmed(brackets_of(sightings), Options {
-    tolerance: 0.0123,
-    max_rounds: each(0, 1, 2),
+  stages = List.filled_by(3, max_rounds => {
+    fit_unconfirmed(brackets_of(sightings), Options { tolerance: 0.0123, max_rounds })
   })
+
+  stage = each(0, 1, 2)
+  estimate = stages[stage]
 
   shares = placed(estimate)
   verdicts = shares.map(((time, share)) => {
@@ -210,7 +225,8 @@ test "the check's verdict is right at every stage of a fit" (
   })
 
   expect estimate.overlaps().map(overlap => overlap.passes_check) == verdicts
-  expect estimate.is_converged() == not verdicts.has(false)
+  is_settled = stage > 0 and has_stayed(stages[stage - 1], estimate)
+  expect estimate.is_converged() == (is_settled and not verdicts.has(false))
 }
 
 test "the reported gains and likelihood are right at every stage of a fit" (
