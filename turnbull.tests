@@ -514,6 +514,55 @@ test "a fit finds a known curve and all its ties, whatever the tolerance" (seed:
   }
 }
 
+test "an overlap that the best fit leaves empty has no trace of probability" {
+  estimate = fit(brackets_between([(0, 1), (0, 3), (0, 5), (1, 4), (3, 6)]))
+  expect spans(estimate) == "(0, 1] (1, 3] (3, 4]"
+  expect estimate.overlaps()[1].probability == 0.0
+  for at, expected in [0.5, 0.0, 0.5] {
+    overlap = estimate.overlaps()[at]
+    expect overlap.probability.is_near(expected, 1e-9) and overlap.gain.is_near(1.0, 1e-9)
+  }
+
+  expect estimate.curve().map(stretch => "{stretch.span}: {shown(stretch.cumulative)}") == [
+    "(-Infinity, 0]: 0 to 0",
+    "(0, 1): 0 to 0.5",
+    "[1, 3]: 0.5 to 0.5",
+    "(3, 4): 0.5 to 1",
+    "[4, Infinity): 1 to 1",
+  ]
+
+  expect estimate.cumulative(2.0).lower == estimate.cumulative(2.0).upper
+  expect "{estimate.percentile(50.0)}" == "(0, 4]"
+}
+
+test "a chain has probability and stretches only where its best fit does" {
+  (days, width, stretches) = each((100, 20, 11), (100_000, 2, 100_001))
+  estimate = fit(chain(days, width))
+  expect estimate.curve().size == stretches
+  for overlap in estimate.overlaps() {
+    if overlap.span.end.time % F64(width) == 0.0 {
+      expect overlap.probability.is_near(F64(width) / F64(days), 1e-9)
+    } else {
+      expect overlap.probability == 0.0
+    }
+  }
+}
+
+// One unit in `intact + 1` had failed by the day after `start`, and one in `intact` by the day
+// after that. On their own, these give that second day a true share of 1 / (intact * (intact + 1)).
+fn rare_failures(start: F64, intact: Size, end: F64 = F64.infinity()) -> List<Bracket> {
+  var observed = [1.0, 2.0].map(days => Bracket.between(start, start + days))
+  observed.grow_by(intact, Bracket.between(start + 1.0, end))
+  observed.grow_by(intact - 1, Bracket.between(start + 2.0, end))
+  observed
+}
+
+test "a true share is kept if it's 1e-10 or more, or the check can't pass without it" {
+  (intact, tolerance) = each((40_000, 1e-9), (40_000, 1e-3), (200_000, 1e-9))
+  estimate = fit(rare_failures(0.0, intact), Options { tolerance })
+  expect (estimate.overlaps()[1].probability * F64(intact * (intact + 1))).is_near(1.0, 0.01)
+}
+
 test "a tolerance that can't be met leaves the best fit as it is" (
   first: Sighting,
   rest: List<Sighting>,
