@@ -170,3 +170,37 @@ pub fn random_quarterly(seed: u32, units: Size) -> List<Bracket> {
     Bracket.between(F64(last_clear), F64(first_found))
   })
 }
+
+// Each day has exact times and short brackets, in numbers that leave the times between the days
+// just short of deserving a share. Near the two ends and a few extra brackets they do get one,
+// which dies away day by day, so some true shares are far below 1e-10.
+pub fn random_fading(seed: u32) -> List<Bracket> {
+  var rng = random.new(seed), observed = List<Bracket>()
+  (days, shorter, longer) = (30 + rng.below(70), 1 + rng.below(2), 1 + rng.below(3))
+  for day in 0..days {
+    start = F64(day)
+    observed.grow_by(shorter, Bracket.exactly(start))
+    observed.grow_by(shorter, Bracket.between(start, start + 1.5))
+    observed.grow_by(longer, Bracket.between(start, start + 2.0))
+    if rng.below(40) == 0 { observed.push(Bracket.between(start, start + 0.5)) }
+  }
+
+  observed
+}
+
+// Runs the optimality check on probabilities that are in proportion to the weights. Each span has
+// to hold its upper end.
+pub fn model_passes(observed: [Bracket], spans: [Bracket], weights: [F64], tolerance: F64) -> Bool {
+  var gains = List.filled(spans.size, 0.0)
+  total = weights.sum()
+  positions = List.filled_by(spans.size, at => at)
+  for bracket in observed {
+    held = positions.filter(at => bracket.contains(spans[at].end.time))
+    probability = held.sum(at => weights[at]) / total
+    for at in held { gains[at] += 1.0 / probability / F64(observed.size) }
+  }
+
+  positions.all(at => {
+    gains[at] <= 1.0 + tolerance and (weights[at] == 0.0 or gains[at] >= 1.0 - tolerance)
+  })
+}

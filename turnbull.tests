@@ -1,7 +1,7 @@
 import random
 import ./helpers {
-  Sighting, brackets_of, model_gain, model_log_likelihood, model_overlaps, probes, probes_in,
-  random_batches, random_quarterly, random_solved,
+  Sighting, brackets_of, model_gain, model_log_likelihood, model_overlaps, model_passes, probes,
+  probes_in, random_batches, random_fading, random_quarterly, random_solved,
 }
 
 fn spans(estimate: Estimate) -> Text { estimate.overlaps().map(o => "{o.span}").join(" ") }
@@ -561,6 +561,43 @@ test "a true share is kept if it's 1e-10 or more, or the check can't pass withou
   (intact, tolerance) = each((40_000, 1e-9), (40_000, 1e-3), (200_000, 1e-9))
   estimate = fit(rare_failures(0.0, intact), Options { tolerance })
   expect (estimate.overlaps()[1].probability * F64(intact * (intact + 1))).is_near(1.0, 0.01)
+}
+
+test "a fit has probability on just the overlaps that a known curve does" (seed: u32) {
+  solved = random_solved(seed)
+  uninformed = List.filled(each(0, 10_000), Bracket(:unbounded, :unbounded))
+  estimate = fit(solved.observed + uninformed, Options { tolerance: each(1e-9, 0.5) })
+  used = estimate.overlaps().filter(overlap => overlap.probability > 0.0)
+  expect used.map(overlap => overlap.span) == solved.spans
+}
+
+// The fit has to pass the plain model's check, and fail it without any one share below 1e-10. It
+// also has to keep each larger share that a search finds if it's never let converge.
+fn expect_only_needed_traces(observed: [Bracket], tolerance: Tolerance) {
+  estimate = fit(observed, Options { tolerance })
+  overlaps = estimate.overlaps().map(overlap => overlap.span)
+  found = estimate.overlaps().map(overlap => overlap.probability)
+  rounding = 1e-13
+  expect found.sum().is_near(1.0, rounding)
+  expect model_passes(observed, overlaps, found, tolerance + rounding)
+
+  unending = Options { tolerance: 0.0, max_rounds: estimate.rounds }
+  for at, searched in fit_unconfirmed(observed, unending).overlaps() {
+    if searched.probability >= 1.01e-10 { expect found[at] >= 1e-10 }
+    if 0.0 < found[at] < 1e-10 {
+      var without = copy found
+      without[at] = 0.0
+      expect not model_passes(observed, overlaps, without, tolerance - rounding)
+    }
+  }
+}
+
+test "inspections on a schedule leave no trace that the check could do without" (seed: u32) {
+  expect_only_needed_traces(random_quarterly(seed, each(30, 200)), 1e-9)
+}
+
+test "shares that die away are kept just where they're large enough or needed" (seed: u32) {
+  expect_only_needed_traces(random_fading(seed), each(1e-11, 1e-9, 1e-6))
 }
 
 test "a tolerance that can't be met leaves the best fit as it is" (
