@@ -42,12 +42,14 @@ internal fn propose(survey: Survey, shares: Shares, gains: [F64]) -> List<F64> {
 
 // A long chain is so slack that a full step would empty thousands of overlaps that the best fit
 // needs, and pooling only refills a few in a round. So each overlap also gets a weak spring of its
-// own, which is stiffer the less it has left. These fade as the gains near 1, so the last steps are
-// still full ones. Any factor from 0.003 to 0.1 works about as well.
+// own, which is stiffer the less it has left. These fade as the gains near 1. Any factor from 0.003
+// to 0.1 works about as well.
 fn damping_of(shares: Shares, gains: [F64]) -> F64 {
   var variance = 0.0
   for at, gain in gains { variance += shares.share(at) * (gain - 1.0).powi(2) }
-  0.01 * variance.sqrt()
+
+  // However faint, they'd hold up an overlap that's nearly empty, so the last steps have none.
+  if variance.sqrt() < 1e-9 { 0.0 } else { 0.01 * variance.sqrt() }
 }
 
 // The next round corrects what's left, so a step needn't be exact.

@@ -36,6 +36,21 @@ internal fn Shares.of(weights: [F64]) -> Shares {
   Shares { levels }
 }
 
+// Like `of`, but each overlap keeps only what `kept` says of the weight that reaches it. The
+// difference is carried on to the next, so the rest of the curve stays where it was.
+internal fn Shares.carrying(weights: [F64], kept: fn(Int, F64) -> F64) -> Shares {
+  claim result.size() == weights.size
+
+  var adjusted = List<F64>(), carried = 0.0
+  for at, weight in weights {
+    offered = weight + carried
+    adjusted.push(kept(at, offered))
+    carried = offered - adjusted[at]
+  }
+
+  Shares.of(adjusted)
+}
+
 // The number of overlaps.
 internal fn Shares.size(self) -> Int { @levels.size - 1 }
 

@@ -13,3 +13,11 @@ test "the curve climbs from exactly 0 to exactly 1" (weights: List<u16>) {
   curve = List.filled_by(shares.size() + 1, end => shares.within(0, end))
   expect curve.first() == 0.0 and curve.last() == 1.0 and curve.is_sorted()
 }
+
+test "what an overlap doesn't keep, or lacks, is carried on to the next" {
+  shares = Shares.carrying([2.0, 1.0, -2.0, 4.0, 3.0], (at, weight) => {
+    if at == 1 { 0.0 } else { max(weight, 0.0) }
+  })
+
+  expect List.filled_by(5, at => shares.share(at)) == [0.25, 0.0, 0.0, 0.375, 0.375]
+}

@@ -68,7 +68,7 @@ fn moved_toward(survey: Survey, shares: Shares, proposed: [F64]) -> Shares {
       List.filled_by(shares.size(), at => (1.0 - part) * shares.share(at) + part * proposed[at])
 
     // An overlap that the move would take below zero is emptied.
-    moved = Shares.of(mixed.map(weight => max(weight, 0.0)))
+    moved = Shares.carrying(mixed, (_, weight) => max(weight, 0.0))
     if survey.improvement(shares, moved) >= 0.0 { return moved }
     part /= 2.0
   }

@@ -492,6 +492,14 @@ test "brackets that say nothing don't narrow a chain's percentiles" {
   expect "{estimate.percentile(75.0)}" == "(1619, 1626]"
 }
 
+// With damped steps to the very end, the search leaves more than 1e-10 on these.
+test "brackets that say nothing don't leave a chain's empty overlaps with large traces" {
+  estimate = fit(chain(2500, 2) + List.filled(500_000, Bracket.after(0.0)))
+  for at, overlap in estimate.overlaps() {
+    if at % 2 == 1 { expect overlap.probability < 1e-11 }
+  }
+}
+
 test "a looser tolerance doesn't narrow a chain's median" {
   expect "{fit(chain(216, 4), Options { tolerance: 1e-6 }).percentile(50.0)}" == "(107, 112]"
 }
