@@ -82,6 +82,8 @@ internal proof fn curve_never_falls(shares: Shares, earlier: Int, later: Int) {
 
 internal fn Shares.share(self, at: Int) -> F64 { @within(at, at + 1) }
 
+internal fn Shares.probabilities(self) -> List<F64> { List.filled_by(@size(), at => @share(at)) }
+
 internal fn Shares.has_share(self, at: Int) -> Bool { @units(at, at + 1) > 0 }
 
 // The level that stands for a cumulative probability. One beyond 0 or 1 means that end of the

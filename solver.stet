@@ -5,6 +5,7 @@ import ./newton
 import ./pooling
 import ./shares { Shares }
 import ./survey { Survey, is_optimal }
+import ./traces
 
 // The curve has settled once a round moves it no further than this. That's a hundredth of the
 // margin for a percentile's tie, and like that margin it doesn't depend on the tolerance.
@@ -21,21 +22,34 @@ internal fn solve(survey: Survey, tolerance: F64, max_rounds: Size) -> Outcome {
     or (result.is_settled and is_optimal(result.shares, survey.gains(result.shares), tolerance))
 
   var shares = Shares.of(List.filled(survey.overlaps.size, 1.0))
-  var gains = survey.gains(shares), is_settled = false
+  var gains = survey.gains(shares), answer = shares, is_settled = false, is_final = false
   for round in 0..max_rounds {
     next = improved(survey, shares, gains)
     gains = survey.gains(next)
 
     // Gains are means over all the brackets, so where only a few say anything, the check can pass
     // while the curve is still moving.
-    is_settled = farthest_move(shares, next) <= settled_move
-    shares = next
-    if is_settled and is_optimal(shares, gains, tolerance) {
-      return Outcome { shares, rounds: round + 1, is_settled }
+    has_stopped = farthest_move(shares, next) <= settled_move
+    was_final = replace(edit is_final, has_stopped and is_optimal(next, gains, tolerance))
+
+    // Removing traces moves the curve too. If that's too far, the answer stands for one more round.
+    // The search goes on from its own shares, or it would only put true ones back.
+    before = answer
+    if not is_final {
+      answer = next
+    } else if not was_final {
+      answer = traces.remove(survey, next, tolerance)
     }
+
+    is_settled = has_stopped and farthest_move(before, answer) <= settled_move
+    if is_final and is_settled {
+      return Outcome { shares: answer, rounds: round + 1, is_settled }
+    }
+
+    shares = next
   }
 
-  Outcome { shares, rounds: max_rounds, is_settled }
+  Outcome { shares: answer, rounds: max_rounds, is_settled }
 }
 
 // One round: reweighting, then pooling, then Newton's step.

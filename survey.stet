@@ -176,27 +176,41 @@ fn log_ratio(from: Int, to: Int) -> F64 { (F64(to - from) / F64(from)).log1p() }
 internal fn Survey.gains(self, shares: Shares) -> List<F64> {
   claim result.size == @overlaps.size
 
+  @sums_by_overlap(group => {
+    F64(group.count) / (F64(@bracket_count) * shares.within(group.first, group.end))
+  })
+}
+
+// For each overlap, adds up the parts of the groups that hold it.
+fn Survey.sums_by_overlap(self, part_of: fn(Group) -> F64) -> List<F64> {
+  claim result.size == @overlaps.size
+
   var changes = List.filled(@overlaps.size + 1, Sum {})
   for group in @groups {
-    part = F64(group.count) / (F64(@bracket_count) * shares.within(group.first, group.end))
+    part = part_of(group)
     changes[group.first].add(part)
     changes[group.end].add(-part)
   }
 
-  var gains = List<F64>(), running = Sum {}
+  var sums = List<F64>(), running = Sum {}
   for change in changes[..@overlaps.size] {
     running.add(change.rounded)
     running.lost += change.lost
-    gains.push(running.rounded + running.lost)
+    sums.push(running.rounded + running.lost)
   }
 
-  gains
+  sums
 }
 
 // How sharply the mean log-likelihood curves as a group's probability changes.
 internal fn Survey.stiffness(self, group: Group, shares: Shares) -> F64 {
   held = shares.within(group.first, group.end)
   F64(group.count) / (F64(@bracket_count) * held * held)
+}
+
+// How fast each overlap's gain falls as its own probability rises.
+internal fn Survey.overlap_stiffnesses(self, shares: Shares) -> List<F64> {
+  @sums_by_overlap(group => @stiffness(group, shares))
 }
 
 // A sum that keeps what rounding drops, so that its error doesn't grow with the number of brackets.

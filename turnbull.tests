@@ -136,6 +136,10 @@ test "a fit is converged once it has settled and passes, and more rounds change 
   expect_verdict_at_each_round(random_quarterly(seed, 30), each(1e-9, 1e-6, 0.5))
 }
 
+test "removing traces counts toward a round's move" (seed: u32) {
+  expect_verdict_at_each_round(random_fading(seed), each(1e-9, 1e-6))
+}
+
 test "a fit counts its rounds, and uses them all while the check fails" {
   rounds = each(1, 2)
   estimate = fit_unconfirmed(remissions(), Options { max_rounds: rounds })
@@ -492,11 +496,11 @@ test "brackets that say nothing don't narrow a chain's percentiles" {
   expect "{estimate.percentile(75.0)}" == "(1619, 1626]"
 }
 
-// With damped steps to the very end, the search leaves more than 1e-10 on these.
-test "brackets that say nothing don't leave a chain's empty overlaps with large traces" {
+// With damped steps to the very end, the search leaves more than 1e-10 on these, which would stay.
+test "brackets that say nothing don't leave traces on a chain's empty overlaps" {
   estimate = fit(chain(2500, 2) + List.filled(500_000, Bracket.after(0.0)))
   for at, overlap in estimate.overlaps() {
-    if at % 2 == 1 { expect overlap.probability < 1e-11 }
+    if at % 2 == 1 { expect overlap.probability == 0.0 }
   }
 }
 
@@ -569,6 +573,19 @@ test "a true share is kept if it's 1e-10 or more, or the check can't pass withou
   (intact, tolerance) = each((40_000, 1e-9), (40_000, 1e-3), (200_000, 1e-9))
   estimate = fit(rare_failures(0.0, intact), Options { tolerance })
   expect (estimate.overlaps()[1].probability * F64(intact * (intact + 1))).is_near(1.0, 0.01)
+}
+
+test "a true share below 1e-10 goes if the check can pass without it" {
+  estimate = fit(rare_failures(0.0, 200_000), Options { tolerance: 1e-3 })
+  expect estimate.overlaps()[1].probability == 0.0
+  expect estimate.overlaps()[1].gain.is_near(1.0, 3e-6)
+}
+
+test "a share that the check needs doesn't save the traces in the same fit" {
+  estimate = fit(chain(100, 20) + rare_failures(200.0, 200_000))
+  used = estimate.overlaps().filter(overlap => overlap.probability > 0.0)
+  expect used.map(overlap => "{overlap.span}").join(" ")
+    == "(19, 20] (39, 40] (59, 60] (79, 80] (99, 100] (200, 201] (201, 202] (202, Infinity)"
 }
 
 test "a fit has probability on just the overlaps that a known curve does" (seed: u32) {
