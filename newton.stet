@@ -2,6 +2,7 @@
 // one overlap to the next, which takes very many rounds when short brackets form a long chain, as
 // they do when units are inspected every few days. This step moves the whole chain at once.
 
+import random
 import ./elimination { Elimination, Spring }
 import ./shares { Shares }
 import ./survey { Survey }
@@ -9,35 +10,85 @@ import ./survey { Survey }
 // Returns the weights at the top of the log-likelihood's quadratic approximation, with a little
 // damping. They may be a worse fit, or even negative.
 internal fn propose(survey: Survey, shares: Shares, gains: [F64]) -> List<F64> {
-  // The levels on both sides of an empty overlap move as one, so they get the same number.
-  var used = List<Int>(), numbers: List<Int> = [0]
-  for at in 0..shares.size() {
-    if shares.has_share(at) { used.push(at) }
-    numbers.push(used.size)
-  }
-
-  // To second order, a group of brackets acts as a spring between the levels at its two ends.
-  var springs = survey.groups.map(group => Spring {
-    low: numbers[group.first],
-    high: numbers[group.end],
-    stiffness: survey.stiffness(group, shares),
-  })
-
+  var (used, springs) = springs_of(survey, shares, at => shares.has_share(at))
   damping = damping_of(shares, gains)
   for level, at in used {
     springs.push(Spring { low: level, high: level + 1, stiffness: damping / shares.share(at) })
   }
 
+  stepped(shares, gains, used, springs)
+}
+
+// The same with no damping, where only the free overlaps may change.
+internal fn propose_for(
+  survey: Survey,
+  shares: Shares,
+  gains: [F64],
+  is_free: fn(Int) -> Bool,
+) -> List<F64> {
+  (used, springs) = springs_of(survey, shares, is_free)
+  stepped(shares, gains, used, springs)
+}
+
+// Returns the free overlaps, and the springs between their levels.
+fn springs_of(
+  survey: Survey,
+  shares: Shares,
+  is_free: fn(Int) -> Bool,
+) -> (List<Int>, List<Spring>) {
+  // The levels on both sides of any other overlap move as one, so they get the same number.
+  var used = List<Int>(), numbers: List<Int> = [0]
+  for at in 0..shares.size() {
+    if is_free(at) { used.push(at) }
+    numbers.push(used.size)
+  }
+
+  // To second order, a group of brackets acts as a spring between the levels at its two ends.
+  springs = survey.groups.map(group => Spring {
+    low: numbers[group.first],
+    high: numbers[group.end],
+    stiffness: survey.stiffness(group, shares),
+  })
+
+  (used, springs)
+}
+
+fn stepped(shares: Shares, gains: [F64], used: [Int], springs: [Spring]) -> List<F64> {
   var pulls = List.filled(used.size + 1, 0.0)
   for level in 1..used.size { pulls[level] = gains[used[level - 1]] - gains[used[level]] }
   moves = settle(springs, pulls)
 
-  var weights = List.filled(shares.size(), 0.0)
-  for level, at in used {
-    weights[at] = shares.share(at) + (moves[level + 1] - moves[level])
+  var weights = shares.probabilities()
+  for level, at in used { weights[at] += moves[level + 1] - moves[level] }
+  weights
+}
+
+// With this many, the answer is nearly always within a factor of three.
+const shakes = 16
+
+// Returns roughly how much probability each overlap would give up for its gain to rise by 1, if all
+// the others were fitted again. That's the mean square of how far it gives when each spring is
+// shaken at random (Spielman and Srivastava, 2008), which is found for all the overlaps at once.
+internal fn slacks(survey: Survey, shares: Shares) -> List<F64> {
+  (used, springs) = springs_of(survey, shares, at => shares.has_share(at))
+  rough = Elimination(springs, used.size + 1)
+  var rng = random.new(1), found = List.filled(shares.size(), 0.0)
+  for _ in 0..shakes {
+    var pulls = List.filled(used.size + 1, 0.0)
+    for spring in springs {
+      // Its variance is the spring's stiffness.
+      pull = (rng.float() - 0.5) * (12.0 * spring.stiffness).sqrt()
+      pulls[spring.high] += pull
+      pulls[spring.low] -= pull
+    }
+
+    moves = rough.settle(pulls)
+    for level, at in used {
+      found[at] += (moves[level + 1] - moves[level]).powi(2) / F64(shakes)
+    }
   }
 
-  weights
+  found
 }
 
 // A long chain is so slack that a full step would empty thousands of overlaps that the best fit

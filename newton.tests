@@ -1,4 +1,5 @@
 import random
+import ./brackets { Bracket }
 
 test "the springs settle where they balance the pulls" {
   springs = [(0, 1, 2.0), (1, 2, 1.0), (1, 3, 5.0), (2, 3, 3.0), (2, 4, 1.0), (3, 4, 4.0)].map(
@@ -51,4 +52,16 @@ test "any network settles near the moves that its pulls were made from" (seed: u
   found = settle(springs, pulls)
   error = List.filled_by(level_count, at => found[at] - right[at])
   expect dot(error, forces_of(springs, error)) <= 1e-3 * dot(right, pulls)
+}
+
+// With exact times, the slack of an overlap whose share is p is p * (1 - p).
+test "slacks are within a factor of three" {
+  counts = [1, 20, 300, 4]
+  survey = Survey(
+    List.filled_by(4, at => at).flat_map(at => List.filled(counts[at], Bracket.exactly(F64(at))))
+  )
+  shares = Shares.of(counts.map(count => F64(count)))
+  for at, slack in slacks(survey, shares) {
+    expect 1.0 / 3.0 < slack / (shares.share(at) * (1.0 - shares.share(at))) < 3.0
+  }
 }

@@ -34,7 +34,7 @@ internal fn solve(survey: Survey, tolerance: F64, max_rounds: Size) -> Outcome {
 
     // Removing traces moves the curve too. If that's too far, the answer stands for one more round.
     // The search goes on from its own shares, or it would only put true ones back.
-    before = answer
+    before = copy answer
     if not is_final {
       answer = next
     } else if not was_final {

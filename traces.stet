@@ -1,9 +1,10 @@
 // Takes traces of probability out of a fit that passes the optimality check. Arithmetic can't tell
 // a trace from a true share, so any share below a fixed limit goes if the check can do without it.
-// Each function here returns the shares that it was given unless it finds some that pass too.
+// The shares are only ever replaced by others that pass too.
 
+import ./newton
 import ./shares { Shares }
-import ./survey { Survey, is_optimal }
+import ./survey { Survey, is_optimal, passes_check }
 
 const least_share = 1e-10
 
@@ -18,19 +19,33 @@ internal fn remove(survey: Survey, shares: Shares, tolerance: F64) -> Shares {
   })
 
   if can_replace(survey, without_any, shares, tolerance) { return without_any }
-  swept(survey, shares, tolerance)
+
+  var kept = copy shares
+  for batch in batches_to_try(survey, shares, tolerance) {
+    invariant stands_in(survey, kept, shares, tolerance)
+
+    refit_without(survey, edit kept, batch.filter(at => kept.has_share(at)), tolerance)
+  }
+
+  sweep(survey, edit kept, tolerance)
+  kept
 }
 
 // Says that `next` passes the check if `shares` do, and keeps each of their larger shares.
 internal spec fn stands_in(survey: Survey, next: Shares, shares: Shares, tolerance: F64) -> Bool {
   next.size() == shares.size()
-    and (identical(next, shares) or is_optimal(next, survey.gains(next), tolerance))
+    and (identical(next, shares)
+      or (next.size() == survey.overlaps.size and is_optimal(next, survey.gains(next), tolerance)))
     and every at in 0..shares.size() {
       if shares.share(at) >= 1e-10 { next.share(at) >= 1e-10 }
     }
 }
 
 fn can_replace(survey: Survey, next: Shares, shares: Shares, tolerance: F64) -> Bool {
+  require next.size() == shares.size()
+
+  claim if result { stands_in(survey, next, shares, tolerance) }
+
   for at in 0..shares.size() {
     if next.share(at) < least_share <= shares.share(at) { return false }
   }
@@ -47,32 +62,111 @@ fn traces_in(shares: Shares) -> List<Int> {
   found
 }
 
-// Leaves only the traces that can't simply be set to zero.
-fn swept(survey: Survey, shares: Shares, tolerance: F64) -> Shares {
-  var kept = copy shares
-  loop {
-    // Emptying an overlap raises its own gain by at least this much, which rules out most of the
-    // traces that are needed without trying them.
-    gains = survey.gains(kept)
-    stiffnesses = survey.overlap_stiffnesses(kept)
-    spare = traces_in(kept).filter(at => {
-      gains[at] + (stiffnesses[at] - gains[at]) * kept.share(at) <= 1.0 + tolerance
+// A large survey can have thousands of traces that are close calls, so they can't each have a fit
+// of their own. They're dealt into this many batches, which keeps neighbors apart.
+const close_batches = 3
+
+// Groups the traces by how far their gains would rise without them, once the others were fitted
+// again. Those that are surely needed are in no batch.
+fn batches_to_try(survey: Survey, shares: Shares, tolerance: F64) -> List<List<Int>> {
+  slacks = newton.slacks(survey, shares)
+  stiffnesses = survey.overlap_stiffnesses(shares)
+  traces = traces_in(shares).filter(at => shares.share(at) / slacks[at] <= 4.0 * tolerance)
+
+  // The easy ones are tried all together. That can fail if a larger share has to be held up, so
+  // it's followed by smaller batches, of those that would disturb their neighbors least.
+  easy = traces.filter(at => shares.share(at) / slacks[at] <= tolerance / 30.0)
+  var batches = [F64.infinity(), 30.0, 2.0].map(times => {
+    easy.filter(at => shares.share(at) * stiffnesses[at] / times <= tolerance)
+  })
+
+  close = traces.filter(at => shares.share(at) / slacks[at] > tolerance / 30.0)
+  for first in 0..close_batches {
+    batches.push(close.chunks(close_batches).filter_map(chunk => chunk.get(first)))
+  }
+
+  batches
+}
+
+// One or two are nearly always enough.
+const max_steps = 8
+
+// Empties a batch of overlaps and fits the others again, by Newton's steps. Any that fail the check
+// even then get a share back.
+fn refit_without(survey: Survey, edit shares: Shares, batch: [Int], tolerance: F64) {
+  claim stands_in(survey, shares, old shares, tolerance)
+
+  // The share that each overlap is held to, or none if it's free to change.
+  var weights = shares.probabilities()
+  var held: List<F64?> = weights.map(weight => if weight == 0.0 { 0.0 } else { none })
+  for at in batch { held[at] = 0.0 }
+
+  for step in 0..=max_steps {
+    invariant identical(shares, old shares)
+
+    if batch.all(at => held[at] is none) { return }
+    next = Shares.carrying(weights, (at, weight) => {
+      // A larger share is held up just above the limit, with room for rounding.
+      least = if shares.share(at) < least_share { 0.0 } else { 1.000001 * least_share }
+      if held[at] is none and weight < least { held[at] = least }
+      held[at] else weight
     })
 
-    kept = zeroed(survey, kept, spare, tolerance)
-    if spare.all(at => kept.has_share(at)) { return kept }
+    if can_replace(survey, next, shares, tolerance) {
+      shares = next
+      return
+    }
+
+    gains = survey.gains(next)
+    failing = List
+      .filled_by(gains.size, at => at)
+      .filter(at => not passes_check(gains[at], next.has_share(at), tolerance))
+
+    // Until the free overlaps have been fitted, a gain doesn't show what's needed.
+    if step > 0 and failing.all(at => held[at] is not none) {
+      needed = failing.filter(at => shares.has_share(at) and not next.has_share(at))
+      if needed.is_empty() { return }
+      for at in needed { held[at] = none }
+    }
+
+    weights = newton.propose_for(survey, next, gains, at => held[at] is none)
+  }
+}
+
+// Leaves only the traces that can't simply be set to zero.
+fn sweep(survey: Survey, edit shares: Shares, tolerance: F64) {
+  claim stands_in(survey, shares, old shares, tolerance)
+
+  loop {
+    invariant stands_in(survey, shares, old shares, tolerance)
+
+    // Emptying an overlap raises its own gain by at least this much, which rules out most of the
+    // traces that are needed without trying them.
+    gains = survey.gains(shares)
+    stiffnesses = survey.overlap_stiffnesses(shares)
+    spare = traces_in(shares).filter(at => {
+      gains[at] + (stiffnesses[at] - gains[at]) * shares.share(at) <= 1.0 + tolerance
+    })
+
+    zero(survey, edit shares, spare, tolerance)
+    if spare.all(at => shares.has_share(at)) { return }
   }
 }
 
 // Sets the whole batch to zero if the check allows that, or else what it can of each half.
-fn zeroed(survey: Survey, shares: Shares, batch: [Int], tolerance: F64) -> Shares {
-  if batch.is_empty() { return shares }
+fn zero(survey: Survey, edit shares: Shares, batch: [Int], tolerance: F64) {
+  claim stands_in(survey, shares, old shares, tolerance)
+  claim terminates
+
+  if batch.is_empty() { return }
   var weights = shares.probabilities()
   for at in batch { weights[at] = 0.0 }
   without = Shares.of(weights)
-  if can_replace(survey, without, shares, tolerance) { return without }
-  if batch.size == 1 { return shares }
-
-  half = batch.size / 2
-  zeroed(survey, zeroed(survey, shares, batch[..half], tolerance), batch[half..], tolerance)
+  if can_replace(survey, without, shares, tolerance) {
+    shares = without
+  } else if batch.size > 1 {
+    // allow(deep-input): each call has half as many.
+    zero(survey, edit shares, batch[..batch.size / 2], tolerance)
+    zero(survey, edit shares, batch[batch.size / 2..], tolerance)
+  }
 }

@@ -136,8 +136,18 @@ test "a fit is converged once it has settled and passes, and more rounds change 
   expect_verdict_at_each_round(random_quarterly(seed, 30), each(1e-9, 1e-6, 0.5))
 }
 
-test "removing traces counts toward a round's move" (seed: u32) {
+test "the verdict is right at each round when there are traces to remove" (seed: u32) {
   expect_verdict_at_each_round(random_fading(seed), each(1e-9, 1e-6))
+}
+
+test "a fit takes one more round if removing its traces moves the curve by more than 1e-10" {
+  // The second and third days each have a true share of 8e-11.
+  observed = [1, 2, 3].flat_map(day => {
+    List.filled(110_000 - day, Bracket.after(F64(day))) + [Bracket.between(0.0, F64(day))]
+  })
+
+  expect_verdict_at_each_round(observed, 1e-3)
+  expect fit(observed, Options { tolerance: 1e-3 }).overlaps()[1..3].all(o => o.probability == 0.0)
 }
 
 test "a fit counts its rounds, and uses them all while the check fails" {
@@ -575,10 +585,18 @@ test "a true share is kept if it's 1e-10 or more, or the check can't pass withou
   expect (estimate.overlaps()[1].probability * F64(intact * (intact + 1))).is_near(1.0, 0.01)
 }
 
-test "a true share below 1e-10 goes if the check can pass without it" {
-  estimate = fit(rare_failures(0.0, 200_000), Options { tolerance: 1e-3 })
-  expect estimate.overlaps()[1].probability == 0.0
-  expect estimate.overlaps()[1].gain.is_near(1.0, 3e-6)
+// Without it, its gain is 1 + 2.5e-6 at first, and 1 + 1.25e-6 once the others are fitted again.
+test "a true share below 1e-10 goes just when the check can pass without it" {
+  (tolerance, share) = each((1e-3, 0.0), (1.3e-6, 0.0), (1.2e-6, 2.5e-11))
+  overlap = fit(rare_failures(0.0, 200_000), Options { tolerance }).overlaps()[1]
+  expect overlap.probability.is_near(share, 0.01 * share)
+}
+
+test "of two true shares below 1e-10, just the one that the check needs stays" {
+  // Without them, their gains would be 1 + 2.5e-6 and 1 + 2e-6.
+  observed = rare_failures(0.0, 100_000, 5.0) + rare_failures(10.0, 125_000)
+  overlaps = fit(observed, Options { tolerance: 2.2e-6 }).overlaps()
+  expect overlaps[1].probability.is_near(4.44e-11, 1e-13) and overlaps[4].probability == 0.0
 }
 
 test "a share that the check needs doesn't save the traces in the same fit" {

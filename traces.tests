@@ -1,0 +1,54 @@
+import ./brackets { Bracket }
+import ./helpers { random_fading }
+import ./solver
+
+// A tolerance of 0 is out of reach, so the search's own shares come back, traces and all.
+fn searched(survey: Survey) -> Shares { solver.solve(survey, 0.0, 20).shares }
+
+fn expect_each_trace_needed(survey: Survey, shares: Shares, tolerance: F64) {
+  expect is_optimal(shares, survey.gains(shares), tolerance)
+  for trace in traces_in(shares) {
+    without = Shares.of(List.filled_by(shares.size(), at => if at == trace {
+      0.0
+    } else {
+      shares.share(at)
+    }))
+
+    expect not is_optimal(without, survey.gains(without), tolerance)
+  }
+}
+
+// A short and a long bracket start on each day. The true shares then come in every size, with many
+// just above the limit, and emptying a smaller one pulls those down.
+fn two_chains(days: Size, short: F64, long: F64) -> Survey {
+  Survey([short, long].flat_map(width => {
+    List.filled_by(days, day => Bracket.between(F64(day), F64(day) + width))
+  }))
+}
+
+test "larger shares are held up so that the traces beside them can go" {
+  survey = two_chains(2500, 22.0, 1527.0)
+  found = searched(survey)
+  expect traces_in(found).count(at => found.share(at) > 1e-11) > 10
+  expect traces_in(remove(survey, found, 1e-9)).is_empty()
+}
+
+test "where they can't all go, no larger share goes and each trace that's left is needed" {
+  survey = two_chains(10_000, 13.0, 9606.0)
+  found = searched(survey)
+  kept = remove(survey, found, 1e-9)
+  expect not traces_in(kept).is_empty()
+  expect_each_trace_needed(survey, kept, 1e-9)
+  for at in 0..found.size() {
+    expect (kept.share(at) >= 1e-10) or found.share(at) < 1e-10
+    expect found.has_share(at) or not kept.has_share(at)
+  }
+}
+
+test "a sweep alone leaves no trace that can simply be set to zero" (seed: u32) {
+  survey = Survey(random_fading(seed))
+  tolerance = each(1e-11, 1e-9)
+  var shares = searched(survey)
+  sweep(survey, edit shares, tolerance)
+  expect_each_trace_needed(survey, shares, tolerance)
+}
