@@ -11,15 +11,24 @@ import ./survey { Survey }
 // damping. They may be a worse fit, or even negative.
 internal fn propose(survey: Survey, shares: Shares, gains: [F64]) -> List<F64> {
   var (used, springs) = springs_of(survey, shares, at => shares.has_share(at))
-  damping = damping_of(shares, gains)
+  spread = spread_of(shares, gains)
+
+  // However faint, damping holds up an overlap that's nearly empty. So the last steps go without,
+  // unless they'd overshoot, which could empty a small true share.
+  if spread < 1e-9 {
+    whole = stepped(shares, gains, used, springs)
+    if whole.all(weight => weight > -1e-11) { return whole }
+  }
+
   for level, at in used {
-    springs.push(Spring { low: level, high: level + 1, stiffness: damping / shares.share(at) })
+    stiffness = damping * spread / shares.share(at)
+    springs.push(Spring { low: level, high: level + 1, stiffness })
   }
 
   stepped(shares, gains, used, springs)
 }
 
-// The same with no damping, where only the free overlaps may change.
+// Like `propose`, with no damping, where only the free overlaps may change.
 internal fn propose_for(
   survey: Survey,
   shares: Shares,
@@ -95,12 +104,13 @@ internal fn slacks(survey: Survey, shares: Shares) -> List<F64> {
 // needs, and pooling only refills a few in a round. So each overlap also gets a weak spring of its
 // own, which is stiffer the less it has left. These fade as the gains near 1. Any factor from 0.003
 // to 0.1 works about as well.
-fn damping_of(shares: Shares, gains: [F64]) -> F64 {
+const damping = 0.01
+
+// How far the gains typically are from 1.
+fn spread_of(shares: Shares, gains: [F64]) -> F64 {
   var variance = 0.0
   for at, gain in gains { variance += shares.share(at) * (gain - 1.0).powi(2) }
-
-  // However faint, they'd hold up an overlap that's nearly empty, so the last steps have none.
-  if variance.sqrt() < 1e-9 { 0.0 } else { 0.01 * variance.sqrt() }
+  variance.sqrt()
 }
 
 // The next round corrects what's left, so a step needn't be exact.

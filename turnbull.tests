@@ -606,6 +606,18 @@ test "a share that the check needs doesn't save the traces in the same fit" {
     == "(19, 20] (39, 40] (59, 60] (79, 80] (99, 100] (200, 201] (201, 202] (202, Infinity)"
 }
 
+// With last steps that are always undamped, this search settles with several of them emptied.
+test "true shares just above 1e-10 are found" {
+  observed = chain(348, 25) + chain(348, 261) + chain(348, 261) + chain(348, 261)
+  best = fit_unconfirmed(observed, Options { tolerance: 0.0, max_rounds: 40 }).overlaps()
+  expect best.count(overlap => 1.2e-10 < overlap.probability < 2e-10) >= 8
+
+  // A curve that has settled can still be a little off, which decides the shares nearest the limit.
+  for at, overlap in fit(observed).overlaps() {
+    if best[at].probability > 1.2e-10 { expect overlap.probability >= 1e-10 }
+  }
+}
+
 test "a fit has probability on just the overlaps that a known curve does" (seed: u32) {
   solved = random_solved(seed)
   uninformed = List.filled(each(0, 10_000), Bracket(:unbounded, :unbounded))
