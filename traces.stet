@@ -27,7 +27,7 @@ internal fn remove(survey: Survey, shares: Shares, tolerance: F64) -> Shares {
     refit_without(survey, edit kept, batch.filter(at => kept.has_share(at)), tolerance)
   }
 
-  sweep(survey, edit kept, tolerance)
+  sweep(survey, edit kept, tolerance, max_sweep_work / shares.size())
   kept
 }
 
@@ -133,10 +133,15 @@ fn refit_without(survey: Survey, edit shares: Shares, batch: [Int], tolerance: F
   }
 }
 
-// Leaves only the traces that can't simply be set to zero.
-fn sweep(survey: Survey, edit shares: Shares, tolerance: F64) {
+// Each try checks every overlap, and this many checks take a few seconds. The batches nearly always
+// leave little to try, but with a million overlaps, they can leave enough to take hours.
+const max_sweep_work = 200_000_000
+
+// Leaves only the traces that can't simply be set to zero, unless the tries run out.
+fn sweep(survey: Survey, edit shares: Shares, tolerance: F64, max_tries: Int) {
   claim stands_in(survey, shares, old shares, tolerance)
 
+  var tries_left = max_tries
   loop {
     invariant stands_in(survey, shares, old shares, tolerance)
 
@@ -148,17 +153,19 @@ fn sweep(survey: Survey, edit shares: Shares, tolerance: F64) {
       gains[at] + (stiffnesses[at] - gains[at]) * shares.share(at) <= 1.0 + tolerance
     })
 
-    zero(survey, edit shares, spare, tolerance)
+    zero(survey, edit shares, spare, tolerance, edit tries_left)
     if spare.all(at => shares.has_share(at)) { return }
   }
 }
 
 // Sets the whole batch to zero if the check allows that, or else what it can of each half.
-fn zero(survey: Survey, edit shares: Shares, batch: [Int], tolerance: F64) {
+fn zero(survey: Survey, edit shares: Shares, batch: [Int], tolerance: F64, edit tries_left: Int) {
   claim stands_in(survey, shares, old shares, tolerance)
   claim terminates
 
-  if batch.is_empty() { return }
+  if batch.is_empty() or tries_left <= 0 { return }
+  tries_left -= 1
+
   var weights = shares.probabilities()
   for at in batch { weights[at] = 0.0 }
   without = Shares.of(weights)
@@ -166,7 +173,7 @@ fn zero(survey: Survey, edit shares: Shares, batch: [Int], tolerance: F64) {
     shares = without
   } else if batch.size > 1 {
     // allow(deep-input): each call has half as many.
-    zero(survey, edit shares, batch[..batch.size / 2], tolerance)
-    zero(survey, edit shares, batch[batch.size / 2..], tolerance)
+    zero(survey, edit shares, batch[..batch.size / 2], tolerance, edit tries_left)
+    zero(survey, edit shares, batch[batch.size / 2..], tolerance, edit tries_left)
   }
 }

@@ -49,6 +49,19 @@ test "a sweep alone leaves no trace that can simply be set to zero" (seed: u32) 
   survey = Survey(random_fading(seed))
   tolerance = each(1e-11, 1e-9)
   var shares = searched(survey)
-  sweep(survey, edit shares, tolerance)
+  sweep(survey, edit shares, tolerance, 1000)
   expect_each_trace_needed(survey, shares, tolerance)
+}
+
+test "a sweep whose tries run out stops early, with shares that still pass the check" {
+  survey = two_chains(2500, 22.0, 1527.0)
+  found = searched(survey)
+  left = [0, 4, 10_000].map(max_tries => {
+    var shares = copy found
+    sweep(survey, edit shares, 1e-9, max_tries)
+    expect is_optimal(shares, survey.gains(shares), 1e-9)
+    traces_in(shares).size
+  })
+
+  expect left[0] == traces_in(found).size and left[0] > left[1] > left[2]
 }

@@ -1,4 +1,4 @@
-// Times the shapes of survey that are slowest to fit, for the table in README.md. It takes about a
+// Times the shapes of survey that are slowest to fit, for the table in README.md. It takes over a
 // minute, so the gate doesn't run it. It fails if a fit doesn't converge.
 
 import random
@@ -18,6 +18,16 @@ fn mixed_widths(size: Size) -> List<Bracket> {
   })
 }
 
+// Each day starts a short bracket, a long one and an unfinished case. At a million, the best fit
+// has tens of thousands of true shares on each side of 1e-10, which is the worst for removing
+// traces.
+fn many_small_shares(size: Size) -> List<Bracket> {
+  List.filled_by(size, at => {
+    day = F64(at / 3)
+    Bracket.between(day, day + [103_144.0, F64.infinity(), 71.0][at % 3])
+  })
+}
+
 fn report(shape: Str, observed: [Bracket]) {
   start = Clock.monotonic()
   estimate = turnbull.fit(observed)
@@ -31,5 +41,6 @@ fn main() {
     report("(i, i + 2]", chain(size, 2))
     report("(i, i + 10]", chain(size, 10))
     report("mixed widths", mixed_widths(size))
+    report("small shares", many_small_shares(size))
   }
 }
