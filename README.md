@@ -49,11 +49,11 @@ These fail with `BadBracket` if an end is NaN, or if no time lies between the en
 | `is_converged()` | Whether the curve has settled and every overlap passes the check |
 | `log_likelihood()`, `rounds` | How well it fits, and how many rounds that took |
 
-An overlap that should be empty can be left with a trace of probability. So to find where the data can't say more, look for bounds that are more than 1e-8 apart, and not just unequal.
+**The least share.** In a converged fit, an overlap whose probability would be below 1e-10 gets exactly none, unless the check can't pass without it. A larger share is never dropped. An overlap with none is still listed, and makes no stretch, so the data can't say more just where the bounds are unequal. All answers, the gains and the check are those of the probabilities that are reported, which add up to 1. NOTES.md says what happens where a great many true shares lie near the limit.
 
 **The check.** An overlap's gain is the sum of 1 / (the bracket's probability) over the brackets that hold it, divided by the number of all brackets. Shifting a little probability to an overlap with a higher gain improves the fit. So an overlap passes if its gain is 1, or if it has no probability and its gain is below 1, within the tolerance. When all pass, no distribution's log-likelihood is higher by more than the tolerance times the number of brackets.
 
-**The method.** Each round reweights the overlaps as Turnbull did, and then tries a convex minorant step and a Newton step, which it keeps only if they don't worsen the fit. The check can pass while the curve is still moving, so the curve also has to settle, which means that the last round moved it by no more than 1e-10. A fit that took no rounds hasn't settled. Most data takes 5 to 20 rounds, and once a fit is converged, allowing more changes nothing.
+**The method.** Each round reweights the overlaps as Turnbull did, and then tries a convex minorant step and a Newton step, which it keeps only if they don't worsen the fit. The check can pass while the curve is still moving, so the curve also has to settle, which means that the last round moved it by no more than 1e-10, counting any shares that it dropped. A fit that took no rounds hasn't settled. Most data takes 5 to 20 rounds, and once a fit is converged, allowing more changes nothing.
 
 ## Speed
 The time depends on the brackets' shape as well as their number, and grows a little faster than the number does. These are from one ordinary core, and each needed under 450 MB.
@@ -62,10 +62,11 @@ The time depends on the brackets' shape as well as their number, and grows a lit
 |-|-:|-:|
 | Exact times, unfinished cases, one or two visits each, or visits on a schedule or at random, over 1,000 days | | 0.1 to 3.5 |
 | Starts spread over 0 to 1000, and widths spread logarithmically from 0.001 to 1000 | 0.3 | 9 |
-| A chain of (i, i + 2], one for each i | 0.3 | 6 |
-| A chain of (i, i + 10], one for each i | 1.3 | 21 |
+| A chain of (i, i + 2], one for each i | 0.2 | 3 |
+| A chain of (i, i + 10], one for each i | 0.4 | 8 |
+| A short, a long and an unfinished bracket from each day, which leaves many true shares near 1e-10 | 0.2 | 20 |
 
-Rounds cost much the same as each other, so `max_rounds` limits the time. If your times are finer than you need, rounding each bracket outward, say to whole days, leaves fewer overlaps. test/large_surveys.stet times the first row, and slow/timings.stet the rest.
+Rounds cost much the same as each other, so `max_rounds` limits the time, though dropping the smallest shares can make the last one longer. If your times are finer than you need, rounding each bracket outward, say to whole days, leaves fewer overlaps. test/large_surveys.stet times the first row, and slow/timings.stet the rest.
 
 ## What's proved
 The proofs cover every call that returns. That no call panics is only tested.
@@ -90,11 +91,12 @@ The proofs cover every call that returns. That no call panics is only tested.
 - `curve()`'s stretches cover the time line in order, with no gap and no time twice. Each gives the same answer as `cumulative` at every time in it, and two only meet at an end of an overlap that has probability.
 - A percentile's range covers just the overlaps in which the curve comes within 1e-8 of that probability, give or take 1e-11, and reaches no further than they do. Before the range, the upper answer is below that probability or is 0. After it, the lower answer is above it or is 1.
 
-**Checked on every call:** `fit` runs the check on its final answer, and fails if it doesn't pass. That the search gets there is only tested. A query's time, a percent and a tolerance are checked to be in range.
+**Checked on every call:** `fit` runs the check on its final answer, and fails if it doesn't pass. That the search gets there is only tested. Shares are only dropped if the check still passes, and each share that the search found to be 1e-10 or more still is. A query's time, a percent and a tolerance are checked to be in range.
 
-**Only tested:** the gains, the likelihood and its distance from the best, that the overlaps' probabilities add up to `cumulative`'s answers, that the brackets' order changes no digit, that more rounds don't change a converged fit, and how a bracket prints.
+**Only tested:** the gains, the likelihood and its distance from the best, that the overlaps' probabilities add up to `cumulative`'s answers, that the brackets' order changes no digit, that more rounds don't change a converged fit, that no share below 1e-10 is left that the check could do without, and how a bracket prints.
 - Generated surveys are compared with a plain model that tries every time. Small ones have many tied ends, and larger ones have up to 80 different brackets, some repeated hundreds of times.
-- Surveys that are built from a known curve have to give it back to 1e-9, with every tie, at tight and loose tolerances.
+- Surveys that are built from a known curve have to give it back to 1e-9, with every tie and no other stretch, at tight and loose tolerances.
+- Generated surveys are fitted with one more round at a time, and each verdict is checked. In others, each share below 1e-10 is set to zero in turn, and the plain model's check has to fail.
 - Eleven surveys of a million brackets have their gains and likelihood worked out again from the brackets, and are compared with their true curve.
 - Two dozen surveys of 100,000 brackets, in shapes drawn at random, have to converge without taking far longer than exact times do.
 - There are two published examples, Freireich's remissions and Gentleman and Geyer's.
