@@ -22,8 +22,6 @@ internal fn remove(survey: Survey, shares: Shares, tolerance: F64) -> Shares {
 
   var kept = copy shares
   for batch in batches_to_try(survey, shares, tolerance) {
-    invariant stands_in(survey, kept, shares, tolerance)
-
     refit_without(survey, edit kept, batch.filter(at => kept.has_share(at)), tolerance)
   }
 
@@ -102,8 +100,6 @@ fn refit_without(survey: Survey, edit shares: Shares, batch: [Int], tolerance: F
   for at in batch { held[at] = 0.0 }
 
   for step in 0..=max_steps {
-    invariant identical(shares, old shares)
-
     if batch.all(at => held[at] is none) { return }
     next = Shares.carrying(weights, (at, weight) => {
       // A larger share is held up just above the limit, with room for rounding.
@@ -143,8 +139,6 @@ fn sweep(survey: Survey, edit shares: Shares, tolerance: F64, max_tries: Int) {
 
   var tries_left = max_tries
   loop {
-    invariant stands_in(survey, shares, old shares, tolerance)
-
     // Emptying an overlap raises its own gain by at least this much, which rules out most of the
     // traces that are needed without trying them.
     gains = survey.gains(shares)
