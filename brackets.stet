@@ -95,7 +95,7 @@ spec fn has_room(lower: End, upper: End) -> Bool {
   from < to or (from == to and from.is_finite() and lower is :closed(_) and upper is :closed(_))
 }
 
-fn cut(time: F64, is_after: Bool) -> Cut {
+internal fn cut(time: F64, is_after: Bool) -> Cut {
   if time.is_nan() { fail BadBracket.not_a_number }
 
   // Negative zero is the same time as zero, and shouldn't print differently.

@@ -9,10 +9,13 @@ import ./innermost
 import ./shares { Shares, curve_never_falls }
 import ./solver
 import ./survey { Survey, is_optimal, passes_check }
+import ./units
 
 pub type Bracket = brackets.Bracket
 pub type End = brackets.End
 pub type BadBracket = brackets.BadBracket
+pub type Unit = units.Unit
+pub type BadEntry = units.BadEntry
 pub type Time = brackets.Time
 pub type Tolerance = F64 where 0.0 <= it < 1.0
 
