@@ -3,17 +3,18 @@
 
 import ./brackets { Bracket, Cut }
 
-// An innermost overlap runs from some bracket's start to some bracket's end, and no bracket starts
-// or ends inside it.
-internal spec fn is_innermost(overlap: Bracket, brackets: [Bracket]) -> Bool {
+// An innermost overlap runs from some bracket's start to some bracket's end or an entry, with none
+// of those inside it.
+internal spec fn is_innermost(overlap: Bracket, brackets: [Bracket], entries: [Cut]) -> Bool {
   (any bracket in brackets { bracket.start == overlap.start })
-    and (any bracket in brackets { bracket.end == overlap.end })
+    and ((any bracket in brackets { bracket.end == overlap.end }) or entries.has(overlap.end))
+    and (every entry in entries { is_outside(entry, overlap) })
     and every bracket in brackets {
       is_outside(bracket.start, overlap) and is_outside(bracket.end, overlap)
     }
 }
 
-spec fn is_outside(cut: Cut, overlap: Bracket) -> Bool {
+internal spec fn is_outside(cut: Cut, overlap: Bracket) -> Bool {
   not (overlap.start.is_before(cut) and cut.is_before(overlap.end))
 }
 
@@ -24,11 +25,11 @@ internal spec fn are_in_order(overlaps: [Bracket]) -> Bool {
 }
 
 // Returns the innermost overlaps, earliest first.
-internal fn find(brackets: [Bracket]) -> List<Bracket> {
+internal fn find(brackets: [Bracket], entries: [Cut] = []) -> List<Bracket> {
   claim are_in_order(result)
-  claim every overlap in result { is_innermost(overlap, brackets) }
+  claim every overlap in result { is_innermost(overlap, brackets, entries) }
   claim every overlap: Bracket {
-    if is_innermost(overlap, brackets) { result.has(overlap) }
+    if is_innermost(overlap, brackets, entries) { result.has(overlap) }
   }
 
   // Where an overlap's probability lies within it makes no difference to any bracket.
@@ -44,13 +45,26 @@ internal fn find(brackets: [Bracket]) -> List<Bracket> {
   }
 
   prove every bracket in brackets {
-    any overlap: Bracket { bracket.covers(overlap) and is_innermost(overlap, brackets) }
+    any overlap: Bracket {
+      bracket.covers(overlap) and is_innermost(overlap, brackets, entries)
+    }
   } by {
-    overlap = narrowed(bracket, brackets)
-    prove bracket.covers(overlap) and is_innermost(overlap, brackets)
+    overlap = cut_short(narrowed(bracket, brackets), entries)
+    prove bracket.covers(overlap) and is_innermost(overlap, brackets, entries)
   }
 
-  pair_up(in_order(brackets.map(b => b.start)), in_order(brackets.map(b => b.end)))
+  pair_up(in_order(brackets.map(b => b.start)), in_order(brackets.map(b => b.end) + entries))
+}
+
+// Ends a span at the first entry that's inside it, if any is.
+spec fn cut_short(span: Bracket, entries: [Cut]) -> Bracket {
+  claim span.covers(result) and result.start == span.start
+  claim result.end == span.end or entries.has(result.end)
+  claim every entry in entries { is_outside(entry, result) }
+
+  last = entries.last() else return span
+  so_far = cut_short(span, entries[..entries.size - 1])
+  if is_outside(last, so_far) { so_far } else { Bracket { start: so_far.start, end: last } }
 }
 
 // Cuts a span down to the part that it shares with each bracket in turn, where it shares any.
@@ -70,14 +84,14 @@ spec fn narrowed(span: Bracket, brackets: [Bracket]) -> Bracket {
   }
 }
 
-spec fn is_rising(cuts: [Cut]) -> Bool {
+internal spec fn is_rising(cuts: [Cut]) -> Bool {
   every i in 0..cuts.size {
     every j in 0..i { not cuts[i].is_before(cuts[j]) }
   }
 }
 
-fn in_order(take cuts: List<Cut>) -> List<Cut> {
-  claim is_rising(result)
+internal fn in_order(take cuts: List<Cut>) -> List<Cut> {
+  claim is_rising(result) and is_permutation(result, old cuts)
   claim every cut in result { (old cuts).has(cut) }
   claim every cut in old cuts { result.has(cut) }
 

@@ -1,8 +1,10 @@
-// All that the likelihood needs to know about the brackets: which overlaps each one holds.
+// All that the likelihood needs to know about the units: which overlaps each one's bracket holds,
+// and how many had entered before each overlap.
 
 import ./brackets { Bracket }
 import ./innermost
 import ./shares { Shares }
+import ./units { Headcount, Unit, headcounts }
 
 // `count` brackets that each hold just the overlaps in `first..end`.
 internal data Group { first: Size, end: Size, count: Size } where first < end
@@ -11,6 +13,8 @@ internal type Survey {
   internal readonly overlaps: List<Bracket>,
   internal readonly groups: List<Group>,
   internal readonly bracket_count: Size,
+  // One for each overlap, or none at all in a survey of plain brackets.
+  internal readonly headcounts: List<Headcount>,
 }
   claim innermost.are_in_order(@overlaps)
 
@@ -43,7 +47,50 @@ internal fn Survey.new(brackets: [Bracket]) -> Survey {
   claim result.overlaps == innermost.find(brackets)
   claim result.counts(brackets)
 
-  overlaps = innermost.find(brackets)
+  tallied(brackets, innermost.find(brackets), [])
+}
+
+// Says that the overlaps, the groups and the headcounts are those of the units.
+internal spec fn Survey.is_of(self, units: [Unit]) -> Bool {
+  brackets = units.map(unit => unit.bracket)
+  entries = units.map(unit => unit.entered)
+  (every overlap: Bracket {
+    @overlaps.has(overlap) == innermost.is_innermost(overlap, brackets, entries)
+  })
+    and @counts(brackets)
+    and @headcounts.size == @overlaps.size
+    and every at, headcount in @headcounts { headcount.is_of(units, @overlaps[at]) }
+}
+
+internal fn Survey.of(units: [Unit]) -> Survey {
+  claim result.is_of(units)
+
+  brackets = units.map(unit => unit.bracket)
+  overlaps = innermost.find(brackets, units.map(unit => unit.entered))
+  tallied(brackets, overlaps, headcounts(units, overlaps))
+}
+
+// Says whether some unit entered after the first overlap. If none did, entries make no difference.
+internal fn Survey.has_late_entries(self) -> Bool {
+  @headcounts.first() is some(first) and first.entered < @bracket_count
+}
+
+// The first overlap, other than the last, that no unit was watched through.
+internal fn Survey.first_gap(self) -> Bracket? {
+  at = try @headcounts.find_where(headcount => headcount.watched == 0)
+  if at < @overlaps.size - 1 { @overlaps[at] } else { none }
+}
+
+fn tallied(
+  brackets: [Bracket],
+  take overlaps: List<Bracket>,
+  take counted: List<Headcount>,
+) -> Survey {
+  proved require innermost.are_in_order(overlaps)
+
+  claim result.overlaps == overlaps and result.headcounts == counted
+  claim result.counts(brackets)
+
   runs = brackets.map(bracket => run_held_by(bracket, overlaps))
   spec unsorted = runs
   sorted = in_order(runs)
@@ -56,7 +103,7 @@ internal fn Survey.new(brackets: [Bracket]) -> Survey {
     runs_count_brackets(brackets, overlaps, unsorted, (group.first, group.end))
   }
 
-  Survey { overlaps, groups, bracket_count: brackets.size }
+  Survey { overlaps, groups, bracket_count: brackets.size, headcounts: counted }
 }
 
 // A run comes up once for each bracket that holds just its overlaps.

@@ -1,5 +1,8 @@
 import random
-import ./helpers { Sighting, brackets_of, model_gain, model_log_likelihood, model_overlaps }
+import ./helpers {
+  Sighting, brackets_of, model_gain, model_log_likelihood, model_overlaps, probes_in,
+}
+import ./late_helpers { Arrival, model_gap, model_late_overlaps, units_of }
 
 test "brackets that hold the same overlaps are counted together" {
   survey =
@@ -57,4 +60,31 @@ test "an improvement is seen even when it's too small to change the log-likeliho
   expect survey.improvement(near, best).is_near(1e-20, 1e-24)
   expect survey.improvement(best, Shares.of([1.0, 3.0])).is_near((0.75).ln(), 1e-15)
   expect survey.improvement(best, Shares.of([1.0, 0.0])) == -F64.infinity()
+}
+
+test "an entry ends an overlap, as a closed upper end does" {
+  survey = Survey.of([
+    Unit(Bracket.between(0.0, 4.0)),
+    Unit(Bracket.after(3.0)),
+    Unit(Bracket.after(5.0), 2.0),
+  ])
+
+  expect survey.overlaps.map(span => "{span}") == ["(0, 2]", "(3, 4]", "(5, Infinity)"]
+  expect survey.headcounts.map(each => (each.entered, each.watched)) == [(2, 1), (3, 1), (3, 0)]
+  expect survey.has_late_entries()
+}
+
+test "entries that come before every overlap aren't late" {
+  survey = Survey.of([Unit(Bracket.between(2.0, 4.0), 2.0), Unit(Bracket.after(5.0), 1.0)])
+  expect not survey.has_late_entries()
+}
+
+test "the overlaps and the first gap in the watch are the plain model's" (
+  first: Arrival,
+  rest: List<Arrival>,
+) {
+  arrivals = rest + [first]
+  survey = Survey.of(units_of(arrivals))
+  expect survey.overlaps.map(span => probes_in(span)) == model_late_overlaps(arrivals)
+  expect survey.first_gap().map(span => probes_in(span)) == model_gap(arrivals)
 }

@@ -2,6 +2,7 @@
 // they lasted that long.
 
 import ./brackets { Bracket, Cut, cut }
+import ./innermost { is_outside }
 
 pub type BadEntry = not_a_number | too_late
 
@@ -51,4 +52,47 @@ internal fn Unit.says_nothing(self) -> Bool {
       and @bracket.upper() == :unbounded)
 
   @entry() is not none and @bracket.start == @entered and @bracket.end.time == F64.infinity()
+}
+
+internal spec fn Unit.enters_before(self, span: Bracket) -> Bool {
+  not span.start.is_before(@entered)
+}
+
+internal spec fn Unit.is_watched_through(self, span: Bracket) -> Bool {
+  @enters_before(span) and span.precedes(@bracket)
+}
+
+// How many units entered before an overlap, or have no entry, and how many of those are known to
+// have outlasted it.
+internal data Headcount { entered: Int, watched: Int }
+
+internal spec fn Headcount.is_of(self, units: [Unit], overlap: Bracket) -> Bool {
+  @entered == units.count(unit => unit.enters_before(overlap))
+    and @watched == units.count(unit => unit.is_watched_through(overlap))
+}
+
+internal fn headcounts(units: [Unit], overlaps: [Bracket]) -> List<Headcount> {
+  proved require every overlap in overlaps {
+    every unit in units { is_outside(unit.entered, overlap) }
+  }
+
+  claim result.size == overlaps.size
+  claim every at, headcount in result { headcount.is_of(units, overlaps[at]) }
+
+  entered = counts_before_ends(units.map(unit => unit.entered), overlaps)
+  begun = counts_before_ends(units.map(unit => unit.bracket.start), overlaps)
+  List.filled_by(overlaps.size, at => Headcount {
+    entered: entered[at],
+    watched: entered[at] - begun[at],
+  })
+}
+
+fn counts_before_ends(cuts: [Cut], overlaps: [Bracket]) -> List<Int> {
+  claim result.size == overlaps.size
+  claim every at, count in result {
+    count == cuts.count(each => each.is_before(overlaps[at].end))
+  }
+
+  sorted = innermost.in_order(cuts)
+  overlaps.map(overlap => sorted.partition_point(each => each.is_before(overlap.end)))
 }

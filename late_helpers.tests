@@ -1,0 +1,62 @@
+// Generated surveys with entries, and a plain model of them that shares no code with the package.
+
+import ./helpers { Day, Sighting, brackets_of, probes }
+import ./units { Unit }
+
+// A sighting of a unit that entered `lead` days before the last day on which it could have. The
+// count wraps around at day 0, so that the probes stand for the whole time line.
+pub data Arrival { sighting: Sighting, lead: Day? }
+
+pub fn Arrival.entry(self) -> F64 {
+  first = probes().first_where(time => @sighting.allows(time)) else panic("a sighting has a time")
+  lead = @lead else return -F64.infinity()
+  if first <= 0.0 { -F64.infinity() } else { first.ceil() - 1.0 - F64(lead) % first.ceil() }
+}
+
+pub fn units_of(arrivals: [Arrival]) -> List<Unit> {
+  arrivals.map(arrival => Unit(brackets_of([arrival.sighting])[0], arrival.entry()))
+}
+
+// Says whether probability would do at least as well at `other` as at `time` for every unit, which
+// it does by being in more brackets, and after fewer entries.
+fn does_as_well(arrivals: [Arrival], other: F64, time: F64) -> Bool {
+  arrivals.all(arrival => {
+    (arrival.sighting.allows(other) or not arrival.sighting.allows(time))
+      and (other <= arrival.entry() or time > arrival.entry())
+  })
+}
+
+// The probes of each innermost overlap. Those are the times in some bracket that no neighboring
+// stretch of time beats.
+pub fn model_late_overlaps(arrivals: [Arrival]) -> List<List<F64>> {
+  stretches = probes()
+    .chunks_by(time => {
+      arrivals.map(arrival => (arrival.sighting.allows(time), time > arrival.entry()))
+    })
+    .map(times => copy times)
+
+  var overlaps = List<List<F64>>()
+  for at, times in stretches {
+    is_beaten = [at - 1, at + 1].any(other => {
+      stretches.get(other) is some(others) and does_as_well(arrivals, others[0], times[0])
+    })
+
+    if not is_beaten and arrivals.any(arrival => arrival.sighting.allows(times[0])) {
+      overlaps.push(times)
+    }
+  }
+
+  overlaps
+}
+
+// The probes of the first overlap, other than the last, that no unit was watched through.
+pub fn model_gap(arrivals: [Arrival]) -> List<F64>? {
+  overlaps = model_late_overlaps(arrivals)
+  overlaps[..overlaps.size - 1].first_where(times => {
+    not arrivals.any(arrival => {
+      arrival.entry() < times[0]
+        and not probes()
+          .any(time => time <= times[times.size - 1] and arrival.sighting.allows(time))
+    })
+  })
+}
