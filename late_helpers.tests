@@ -1,5 +1,6 @@
 // Generated surveys with entries, and a plain model of them that shares no code with the package.
 
+import ./brackets { Bracket }
 import ./helpers { Day, Sighting, brackets_of, probes }
 import ./units { Unit }
 
@@ -59,4 +60,28 @@ pub fn model_gap(arrivals: [Arrival]) -> List<F64>? {
           .any(time => time <= times[times.size - 1] and arrival.sighting.allows(time))
     })
   })
+}
+
+// Each overlap's share is at the time that's given for it.
+pub type Placed = List<(F64, F64)>
+
+fn beyond(shares: Placed, entry: F64) -> F64 {
+  shares.sum(((time, share)) => if time > entry { share } else { 0.0 })
+}
+
+fn held(shares: Placed, bracket: Bracket) -> F64 {
+  shares.sum(((time, share)) => if bracket.contains(time) { share } else { 0.0 })
+}
+
+fn entry_of(unit: Unit) -> F64 { unit.entry() else -F64.infinity() }
+
+pub fn model_late_log_likelihood(units: [Unit], shares: Placed) -> F64 {
+  units.sum(unit => (held(shares, unit.bracket) / beyond(shares, entry_of(unit))).ln())
+}
+
+pub fn model_late_gain(units: [Unit], shares: Placed, time: F64) -> F64 {
+  holding = units.filter(unit => unit.bracket.contains(time))
+  entered = units.filter(unit => entry_of(unit) < time)
+  holding.sum(unit => 1.0 / held(shares, unit.bracket))
+    / entered.sum(unit => 1.0 / beyond(shares, entry_of(unit)))
 }

@@ -82,6 +82,9 @@ internal proof fn curve_never_falls(shares: Shares, earlier: Int, later: Int) {
 
 internal fn Shares.share(self, at: Int) -> F64 { @within(at, at + 1) }
 
+// The probability of this overlap and all the later ones.
+internal fn Shares.lasting_to(self, at: Int) -> F64 { @within(at, @size()) }
+
 internal fn Shares.probabilities(self) -> List<F64> { List.filled_by(@size(), at => @share(at)) }
 
 internal fn Shares.has_share(self, at: Int) -> Bool { @units(at, at + 1) > 0 }

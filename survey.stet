@@ -201,11 +201,19 @@ fn grouped(runs: [Run]) -> List<Group> {
 }
 
 internal fn Survey.log_likelihood(self, shares: Shares) -> F64 {
-  @groups.sum(group => F64(group.count) * shares.within(group.first, group.end).ln())
+  var sum = @groups.sum(group => F64(group.count) * shares.within(group.first, group.end).ln())
+  for at in 1..@headcounts.size { sum -= @entering_at(at) * shares.lasting_to(at).ln() }
+  sum
 }
 
-// How much the log-likelihood rises. Near the best fit, subtracting one log-likelihood from the
-// other would leave only rounding errors, so this works from each group's exact change.
+// The number of units for which this is the first overlap after their entry.
+fn Survey.entering_at(self, at: Int) -> F64 {
+  F64(@headcounts[at].entered - if at == 0 { 0 } else { @headcounts[at - 1].entered })
+}
+
+// How much the log-likelihood rises, if no entry is late. Near the best fit, subtracting one
+// log-likelihood from the other would leave only rounding errors, so this works from each group's
+// exact change.
 internal fn Survey.improvement(self, from: Shares, to: Shares) -> F64 {
   rise = @groups.sum(group => {
     F64(group.count)
@@ -218,13 +226,34 @@ internal fn Survey.improvement(self, from: Shares, to: Shares) -> F64 {
 fn log_ratio(from: Int, to: Int) -> F64 { (F64(to - from) / F64(from)).log1p() }
 
 // An overlap's gain is the mean, over all brackets, of 1 / (the bracket's probability) for those
-// that hold it, and 0 for the rest. Shifting a little probability from one overlap to another
-// improves the fit exactly when the second has the higher gain.
+// that hold it, and 0 for the rest, divided by its exposure. Shifting a little probability to an
+// overlap improves the fit exactly when its gain is above 1.
 internal fn Survey.gains(self, shares: Shares) -> List<F64> {
   claim result.size == @overlaps.size
 
-  @sums_by_overlap(group => {
+  var gains = @sums_by_overlap(group => {
     F64(group.count) / (F64(@bracket_count) * shares.within(group.first, group.end))
+  })
+
+  if @has_late_entries() {
+    for at, exposure in @exposures(shares) { gains[at] /= exposure }
+  }
+
+  gains
+}
+
+// An overlap's exposure is the mean, over all units, of 1 / (the probability of lasting beyond
+// entry) for those that entered before it, and 0 for the rest. Without late entries, it's 1.
+fn Survey.exposures(self, shares: Shares) -> List<F64> {
+  @running_means(at => 1.0 / shares.lasting_to(at))
+}
+
+// For each overlap, adds up a part for each unit that entered before it, and divides by all units.
+fn Survey.running_means(self, part_at: fn(Int) -> F64) -> List<F64> {
+  var sum = Sum {}
+  List.filled_by(@headcounts.size, at => {
+    sum.add(@entering_at(at) * part_at(at))
+    (sum.rounded + sum.lost) / F64(@bracket_count)
   })
 }
 
@@ -270,8 +299,8 @@ fn Sum.add(edit self, term: F64) {
   @rounded = next
 }
 
-// The optimality check for one overlap. Gains average 1, weighted by the shares. So no shift helps
-// if no gain is above 1, and none is below 1 where there's probability to take.
+// The optimality check for one overlap. No shift helps if no gain is above 1, and none is below 1
+// where there's probability to take.
 internal fn passes_check(gain: F64, has_share: Bool, tolerance: F64) -> Bool {
   // Broken arithmetic is never taken for success.
   claim if gain.is_nan() { not result }

@@ -2,7 +2,9 @@ import random
 import ./helpers {
   Sighting, brackets_of, model_gain, model_log_likelihood, model_overlaps, probes_in,
 }
-import ./late_helpers { Arrival, model_gap, model_late_overlaps, units_of }
+import ./late_helpers {
+  Arrival, model_gap, model_late_gain, model_late_log_likelihood, model_late_overlaps, units_of,
+}
 
 test "brackets that hold the same overlaps are counted together" {
   survey =
@@ -87,4 +89,33 @@ test "the overlaps and the first gap in the watch are the plain model's" (
   survey = Survey.of(units_of(arrivals))
   expect survey.overlaps.map(span => probes_in(span)) == model_late_overlaps(arrivals)
   expect survey.first_gap().map(span => probes_in(span)) == model_gap(arrivals)
+}
+
+test "gains and likelihood follow their definitions with entries too" (
+  first: Arrival,
+  rest: List<Arrival>,
+  seed: u32,
+) {
+  units = units_of(rest + [first])
+  survey = Survey.of(units)
+  times = survey.overlaps.map(span => probes_in(span)[0])
+  var rng = random.new(seed)
+  shares = Shares.of(List.filled_by(times.size, _ => 0.01 + rng.float()))
+  placed = List.filled_by(times.size, at => (times[at], shares.share(at)))
+
+  expect survey.log_likelihood(shares).is_near(model_late_log_likelihood(units, placed), 1e-10)
+  for at, gain in survey.gains(shares) {
+    expect gain.is_near(model_late_gain(units, placed, times[at]), 1e-12)
+  }
+}
+
+test "the check fails if nothing lasts to an entry" {
+  survey = Survey.of([
+    Unit(Bracket.between(0.0, 1.0)),
+    Unit(Bracket.after(1.0)),
+    Unit(Bracket.after(2.0), 1.0),
+  ])
+
+  shares = Shares.of([1.0, 0.0])
+  expect not is_optimal(shares, survey.gains(shares), 0.99)
 }
