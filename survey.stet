@@ -253,12 +253,12 @@ fn Survey.running_means(self, part_at: fn(Int) -> F64) -> List<F64> {
   var sum = Sum {}
   List.filled_by(@headcounts.size, at => {
     sum.add(@entering_at(at) * part_at(at))
-    (sum.rounded + sum.lost) / F64(@bracket_count)
+    sum.value() / F64(@bracket_count)
   })
 }
 
 // For each overlap, adds up the parts of the groups that hold it.
-fn Survey.sums_by_overlap(self, part_of: fn(Group) -> F64) -> List<F64> {
+internal fn Survey.sums_by_overlap(self, part_of: fn(Group) -> F64) -> List<F64> {
   claim result.size == @overlaps.size
 
   var changes = List.filled(@overlaps.size + 1, Sum {})
@@ -272,7 +272,7 @@ fn Survey.sums_by_overlap(self, part_of: fn(Group) -> F64) -> List<F64> {
   for change in changes[..@overlaps.size] {
     running.add(change.rounded)
     running.lost += change.lost
-    sums.push(running.rounded + running.lost)
+    sums.push(running.value())
   }
 
   sums
@@ -290,9 +290,11 @@ internal fn Survey.overlap_stiffnesses(self, shares: Shares) -> List<F64> {
 }
 
 // A sum that keeps what rounding drops, so that its error doesn't grow with the number of brackets.
-type Sum { rounded: F64 = 0.0, lost: F64 = 0.0 }
+internal data Sum { rounded: F64 = 0.0, lost: F64 = 0.0 }
 
-fn Sum.add(edit self, term: F64) {
+internal fn Sum.value(self) -> F64 { @rounded + @lost }
+
+internal fn Sum.add(edit self, term: F64) {
   next = @rounded + term
   kept = next - @rounded
   @lost += (@rounded - (next - kept)) + (term - kept)
