@@ -1,5 +1,6 @@
 // Generated surveys with entries, and a plain model of them that shares no code with the package.
 
+import random
 import ./brackets { Bracket }
 import ./helpers { Day, Sighting, brackets_of, probes }
 import ./units { Unit }
@@ -84,4 +85,47 @@ pub fn model_late_gain(units: [Unit], shares: Placed, time: F64) -> F64 {
   entered = units.filter(unit => entry_of(unit) < time)
   holding.sum(unit => 1.0 / held(shares, unit.bracket))
     / entered.sum(unit => 1.0 / beyond(shares, entry_of(unit)))
+}
+
+// The arrivals' units, less those that say nothing. If that leaves none, or a gap in the watch,
+// there's one more, which has no entry and outlasts them all.
+pub fn watched_units(arrivals: [Arrival]) -> List<Unit> {
+  var kept = arrivals.filter(arrival => {
+    probes().any(time => time > arrival.entry() and not arrival.sighting.allows(time))
+  })
+
+  if kept.is_empty() or model_gap(kept) is not none {
+    kept.push(Arrival {
+      sighting: Sighting { a: 7, b: 7, lower: :open, upper: :unbounded },
+      lead: none,
+    })
+  }
+
+  units_of(kept)
+}
+
+// Units that enter at ages of up to 1,000 days, and are inspected up to three times. One
+// or two are watched from new to a great age, so that there's no gap.
+pub fn random_fleet(seed: u32, size: Size) -> List<Unit> {
+  var rng = random.new(seed), units = List.filled(1 + seed % 2, Unit(Bracket.after(3000.0), 0.0))
+  while units.size < size {
+    entry = F64(rng.below(1000))
+    life = 900.0 * (-(1.0 - rng.float()).ln()).sqrt()
+    if life <= entry { continue }
+
+    var last_clear = entry, first_found = F64.infinity()
+    for _ in 0..=rng.below(3) {
+      visit = last_clear + F64(30 + rng.below(400))
+      if visit >= life {
+        first_found = visit
+        break
+      }
+
+      last_clear = visit
+    }
+
+    units.push(Unit(Bracket.between(last_clear, first_found), entry))
+  }
+
+  units
 }

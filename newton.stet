@@ -45,12 +45,7 @@ fn springs_of(
   shares: Shares,
   is_free: fn(Int) -> Bool,
 ) -> (List<Int>, List<Spring>) {
-  // The levels on both sides of any other overlap move as one, so they get the same number.
-  var used = List<Int>(), numbers: List<Int> = [0]
-  for at in 0..shares.size() {
-    if is_free(at) { used.push(at) }
-    numbers.push(used.size)
-  }
+  (used, numbers) = numbered(shares.size(), is_free)
 
   // To second order, a group of brackets acts as a spring between the levels at its two ends.
   springs = survey.groups.map(group => Spring {
@@ -60,6 +55,18 @@ fn springs_of(
   })
 
   (used, springs)
+}
+
+// Returns the free overlaps, and a number for each level. The levels on both sides of any other
+// overlap move as one, so they get the same number.
+internal fn numbered(overlap_count: Int, is_free: fn(Int) -> Bool) -> (List<Int>, List<Int>) {
+  var used = List<Int>(), numbers: List<Int> = [0]
+  for at in 0..overlap_count {
+    if is_free(at) { used.push(at) }
+    numbers.push(used.size)
+  }
+
+  (used, numbers)
 }
 
 fn stepped(shares: Shares, gains: [F64], used: [Int], springs: [Spring]) -> List<F64> {
@@ -104,7 +111,7 @@ internal fn slacks(survey: Survey, shares: Shares) -> List<F64> {
 // needs, and pooling only refills a few in a round. So each overlap also gets a weak spring of its
 // own, which is stiffer the less it has left. These fade as the gains near 1. Any factor from 0.003
 // to 0.1 works about as well.
-const damping = 0.01
+internal const damping = 0.01
 
 // How far the gains typically are from 1.
 fn spread_of(shares: Shares, gains: [F64]) -> F64 {
@@ -121,7 +128,7 @@ const max_refinements = 50
 
 // Returns how far each level moves before the springs balance its pull, by refining a rough answer
 // with conjugate gradients. The first and last levels are fixed.
-fn settle(springs: [Spring], pulls: [F64]) -> List<F64> {
+internal fn settle(springs: [Spring], pulls: [F64]) -> List<F64> {
   rough = Elimination(springs, pulls.size)
   var moves = List.filled(pulls.size, 0.0), unbalanced = copy pulls
   var direction = rough.settle(unbalanced)

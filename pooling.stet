@@ -6,7 +6,7 @@ import ./survey { Survey }
 
 // Neighboring levels that move to the same place, which empties the overlaps between them.
 // They move to `pull / stiffness` units above the level at `first`.
-type Pool { first: Int, stiffness: F64, pull: F64 }
+internal data Pool { first: Int, stiffness: F64, pull: F64 }
 
 // Moves each level of the curve to where it would be best if the others stood still, and pools the
 // ones that would cross. Returns the weights that this gives, which may be a worse fit.
@@ -17,20 +17,8 @@ internal fn propose(survey: Survey, shares: Shares, gains: [F64]) -> List<F64> {
   for level in 1..shares.size() {
     // Raising a level moves probability from the overlap after it to the one before.
     pull = (gains[level - 1] - gains[level]) * total
-    var pool = Pool { first: level, stiffness: stiffnesses[level], pull }
-    while pools.last() is some(below) {
-      gap = F64(shares.units(below.first, pool.first))
-      if below.pull / below.stiffness < gap + pool.pull / pool.stiffness { break }
-      pool = Pool {
-        first: below.first,
-        stiffness: below.stiffness + pool.stiffness,
-        pull: below.pull + pool.pull + gap * pool.stiffness,
-      }
-
-      _ = pools.pop()
-    }
-
-    pools.push(pool)
+    pool = Pool { first: level, stiffness: stiffnesses[level], pull }
+    add(edit pools, pool, (low, high) => F64(shares.units(low, high)))
   }
 
   // The curve has to stay between its two ends, and can't fall by a rounding.
@@ -45,6 +33,23 @@ internal fn propose(survey: Survey, shares: Shares, gains: [F64]) -> List<F64> {
 
   weights[shares.size() - 1] = F64(shares.total() - reached) / total
   weights
+}
+
+// Adds a pool above the others, and merges it with each that it would cross.
+internal fn add(edit pools: List<Pool>, take pool: Pool, gap_between: fn(Int, Int) -> F64) {
+  while pools.last() is some(below) {
+    gap = gap_between(below.first, pool.first)
+    if below.pull / below.stiffness < gap + pool.pull / pool.stiffness { break }
+    pool = Pool {
+      first: below.first,
+      stiffness: below.stiffness + pool.stiffness,
+      pull: below.pull + pool.pull + gap * pool.stiffness,
+    }
+
+    _ = pools.pop()
+  }
+
+  pools.push(pool)
 }
 
 // How sharply the mean log-likelihood curves as each level moves alone. It's positive at every
