@@ -51,6 +51,39 @@ internal fn Shares.carrying(weights: [F64], kept: fn(Int, F64) -> F64) -> Shares
   Shares.of(adjusted)
 }
 
+// Says that the two curves count in the same units, and that this one is nowhere above the other.
+internal spec fn Shares.is_behind(self, ahead: Shares) -> Bool {
+  @levels.size == ahead.levels.size
+    and @total() == ahead.total()
+    and every at, level in @levels { level <= ahead.levels[at] }
+}
+
+// Takes the rounding errors out of a curve that should be nowhere above `ahead`, and equal to it at
+// the levels that are tied. The shares between two of those keep their proportions.
+internal fn Shares.tied_to(self, ahead: Shares, is_tied: fn(Int) -> Bool) -> Shares {
+  require ahead.size() == @size()
+
+  claim result.is_behind(ahead)
+
+  var levels: List<Units> = [0], first = 0, end = 0
+  for at in 1..=@size() {
+    if at > end {
+      first = end
+      end = at
+      while end < @size() and not is_tied(end) { end += 1 }
+    }
+
+    // Where this curve has no shares to keep in proportion, it follows the other.
+    scaled = @units(first, at).mul_div(ahead.units(first, end), @units(first, end), :half_even)
+    level = ahead.levels[first] + (scaled else ahead.units(first, at))
+    levels.push(
+      if at == end { ahead.levels[at] } else { level.clamp(levels[at - 1], ahead.levels[at]) }
+    )
+  }
+
+  Shares { levels }
+}
+
 // The number of overlaps.
 internal fn Shares.size(self) -> Int { @levels.size - 1 }
 

@@ -21,3 +21,9 @@ test "what an overlap doesn't keep, or lacks, is carried on to the next" {
 
   expect List.filled_by(5, at => shares.share(at)) == [0.25, 0.0, 0.0, 0.375, 0.375]
 }
+
+test "a tied curve is exactly equal at the ties, and keeps its empty overlaps" {
+  ahead = Shares.of([0.1, 0.0, 0.2, 0.3, 0.4])
+  tied = Shares.of([0.0, 0.1 + 1e-14, 0.0, 0.5, 0.4]).tied_to(ahead, at => at == 2 or at == 4)
+  expect tied.levels == [0, 0, 2, 2, 4, 5].map(at => ahead.levels[at])
+}

@@ -1,0 +1,106 @@
+// The earliest and the latest of the fits that are equally good.
+//
+// The likelihood fixes how far apart the levels at the two ends of each bracket are, so the levels
+// fall into sets that can only move as one. Without late entries there's just one set. With them,
+// moving a set changes the log-likelihood at a steady rate, which is a whole number, since it's a
+// difference between headcounts. Where that's 0, the set can slide until it meets another.
+
+import graph
+import ./hazards { Hazards }
+import ./shares { Shares }
+import ./survey { Survey, is_optimal }
+
+internal type Fits { internal readonly earliest: Shares, internal readonly latest: Shares }
+  claim @latest.is_behind(@earliest)
+
+internal fn Fits.only(shares: Shares) -> Fits { Fits { earliest: shares, latest: shares } }
+
+internal fn Fits.tied(take earliest: Shares, latest: Shares, is_tied: fn(Int) -> Bool) -> Fits {
+  tied = latest.tied_to(earliest, is_tied)
+  Fits { earliest, latest: tied }
+}
+
+internal fn Fits.are_same(self) -> Bool { @earliest.levels == @latest.levels }
+
+internal fn Fits.are_optimal(self, survey: Survey, tolerance: F64) -> Bool {
+  claim result
+    == (is_optimal(@earliest, survey.gains(@earliest), tolerance)
+      and is_optimal(@latest, survey.gains(@latest), tolerance))
+
+  is_optimal(@earliest, survey.gains(@earliest), tolerance)
+    and (@are_same() or is_optimal(@latest, survey.gains(@latest), tolerance))
+}
+
+// The set that each level is in. Any sets can slide at no cost, and the first level's is fixed.
+internal type Play { sets: List<Size> }
+
+// The survey can't have a gap in its watch, or a set could slide without end.
+internal fn Play.new(survey: Survey, hazards: Hazards) -> Play {
+  var joined = graph.UnionFind.new()
+  for group in survey.groups {
+    if hazards.can_outlast(group) { _ = joined.union(group.first, group.end) }
+  }
+
+  // The rate for moving some sets is also a sum of the slopes on the overlaps around them. So if
+  // all the slopes that are left between sets come to less than a half, every rate is exactly 0.
+  // That tells a tie from a near one, without asking which slopes are 0 but for rounding.
+  slopes = hazards.slopes(survey)
+  var between = List<Int>(), spent = 0.0
+  for at in 0..slopes.size {
+    if joined.find(at) != joined.find(at + 1) { between.push(at) }
+  }
+
+  for at in between.sorted_by(each => slopes[each].abs()) {
+    spent += slopes[at].abs()
+    if spent >= 0.5 { _ = joined.union(at, at + 1) }
+  }
+
+  Play { sets: joined.labels(slopes.size + 1) }
+}
+
+// Slides every set as far up as it goes, and then as far down.
+internal fn Play.extremes(self, hazards: Hazards) -> Fits {
+  claim result.earliest.size() == hazards.values.size + 1
+
+  (rises, earliest) = @slid(hazards, at => (at, at + 1))
+  (falls, latest) = @slid(hazards, at => (at + 1, at))
+  Fits.tied(earliest, latest, level => rises[level] == 0.0 and falls[level] == 0.0)
+}
+
+// Returns how far each level can slide in one direction, and the fit in which they all have.
+// `ends_of` gives an overlap's level that's behind in that direction, and then the one that's
+// ahead.
+fn Play.slid(self, hazards: Hazards, ends_of: fn(Int) -> (Int, Int)) -> (List<F64>, Shares) {
+  claim result.1.size() == hazards.values.size + 1
+
+  var overlaps_behind = List.filled(@sets.size, List<Int>())
+  for at in 0..hazards.values.size {
+    (behind, ahead) = ends_of(at)
+    if @sets[behind] != @sets[ahead] { overlaps_behind[@sets[ahead]].push(at) }
+  }
+
+  // A set can go as far as one ahead of it does, and then empty the overlap between them. So the
+  // distances are those of the shortest paths from the fixed set, by Dijkstra's method.
+  var distances = List.filled(@sets.size, F64.infinity()), waiting = Heap<(F64, Int)>()
+  waiting.push((0.0, @sets[0]), is_nearer)
+  while waiting.pop(is_nearer) is some((distance, set)) {
+    if distances[set] <= distance { continue }
+    distances[set] = distance
+    for at in overlaps_behind[set] {
+      waiting.push((distance + hazards.values[at], @sets[ends_of(at).0]), is_nearer)
+    }
+  }
+
+  moves = @sets.map(set => distances[set])
+  values = List.filled_by(hazards.values.size, at => {
+    (behind, ahead) = ends_of(at)
+
+    // This rounds as the distances did, so an overlap that's emptied gets exactly 0.
+    slid = (moves[ahead] + hazards.values[at]) - moves[behind]
+    if moves[ahead] == moves[behind] { hazards.values[at] } else { slid }
+  })
+
+  (moves, Hazards(values).shares())
+}
+
+fn is_nearer(a: (F64, Int), b: (F64, Int)) -> Bool { a.0 < b.0 }

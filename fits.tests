@@ -1,0 +1,37 @@
+import random
+import ./brackets { Bracket }
+import ./late_helpers { random_fleet }
+import ./units { Unit }
+
+// The first bracket's failure can go before or after day 2, when one unit enters as another leaves.
+fn relay(entering: Size, leaving: Size) -> Survey {
+  Survey.of(
+    [Unit(Bracket.between(1.0, 4.0)), Unit(Bracket.after(10.0))]
+      + List.filled(leaving, Unit(Bracket.after(3.0)))
+      + List.filled(entering, Unit(Bracket.after(10.0), 2.0))
+  )
+}
+
+test "a level slides across both its overlaps if as many were watched through each" {
+  hazards = Hazards(each([0.1, 0.3], [0.0, 0.4]))
+  survey = relay(1, 1)
+  fits = Play(survey, Hazards([0.1, (1.5).ln() - 0.1])).extremes(hazards)
+  expect fits.earliest.share(1) == 0.0 and fits.latest.share(0) == 0.0
+  expect fits.earliest.share(0).is_near(1.0 - (-0.4).exp(), 1e-15)
+  expect fits.earliest.levels[2] == fits.latest.levels[2]
+}
+
+test "one unit in 100,000 breaks a tie" {
+  hazards = Hazards([0.0, (1.0 / 100_000.0).log1p()])
+  expect Play(relay(99_999, 100_000), hazards).extremes(hazards).are_same()
+  expect not Play(relay(99_999, 99_999), hazards).extremes(hazards).are_same()
+}
+
+test "the two extremes fit just as well as any hazards that they're made from" (seed: u32) {
+  survey = Survey.of(random_fleet(seed, 30))
+  var rng = random.new(seed)
+  hazards = Hazards(List.filled_by(survey.overlaps.size - 1, _ => 0.01 + 0.2 * rng.float()))
+  fits = Play(survey, hazards).extremes(hazards)
+  likelihood = survey.log_likelihood(hazards.shares())
+  expect survey.log_likelihood(each(fits.earliest, fits.latest)).is_near(likelihood, 1e-10)
+}
