@@ -22,6 +22,10 @@ internal fn Fits.tied(take earliest: Shares, latest: Shares, is_tied: fn(Int) ->
 
 internal fn Fits.are_same(self) -> Bool { @earliest.levels == @latest.levels }
 
+internal fn Fits.has_share(self, at: Int) -> Bool {
+  @earliest.has_share(at) or @latest.has_share(at)
+}
+
 internal fn Fits.are_optimal(self, survey: Survey, tolerance: F64) -> Bool {
   claim result
     == (is_optimal(@earliest, survey.gains(@earliest), tolerance)
@@ -31,7 +35,7 @@ internal fn Fits.are_optimal(self, survey: Survey, tolerance: F64) -> Bool {
     and (@are_same() or is_optimal(@latest, survey.gains(@latest), tolerance))
 }
 
-// The set that each level is in. Any sets can slide at no cost, and the first level's is fixed.
+// The set that each level is in. The first level's set is fixed, and the others slide at no cost.
 internal type Play { sets: List<Size> }
 
 // The survey can't have a gap in its watch, or a set could slide without end.

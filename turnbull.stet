@@ -5,10 +5,11 @@ pub module
 part proofs/curve, proofs/percentile
 
 import ./brackets { Cut }
+import ./fits { Fits }
 import ./innermost
 import ./shares { Shares, curve_never_falls }
 import ./solver
-import ./survey { Survey, is_optimal, passes_check }
+import ./survey { Survey, passes_check }
 import ./units
 
 pub type Bracket = brackets.Bracket
@@ -39,22 +40,27 @@ FitError is Shown {
 // A fitted distribution of the events' times.
 pub type Estimate {
   survey: Survey,
-  shares: Shares,
+  fits: Fits,
   tolerance: Tolerance,
   pub readonly rounds: Size,
   is_settled: Bool,
 }
-  claim @shares.size() == @survey.overlaps.size
+  claim @fits.earliest.size() == @survey.overlaps.size
   claim if @is_settled { @rounds > 0 }
 
-// An innermost overlap. The data can't say where its probability lies within its span.
+// An innermost overlap. The data can't say where its probability lies within its span. If there are
+// several best fits, its own numbers are those of the earliest.
 pub data Overlap {
   span: Bracket,
   probability: F64,
   // Above 1, moving probability here would improve the fit. Below 1, moving it away would.
   gain: F64,
   passes_check: Bool,
+  latest: Standing,
 }
+
+// An overlap's numbers in the latest best fit.
+pub data Standing { probability: F64, gain: F64, passes_check: Bool }
 
 // Finds the distribution that makes the brackets likeliest, or fails if it can't confirm one.
 pub fn fit(observed: [Bracket], options: Options = Options {}) -> Estimate fails FitError {
@@ -65,6 +71,8 @@ pub fn fit(observed: [Bracket], options: Options = Options {}) -> Estimate fails
   claim if succeeds {
     result.survey.overlaps == innermost.find(observed) and result.survey.counts(observed)
   }
+
+  claim if succeeds { result.fits.are_same() }
 
   // A fit that has settled and passes the check is never refused.
   claim if fit_unconfirmed(observed, options) returns found { succeeds == found.is_converged() }
@@ -86,6 +94,8 @@ pub fn fit_unconfirmed(observed: [Bracket], options: Options = Options {}) -> Es
     result.survey.overlaps == innermost.find(observed) and result.survey.counts(observed)
   }
 
+  claim if succeeds { result.fits.are_same() }
+
   // It never gives up while it has rounds left.
   claim if succeeds { result.rounds == options.max_rounds or result.is_converged() }
 
@@ -94,7 +104,7 @@ pub fn fit_unconfirmed(observed: [Bracket], options: Options = Options {}) -> Es
   found = solver.solve(surveyed, options.tolerance, options.max_rounds)
   Estimate {
     survey: surveyed,
-    shares: found.shares,
+    fits: Fits.only(found.shares),
     tolerance: options.tolerance,
     rounds: found.rounds,
     is_settled: found.is_settled,
@@ -115,63 +125,86 @@ pub fn Estimate.overlaps(self) -> List<Overlap> {
     }
   }
 
-  claim every overlap in result { overlap.probability >= 0.0 }
+  claim every overlap in result {
+    overlap.probability >= 0.0 and overlap.latest.probability >= 0.0
+  }
 
   // The numbers are the fit's own, and each verdict follows from the numbers beside it.
   claim every at, overlap in result {
-    identical(overlap.probability, @shares.share(at))
-      and identical(overlap.gain, @survey.gains(@shares)[at])
+    identical(overlap.probability, @fits.earliest.share(at))
+      and identical(overlap.gain, @survey.gains(@fits.earliest)[at])
+  }
+
+  claim every at, overlap in result {
+    identical(overlap.latest.probability, @fits.latest.share(at))
+      and identical(overlap.latest.gain, @survey.gains(@fits.latest)[at])
   }
 
   claim every overlap in result {
-    overlap.passes_check
-      == (overlap.gain <= 1.0 + @tolerance
-        and (overlap.probability == 0.0 or overlap.gain >= 1.0 - @tolerance))
+    overlap.passes_check == @meets_rule(overlap.probability, overlap.gain)
+      and overlap.latest.passes_check
+        == @meets_rule(overlap.latest.probability, overlap.latest.gain)
   }
 
-  gains = @survey.gains(@shares)
+  gains = @survey.gains(@fits.earliest)
+  latest_gains = @survey.gains(@fits.latest)
   List.filled_by(gains.size, at => Overlap {
     span: @survey.overlaps[at],
-    probability: @shares.share(at),
+    probability: @fits.earliest.share(at),
     gain: gains[at],
-    passes_check: passes_check(gains[at], @shares.has_share(at), @tolerance),
+    passes_check: passes_check(gains[at], @fits.earliest.has_share(at), @tolerance),
+    latest: Standing {
+      probability: @fits.latest.share(at),
+      gain: latest_gains[at],
+      passes_check: passes_check(latest_gains[at], @fits.latest.has_share(at), @tolerance),
+    },
   })
 }
 
+spec fn Estimate.meets_rule(self, probability: F64, gain: F64) -> Bool {
+  gain <= 1.0 + @tolerance and (probability == 0.0 or gain >= 1.0 - @tolerance)
+}
+
 // Says whether the curve has settled, and passes the optimality check, which asks whether any shift
-// of probability would improve the fit.
+// of probability would improve the fit. Both the earliest and the latest fit have to.
 pub fn Estimate.is_converged(self) -> Bool {
   claim if @overlaps() returns all {
-    result == (@is_settled and every overlap in all { overlap.passes_check })
+    result
+      == (@is_settled
+        and every overlap in all { overlap.passes_check and overlap.latest.passes_check })
   }
 
   claim if result { @rounds > 0 }
 
   claim if result {
     every overlap in @overlaps() {
-      overlap.gain <= 1.0 + @tolerance
-        and (overlap.probability == 0.0 or overlap.gain >= 1.0 - @tolerance)
+      @meets_rule(overlap.probability, overlap.gain)
+        and @meets_rule(overlap.latest.probability, overlap.latest.gain)
     }
   }
 
-  @is_settled and is_optimal(@shares, @survey.gains(@shares), @tolerance)
+  @is_settled and @fits.are_optimal(@survey, @tolerance)
 }
 
-// The sum of the natural logarithms of the brackets' probabilities.
-pub fn Estimate.log_likelihood(self) -> F64 { @survey.log_likelihood(@shares) }
+// The sum of the natural logarithms of the brackets' probabilities, each divided by that of lasting
+// beyond the unit's entry.
+pub fn Estimate.log_likelihood(self) -> F64 { @survey.log_likelihood(@fits.earliest) }
 
-// The lowest and the highest value that the fit allows. They're equal where the data settles it.
+// The lowest and the highest value that a best fit allows. They're equal where the data settles it.
 pub data Bounds { lower: F64, upper: F64 }
 
 // The probability that the event has happened at or before `time`.
 pub fn Estimate.cumulative(self, time: Time) -> Bounds {
   spec spans = @survey.overlaps
 
-  // The lower answer counts the overlaps that are over, and the upper one those that have begun.
-  claim identical(result.lower, @shares.within(0, spans.count(span => span.ends_by(time))))
-  claim identical(result.upper, @shares.within(0, spans.count(span => span.starts_by(time))))
+  // The lower answer counts the overlaps that are over in the latest fit, and the upper one those
+  // that have begun in the earliest.
+  claim identical(result.lower, @fits.latest.within(0, spans.count(span => span.ends_by(time))))
+  claim identical(result.upper, @fits.earliest.within(0, spans.count(span => span.starts_by(time))))
   claim 0.0 <= result.lower <= result.upper <= 1.0
-  claim if not spans.any(span => span.contains(time)) { identical(result.lower, result.upper) }
+  claim if @fits.are_same() and not spans.any(span => span.contains(time)) {
+    identical(result.lower, result.upper)
+  }
 
   // The curve climbs from exactly 0 to exactly 1.
   claim if not spans[0].starts_by(time) { result.upper == 0.0 }
@@ -179,7 +212,7 @@ pub fn Estimate.cumulative(self, time: Time) -> Bounds {
 
   ended = @survey.overlaps.partition_point(span => span.ends_by(time))
   begun = @survey.overlaps.partition_point(span => span.starts_by(time))
-  proof curve_never_falls(@shares, ended, begun)
+  proof curve_never_falls(@fits.earliest, ended, begun)
   @bounds(ended, begun)
 }
 
@@ -192,19 +225,19 @@ pub proof fn cumulative_never_falls(estimate: Estimate, earlier: Time, later: Ti
 
   spans = estimate.survey.overlaps
   curve_never_falls(
-    estimate.shares,
+    estimate.fits.latest,
     spans.count(span => span.ends_by(earlier)),
     spans.count(span => span.ends_by(later)),
   )
   curve_never_falls(
-    estimate.shares,
+    estimate.fits.earliest,
     spans.count(span => span.starts_by(earlier)),
     spans.count(span => span.starts_by(later)),
   )
 }
 
 fn Estimate.bounds(self, ended: Int, begun: Int) -> Bounds {
-  Bounds { lower: @shares.within(0, ended), upper: @shares.within(0, begun) }
+  Bounds { lower: @fits.latest.within(0, ended), upper: @fits.earliest.within(0, begun) }
 }
 
 // A part of the time line in which `cumulative` gives the same answer throughout.
@@ -220,12 +253,13 @@ pub fn Estimate.curve(self) -> List<Stretch> {
     }
   }
 
-  // An overlap with no probability makes no stretch.
+  // An overlap with no probability in either fit makes no stretch.
   claim every stretch in result { @may_break_at(stretch.span.start) }
+  claim neighbors_differ(result)
 
   var stretches = List<Stretch>(), start = start_of_time
   for at, span in @survey.overlaps {
-    invariant reaches(stretches, start) and @may_break_at(start)
+    invariant reaches(stretches, start) and @may_break_at(start) and neighbors_differ(stretches)
     invariant every stretch in stretches {
       @agrees_with(stretch) and @may_break_at(stretch.span.start)
     }
@@ -235,18 +269,19 @@ pub fn Estimate.curve(self) -> List<Stretch> {
     invariant start.time != -F64.infinity() or start.is_after
     invariant at == @survey.overlaps.size or not @survey.overlaps[at].start.is_before(start)
 
-    if not @shares.has_share(at) { continue }
+    if not @fits.has_share(at) { continue }
     proof is_certain_before(self, start, at)
     proof is_open_inside(self, at)
     add_stretch(edit stretches, start, span.start, @bounds(at, at))
 
-    // At its last instant an overlap is over, so the answer there is certain again.
+    // At its last instant an overlap is over, so it adds nothing to the doubt there.
     start = Cut { time: span.end.time, is_after: false }
     add_stretch(edit stretches, span.start, start, @bounds(at, at + 1))
   }
 
-  proof is_certain_before(self, start, @shares.size())
-  add_stretch(edit stretches, start, end_of_time, @bounds(@shares.size(), @shares.size()))
+  count = @survey.overlaps.size
+  proof is_certain_before(self, start, count)
+  add_stretch(edit stretches, start, end_of_time, @bounds(count, count))
   stretches
 }
 
@@ -265,12 +300,19 @@ spec fn reaches(stretches: [Stretch], end: Cut) -> Bool {
 // Says that the cut is where time starts, or at an end of an overlap that has probability.
 spec fn Estimate.may_break_at(self, cut: Cut) -> Bool {
   cut == start_of_time or any at, span in @survey.overlaps {
-    @shares.has_share(at) and (cut.time == span.start.time or cut.time == span.end.time)
+    @fits.has_share(at) and (cut.time == span.start.time or cut.time == span.end.time)
   }
 }
 
+spec fn neighbors_differ(stretches: [Stretch]) -> Bool {
+  every at in 1..stretches.size { stretches[at - 1].cumulative != stretches[at].cumulative }
+}
+
 fn add_stretch(edit stretches: List<Stretch>, start: Cut, end: Cut, cumulative: Bounds) {
-  if start.is_before(end) {
+  if not start.is_before(end) { return }
+  if edit stretches.last() is some(last) and last.cumulative == cumulative {
+    last.span = Bracket { start: last.span.start, end }
+  } else {
     stretches.push(Stretch { span: Bracket { start, end }, cumulative })
   }
 }
@@ -283,12 +325,14 @@ pub type Percent = F64 where 0.0 <= it <= 100.0
 const tie_margin = 1e-8
 
 // The times at which the cumulative probability may reach `percent`. If the curve stays at exactly
-// that level for a while, the range takes in that stretch and the overlaps on both sides of it.
+// that level for a while, the range takes in that stretch and the overlaps on both sides of it. It
+// runs from its start in the earliest fit to its end in the latest.
 pub fn Estimate.percentile(self, percent: Percent) -> Bracket {
-  spec near = @levels_near(percent)
+  spec near = levels_near(@fits.earliest, percent)
 
   claim every at, span in @survey.overlaps {
-    result.covers(span) == @shares.crosses(at, near.0, near.1)
+    result.covers(span)
+      == (@fits.latest.levels[at] <= near.1 and near.0 <= @fits.earliest.levels[at + 1])
   }
 
   // The margin is written out here, with room for rounding, so that a change to it is noticed.
@@ -304,39 +348,42 @@ pub fn Estimate.percentile(self, percent: Percent) -> Bracket {
   claim @survey.overlaps.any(span => span.start == result.start)
   claim @survey.overlaps.any(span => span.end == result.end)
 
-  (low, high) = @levels_near(percent)
-  (first, last) = @shares.crossing(low, high)
+  (low, high) = levels_near(@fits.earliest, percent)
+  (first, _) = @fits.earliest.crossing(low, high)
+  (_, last) = @fits.latest.crossing(low, high)
   Bracket { start: @survey.overlaps[first].start, end: @survey.overlaps[last].end }
 }
 
-// Says whether the curve comes within `margin` of the percent as it crosses an overlap.
+// Says whether a curve between the earliest and the latest comes within `margin` of the percent as
+// it crosses an overlap.
 spec fn Estimate.comes_within(self, at: Int, percent: Percent, margin: F64) -> Bool {
-  0 <= at < @shares.size()
-    and @shares.within(0, at) <= percent / 100.0 + margin
-    and @shares.within(0, at + 1) >= percent / 100.0 - margin
+  0 <= at < @survey.overlaps.size
+    and @fits.latest.within(0, at) <= percent / 100.0 + margin
+    and @fits.earliest.within(0, at + 1) >= percent / 100.0 - margin
 }
 
-fn Estimate.levels_near(self, percent: Percent) -> (Int, Int) {
-  claim 0 <= result.0 <= result.1 <= @shares.total()
-  claim every level in 0..=@shares.total() {
-    if F64(level) / F64(@shares.total()) >= percent / 100.0 - 0.999e-8 { level >= result.0 }
+// Both fits count in the same units, so these levels serve for either.
+fn levels_near(shares: Shares, percent: Percent) -> (Int, Int) {
+  claim 0 <= result.0 <= result.1 <= shares.total()
+  claim every level in 0..=shares.total() {
+    if F64(level) / F64(shares.total()) >= percent / 100.0 - 0.999e-8 { level >= result.0 }
   }
 
-  claim every level in 0..=@shares.total() {
+  claim every level in 0..=shares.total() {
     if level >= result.0 {
-      F64(level) / F64(@shares.total()) >= percent / 100.0 - 1.001e-8
+      F64(level) / F64(shares.total()) >= percent / 100.0 - 1.001e-8
     }
   }
 
-  claim every level in 0..=@shares.total() {
-    if F64(level) / F64(@shares.total()) <= percent / 100.0 + 0.999e-8 { level <= result.1 }
+  claim every level in 0..=shares.total() {
+    if F64(level) / F64(shares.total()) <= percent / 100.0 + 0.999e-8 { level <= result.1 }
   }
 
-  claim every level in 0..=@shares.total() {
+  claim every level in 0..=shares.total() {
     if level <= result.1 {
-      F64(level) / F64(@shares.total()) <= percent / 100.0 + 1.001e-8
+      F64(level) / F64(shares.total()) <= percent / 100.0 + 1.001e-8
     }
   }
 
-  (@shares.level_of(percent / 100.0 - tie_margin), @shares.level_of(percent / 100.0 + tie_margin))
+  (shares.level_of(percent / 100.0 - tie_margin), shares.level_of(percent / 100.0 + tie_margin))
 }

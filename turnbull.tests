@@ -677,3 +677,33 @@ test "a bracket that says nothing leaves everything open" {
   expect estimate.curve().map(stretch => shown(stretch.cumulative)) == ["0 to 1"]
   expect "{estimate.percentile(each(0.0, 50.0, 100.0))}" == "(-Infinity, Infinity)"
 }
+
+// Half fail in the first overlap or the second, and half in the third.
+fn with_two_fits() -> Estimate {
+  found = fit(brackets_between([(1, 2), (3, 4), (10, 11)]))
+  both = Fits.tied(Shares.of([1.0, 0.0, 1.0]), Shares.of([0.0, 1.0, 1.0]), level => level == 2)
+  Estimate { ..found, fits: both }
+}
+
+test "the lower answer is the latest fit's, and the upper is the earliest's" {
+  estimate = with_two_fits()
+  expect estimate.cumulative(each(1.5, 2.5, 3.5)) == Bounds { lower: 0.0, upper: 0.5 }
+  expect "{estimate.percentile(25.0)}" == "(1, 4]"
+  expect estimate.overlaps().map(o => (o.probability, o.latest.probability))
+    == [(0.5, 0.0), (0.0, 0.5), (0.5, 0.5)]
+}
+
+test "neighboring stretches with the same answers are one" {
+  expect with_two_fits().curve().map(stretch => "{stretch.span}").join(" ")
+    == "(-Infinity, 1] (1, 4) [4, 10] (10, 11) [11, Infinity)"
+}
+
+test "without entries, the earliest fit is also the latest" (
+  first: Sighting,
+  rest: List<Sighting>,
+) {
+  for overlap in fit(brackets_of(rest + [first])).overlaps() {
+    expect overlap.latest
+      == Standing { probability: overlap.probability, gain: overlap.gain, passes_check: true }
+  }
+}

@@ -5,7 +5,10 @@ part of turnbull
 // Says that each overlap before `end` is over by the first time after the cut, or has no share.
 spec fn Estimate.is_flat_from(self, cut: Cut, end: Int) -> Bool {
   every at, span in @survey.overlaps {
-    if at < end and cut.time < span.end.time { @shares.levels[at] == @shares.levels[end] }
+    if at < end and cut.time < span.end.time {
+      @fits.earliest.levels[at] == @fits.earliest.levels[end]
+        and @fits.latest.levels[at] == @fits.latest.levels[end]
+    }
   }
 }
 
@@ -17,8 +20,8 @@ spec fn Estimate.agrees_with(self, stretch: Stretch) -> Bool {
 
 spec fn Estimate.answers(self, time: Time, bounds: Bounds) -> Bool {
   spans = @survey.overlaps
-  identical(bounds.lower, @shares.within(0, spans.count(span => span.ends_by(time))))
-    and identical(bounds.upper, @shares.within(0, spans.count(span => span.starts_by(time))))
+  identical(bounds.lower, @fits.latest.within(0, spans.count(span => span.ends_by(time))))
+    and identical(bounds.upper, @fits.earliest.within(0, spans.count(span => span.starts_by(time))))
 }
 
 // The overlaps that are over at a time come first, and so do those that have begun.
@@ -50,7 +53,7 @@ proof fn is_certain_before(estimate: Estimate, start: Cut, at: Int) {
 
     // Any overlap before `at` that isn't over yet is empty, so counting it changes nothing.
     ended = spans.count(span => span.ends_by(time))
-    prove estimate.shares.levels[ended] == estimate.shares.levels[at]
+    prove estimate.fits.latest.levels[ended] == estimate.fits.latest.levels[at]
   }
 }
 

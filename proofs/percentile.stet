@@ -14,8 +14,9 @@ pub proof fn percentile_misses_no_time(estimate: Estimate, percent: Percent, tim
   }
 
   spans = estimate.survey.overlaps
-  (low, high) = estimate.levels_near(percent)
-  (first, last) = estimate.shares.crossing(low, high)
+  (low, high) = levels_near(estimate.fits.earliest, percent)
+  (first, _) = estimate.fits.earliest.crossing(low, high)
+  (_, last) = estimate.fits.latest.crossing(low, high)
   range = estimate.percentile(percent)
   counts_are_positions(spans, time)
   begun = spans.count(span => span.starts_by(time))
@@ -23,35 +24,33 @@ pub proof fn percentile_misses_no_time(estimate: Estimate, percent: Percent, tim
   prove range.covers(spans[first]) and range.covers(spans[last])
   if not range.starts_by(time) and begun > 0 {
     prove not spans[first].starts_by(time)
-    is_below(estimate, percent, begun)
+    is_below(estimate.fits.earliest, percent, begun)
   }
 
   if range.ends_by(time) and ended < spans.size {
     prove spans[last].ends_by(time)
-    is_above(estimate, percent, ended)
+    is_above(estimate.fits.latest, percent, ended)
   }
 }
 
-proof fn is_below(estimate: Estimate, percent: Percent, end: Int) {
-  require 0 <= end <= estimate.shares.size()
-  require estimate.shares.levels[end] < estimate.levels_near(percent).0
+proof fn is_below(shares: Shares, percent: Percent, end: Int) {
+  require 0 <= end <= shares.size()
+  require shares.levels[end] < levels_near(shares, percent).0
 
-  claim estimate.shares.within(0, end) < percent / 100.0
+  claim shares.within(0, end) < percent / 100.0
 
-  prove estimate.shares.units(0, end) == estimate.shares.levels[end]
-  prove not (F64(estimate.shares.levels[end]) / F64(estimate.shares.total())
-    >= percent / 100.0 - 0.999e-8)
-  prove estimate.shares.within(0, end) < percent / 100.0 - 0.999e-8
+  prove shares.units(0, end) == shares.levels[end]
+  prove not (F64(shares.levels[end]) / F64(shares.total()) >= percent / 100.0 - 0.999e-8)
+  prove shares.within(0, end) < percent / 100.0 - 0.999e-8
 }
 
-proof fn is_above(estimate: Estimate, percent: Percent, end: Int) {
-  require 0 <= end <= estimate.shares.size()
-  require estimate.shares.levels[end] > estimate.levels_near(percent).1
+proof fn is_above(shares: Shares, percent: Percent, end: Int) {
+  require 0 <= end <= shares.size()
+  require shares.levels[end] > levels_near(shares, percent).1
 
-  claim estimate.shares.within(0, end) > percent / 100.0
+  claim shares.within(0, end) > percent / 100.0
 
-  prove estimate.shares.units(0, end) == estimate.shares.levels[end]
-  prove not (F64(estimate.shares.levels[end]) / F64(estimate.shares.total())
-    <= percent / 100.0 + 0.999e-8)
-  prove estimate.shares.within(0, end) > percent / 100.0 + 0.999e-8
+  prove shares.units(0, end) == shares.levels[end]
+  prove not (F64(shares.levels[end]) / F64(shares.total()) <= percent / 100.0 + 0.999e-8)
+  prove shares.within(0, end) > percent / 100.0 + 0.999e-8
 }
