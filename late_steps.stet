@@ -6,6 +6,7 @@ import ./elimination { Spring }
 import ./hazards { Hazards }
 import ./newton
 import ./pooling { Pool }
+import ./shares { Shares }
 import ./survey { Survey }
 
 // The survey can't have a gap in its watch.
@@ -99,6 +100,33 @@ fn newton_step(survey: Survey, hazards: Hazards) -> List<F64> {
   }
 
   stepped(hazards, slopes, used, springs)
+}
+
+// Like `newton.propose_for`. Every bracket has to have some probability.
+internal fn propose_for(survey: Survey, shares: Shares, is_free: fn(Int) -> Bool) -> List<F64> {
+  hazards = Hazards.of(shares)
+  (used, springs) = springs_of(survey, hazards, is_free)
+
+  // These steps are tiny, so the shares follow them to first order.
+  var weights = shares.probabilities(), raised = 0.0
+  for at, value in stepped(hazards, hazards.slopes(survey), used, springs) {
+    rise = value - hazards.values[at]
+    weights[at] += rise * shares.lasting_to(at + 1) - raised * weights[at]
+    raised += rise
+  }
+
+  weights[shares.size() - 1] *= 1.0 - raised
+  weights
+}
+
+// Like `newton.slacks`.
+internal fn slacks(survey: Survey, shares: Shares) -> List<F64> {
+  (used, springs) = springs_of(survey, Hazards.of(shares), at => shares.has_share(at))
+  gives = newton.gives(springs, used.size + 2, used, shares.size())
+  exposures = survey.exposures(shares)
+  List.filled_by(shares.size(), at => {
+    gives[at] * shares.lasting_to(at + 1).powi(2) * exposures[at] * F64(survey.bracket_count)
+  })
 }
 
 // How far what a hazard earns typically is from what it costs, as a part of the cost.

@@ -83,14 +83,25 @@ fn stepped(shares: Shares, gains: [F64], used: [Int], springs: [Spring]) -> List
 const shakes = 16
 
 // Returns roughly how much probability each overlap would give up for its gain to rise by 1, if all
-// the others were fitted again. That's the mean square of how far it gives when each spring is
-// shaken at random (Spielman and Srivastava, 2008), which is found for all the overlaps at once.
+// the others were fitted again.
 internal fn slacks(survey: Survey, shares: Shares) -> List<F64> {
   (used, springs) = springs_of(survey, shares, at => shares.has_share(at))
-  rough = Elimination(springs, used.size + 1)
-  var rng = random.new(1), found = List.filled(shares.size(), 0.0)
+  gives(springs, used.size + 1, used, shares.size())
+}
+
+// Returns roughly how far each free overlap gives under a pull of 1. That's the mean square of how
+// far it gives when each spring is shaken at random (Spielman and Srivastava, 2008), which is found
+// for all the overlaps at once.
+internal fn gives(
+  springs: [Spring],
+  level_count: Size,
+  used: [Int],
+  overlap_count: Size,
+) -> List<F64> {
+  rough = Elimination(springs, level_count)
+  var rng = random.new(1), found = List.filled(overlap_count, 0.0)
   for _ in 0..shakes {
-    var pulls = List.filled(used.size + 1, 0.0)
+    var pulls = List.filled(level_count, 0.0)
     for spring in springs {
       // Its variance is the spring's stiffness.
       pull = (rng.float() - 0.5) * (12.0 * spring.stiffness).sqrt()

@@ -231,20 +231,24 @@ fn log_ratio(from: Int, to: Int) -> F64 { (F64(to - from) / F64(from)).log1p() }
 internal fn Survey.gains(self, shares: Shares) -> List<F64> {
   claim result.size == @overlaps.size
 
-  var gains = @sums_by_overlap(group => {
+  @over_exposures(shares, @sums_by_overlap(group => {
     F64(group.count) / (F64(@bracket_count) * shares.within(group.first, group.end))
-  })
+  }))
+}
+
+fn Survey.over_exposures(self, shares: Shares, take sums: List<F64>) -> List<F64> {
+  claim result.size == (old sums).size
 
   if @has_late_entries() {
-    for at, exposure in @exposures(shares) { gains[at] /= exposure }
+    for at, exposure in @exposures(shares) { sums[at] /= exposure }
   }
 
-  gains
+  sums
 }
 
 // An overlap's exposure is the mean, over all units, of 1 / (the probability of lasting beyond
 // entry) for those that entered before it, and 0 for the rest. Without late entries, it's 1.
-fn Survey.exposures(self, shares: Shares) -> List<F64> {
+internal fn Survey.exposures(self, shares: Shares) -> List<F64> {
   @running_means(at => 1.0 / shares.lasting_to(at))
 }
 
@@ -286,7 +290,14 @@ internal fn Survey.stiffness(self, group: Group, shares: Shares) -> F64 {
 
 // How fast each overlap's gain falls as its own probability rises.
 internal fn Survey.overlap_stiffnesses(self, shares: Shares) -> List<F64> {
-  @sums_by_overlap(group => @stiffness(group, shares))
+  @over_exposures(shares, @sums_by_overlap(group => @stiffness(group, shares)))
+}
+
+// How fast each overlap's exposure falls as its own probability rises, as a part of that exposure.
+// That offsets some of its stiffness.
+internal fn Survey.dilutions(self, shares: Shares) -> List<F64> {
+  if not @has_late_entries() { return List.filled(shares.size(), 1.0) }
+  @over_exposures(shares, @running_means(at => shares.lasting_to(at).powi(-2)))
 }
 
 // A sum that keeps what rounding drops, so that its error doesn't grow with the number of brackets.

@@ -2,6 +2,7 @@
 // a trace from a true share, so any share below a fixed limit goes if the check can do without it.
 // The shares are only ever replaced by others that pass too.
 
+import ./late_steps
 import ./newton
 import ./shares { Shares }
 import ./survey { Survey, is_optimal, passes_check }
@@ -67,7 +68,12 @@ const close_batches = 3
 // Groups the traces by how far their gains would rise without them, once the others were fitted
 // again. Those that are surely needed are in no batch.
 fn batches_to_try(survey: Survey, shares: Shares, tolerance: F64) -> List<List<Int>> {
-  slacks = newton.slacks(survey, shares)
+  slacks = if survey.has_late_entries() {
+    late_steps.slacks(survey, shares)
+  } else {
+    newton.slacks(survey, shares)
+  }
+
   stiffnesses = survey.overlap_stiffnesses(shares)
   traces = traces_in(shares).filter(at => shares.share(at) / slacks[at] <= 4.0 * tolerance)
 
@@ -113,7 +119,10 @@ fn refit_without(survey: Survey, edit shares: Shares, batch: [Int], tolerance: F
       return
     }
 
+    // With entries, all of a bracket's probability can be traces, and then it has just lost them.
     gains = survey.gains(next)
+    if not gains.all(gain => gain.is_finite()) { return }
+
     failing = List
       .filled_by(gains.size, at => at)
       .filter(at => not passes_check(gains[at], next.has_share(at), tolerance))
@@ -125,7 +134,11 @@ fn refit_without(survey: Survey, edit shares: Shares, batch: [Int], tolerance: F
       for at in needed { held[at] = none }
     }
 
-    weights = newton.propose_for(survey, next, gains, at => held[at] is none)
+    weights = if survey.has_late_entries() {
+      late_steps.propose_for(survey, next, at => held[at] is none)
+    } else {
+      newton.propose_for(survey, next, gains, at => held[at] is none)
+    }
   }
 }
 
@@ -143,8 +156,10 @@ fn sweep(survey: Survey, edit shares: Shares, tolerance: F64, max_tries: Int) {
     // traces that are needed without trying them.
     gains = survey.gains(shares)
     stiffnesses = survey.overlap_stiffnesses(shares)
+    dilutions = survey.dilutions(shares)
     spare = traces_in(shares).filter(at => {
-      gains[at] + (stiffnesses[at] - gains[at]) * shares.share(at) <= 1.0 + tolerance
+      gains[at] + (stiffnesses[at] - gains[at] * dilutions[at]) * shares.share(at)
+        <= 1.0 + tolerance
     })
 
     zero(survey, edit shares, spare, tolerance, edit tries_left)

@@ -1,6 +1,9 @@
+import random
 import ./brackets { Bracket }
+import ./hazards { Hazards }
 import ./helpers { random_fading }
 import ./solver
+import ./units { Unit }
 
 // A tolerance of 0 is out of reach, so the search's own shares come back, traces and all.
 fn searched(survey: Survey) -> Shares { solver.solve(survey, 0.0, 20).shares }
@@ -64,4 +67,50 @@ test "a sweep whose tries run out stops early, with shares that still pass the c
   })
 
   expect left[0] == traces_in(found).size and left[0] > left[1] > left[2]
+}
+
+fn searched_late(survey: Survey) -> Shares {
+  var hazards = Hazards.of(Shares.of(List.filled(survey.overlaps.size, 1.0)))
+  for _ in 0..20 { hazards = late_steps.improved(survey, hazards) }
+  hazards.shares()
+}
+
+// Half of the units fail before the others enter. Of those, the second day has a true share of
+// 1.25e-11. Without it, its gain is 1 + 2.5e-6 at first, and half as far from 1 after a refit.
+test "with late entries, a true share goes just when the check can pass without it" {
+  early = [Bracket.exactly(-2.0), Bracket.after(-1.0)].map(bracket => Unit(bracket))
+  late = [1.0, 2.0].map(day => Bracket.between(0.0, day))
+    + List.filled(200_000, Bracket.after(1.0))
+    + List.filled(199_999, Bracket.after(2.0))
+
+  survey = Survey.of(early + late.map(bracket => Unit(bracket, -1.0)))
+  (tolerance, share) = each((1e-3, 0.0), (1.3e-6, 0.0), (1.2e-6, 1.25e-11))
+  expect remove(survey, searched_late(survey), tolerance).share(2).is_near(share, 0.01 * share)
+}
+
+// Each day halves the number that are left, so the last overlaps all have less than 1e-10. Some
+// days also have a short bracket that many units share.
+fn random_steep(seed: u32) -> Survey {
+  var rng = random.new(seed), units = List<Unit>()
+  for day in 0..36 {
+    start = F64(day)
+    count = 1 + rng.below(30)
+    units.grow_by(count, Unit(Bracket.between(start + 0.5, start + 1.0), start))
+    units.grow_by(count, Unit(Bracket.after(start + 1.0), start))
+    if rng.chance(0.5) {
+      units.push(Unit(Bracket.between(start, start + 0.25), start))
+    }
+
+    if rng.chance(0.5) {
+      units.push(Unit(Bracket.between(start, start + 0.75), start))
+    }
+  }
+
+  Survey.of(units)
+}
+
+test "where whole brackets are below the limit, each trace that's left is needed" (seed: u32) {
+  survey = random_steep(seed)
+  tolerance = each(1e-4, 0.3, 0.99)
+  expect_each_trace_needed(survey, remove(survey, searched_late(survey), tolerance), tolerance)
 }
