@@ -1,36 +1,47 @@
 // Searches for the shares with the highest likelihood. No step here is trusted: the search has
 // succeeded only when the curve has settled and the optimality check passes.
 
+import ./fits { Fits, Play }
+import ./hazards { Hazards }
+import ./late_steps
 import ./newton
 import ./pooling
 import ./shares { Shares }
-import ./survey { Survey, is_optimal }
+import ./survey { Survey }
 import ./traces
 
 // The curve has settled once a round moves it no further than this. That's a hundredth of the
 // margin for a percentile's tie, and like that margin it doesn't depend on the tolerance.
 const settled_move = 1e-10
 
-// The last shares that were tried, and the number of rounds that it took to reach them.
-internal data Outcome { shares: Shares, rounds: Size, is_settled: Bool }
+// The last fits that were tried, and the number of rounds that it took to reach them.
+internal data Outcome { fits: Fits, rounds: Size, is_settled: Bool }
 
 // `max_rounds` only cuts the search short, so raising it can't change an outcome that's converged.
+// The survey can't have a gap in its watch.
 internal fn solve(survey: Survey, tolerance: F64, max_rounds: Size) -> Outcome {
-  claim result.shares.size() == survey.overlaps.size and result.rounds <= max_rounds
+  claim result.fits.earliest.size() == survey.overlaps.size and result.rounds <= max_rounds
   claim if result.is_settled { result.rounds > 0 }
   claim result.rounds == max_rounds
-    or (result.is_settled and is_optimal(result.shares, survey.gains(result.shares), tolerance))
+    or (result.is_settled and result.fits.are_optimal(survey, tolerance))
+  claim survey.has_late_entries() or result.fits.are_same()
 
-  var shares = Shares.of(List.filled(survey.overlaps.size, 1.0))
-  var gains = survey.gains(shares), answer = shares, is_settled = false, is_final = false
+  even = Shares.of(List.filled(survey.overlaps.size, 1.0))
+  var search = if survey.has_late_entries() {
+    Search.late(Hazards.of(even))
+  } else {
+    Search.plain(even)
+  }
+
+  var found = search.fits(survey), answer = found, is_settled = false, is_final = false
   for round in 0..max_rounds {
-    next = improved(survey, shares, gains)
-    gains = survey.gains(next)
+    search = search.after_round(survey)
+    next = search.fits(survey)
 
     // Gains are means over all the brackets, so where only a few say anything, the check can pass
     // while the curve is still moving.
-    has_stopped = farthest_move(shares, next) <= settled_move
-    was_final = replace(edit is_final, has_stopped and is_optimal(next, gains, tolerance))
+    has_stopped = has_stayed(found, next)
+    was_final = replace(edit is_final, has_stopped and next.are_optimal(survey, tolerance))
 
     // Removing traces moves the curve too. If that's too far, the answer stands for one more round.
     // The search goes on from its own shares, or it would only put true ones back.
@@ -38,25 +49,46 @@ internal fn solve(survey: Survey, tolerance: F64, max_rounds: Size) -> Outcome {
     if not is_final {
       answer = next
     } else if not was_final {
-      answer = traces.remove(survey, next, tolerance)
+      answer = match search {
+        :plain(shares) => Fits.only(traces.remove(survey, shares, tolerance))
+        :late(hazards) => traces.remove_from_both(survey, next, Play(survey, hazards), tolerance)
+      }
     }
 
-    is_settled = has_stopped and farthest_move(before, answer) <= settled_move
+    is_settled = has_stopped and has_stayed(before, answer)
     if is_final and is_settled {
-      return Outcome { shares: answer, rounds: round + 1, is_settled }
+      return Outcome { fits: answer, rounds: round + 1, is_settled }
     }
 
-    shares = next
+    found = next
   }
 
-  Outcome { shares: answer, rounds: max_rounds, is_settled }
+  Outcome { fits: answer, rounds: max_rounds, is_settled }
+}
+
+// Where the search has got to. With late entries it may wander among fits that are equally good, so
+// it's judged by the earliest and the latest of those.
+type Search = plain(Shares) | late(Hazards)
+
+fn Search.after_round(self, survey: Survey) -> Search {
+  match self {
+    :plain(shares) => :plain(improved(survey, shares))
+    :late(hazards) => :late(late_steps.improved(survey, hazards))
+  }
+}
+
+fn Search.fits(self, survey: Survey) -> Fits {
+  match self {
+    :plain(shares) => Fits.only(shares)
+    :late(hazards) => Play(survey, hazards).extremes(hazards)
+  }
 }
 
 // One round: reweighting, then pooling, then Newton's step.
-fn improved(survey: Survey, shares: Shares, gains: [F64]) -> Shares {
+fn improved(survey: Survey, shares: Shares) -> Shares {
   claim result.size() == shares.size()
 
-  voted = reweighted(shares, gains)
+  voted = reweighted(shares, survey.gains(shares))
   pooled = moved_toward(survey, voted, pooling.propose(survey, voted, survey.gains(voted)))
   moved_toward(survey, pooled, newton.propose(survey, pooled, survey.gains(pooled)))
 }
@@ -88,6 +120,11 @@ fn moved_toward(survey: Survey, shares: Shares, proposed: [F64]) -> Shares {
   }
 
   shares
+}
+
+fn has_stayed(from: Fits, to: Fits) -> Bool {
+  farthest_move(from.earliest, to.earliest) <= settled_move
+    and farthest_move(from.latest, to.latest) <= settled_move
 }
 
 fn farthest_move(from: Shares, to: Shares) -> F64 {

@@ -1,4 +1,5 @@
 import ./brackets { Bracket }
+import ./late_helpers { random_fleet }
 
 // The best fit is a half on each overlap.
 fn two_times() -> Survey { Survey([Bracket.exactly(1.0), Bracket.exactly(2.0)]) }
@@ -11,4 +12,13 @@ test "a move that overshoots is halved until it helps" {
 test "a move that only worsens the fit is dropped" {
   shares = Shares.of([0.4, 0.6])
   expect moved_toward(two_times(), shares, each([0.1, 0.9], [-0.5, 1.5])).levels == shares.levels
+}
+
+test "with late entries, both fits settle, pass the check and have no traces" (seed: u32) {
+  survey = Survey.of(random_fleet(seed, each(30, 300)))
+  found = solve(survey, 1e-9, 30)
+  expect found.is_settled and found.fits.are_optimal(survey, 1e-9)
+  for shares in [found.fits.earliest, found.fits.latest] {
+    expect not shares.probabilities().any(share => 0.0 < share < 1e-10)
+  }
 }

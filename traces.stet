@@ -2,6 +2,8 @@
 // a trace from a true share, so any share below a fixed limit goes if the check can do without it.
 // The shares are only ever replaced by others that pass too.
 
+import ./fits { Fits, Play }
+import ./hazards { Hazards }
 import ./late_steps
 import ./newton
 import ./shares { Shares }
@@ -28,6 +30,29 @@ internal fn remove(survey: Survey, shares: Shares, tolerance: F64) -> Shares {
 
   sweep(survey, edit kept, tolerance, max_sweep_work / shares.size())
   kept
+}
+
+// A trace also lets levels slide that should be fixed. So the latest fit is found again from the
+// earliest once that has none, and the two are kept equal wherever nothing slides.
+internal fn remove_from_both(survey: Survey, fits: Fits, play: Play, tolerance: F64) -> Fits {
+  claim result.earliest.size() == fits.earliest.size()
+  claim if fits.are_optimal(survey, tolerance) { result.are_optimal(survey, tolerance) }
+
+  earliest = remove(survey, fits.earliest, tolerance)
+  slid = play.extremes(Hazards.of(earliest))
+  if slid.are_same() { return Fits.only(earliest) }
+
+  // Sliding changes gains a little, so one that only just passed may not. Then the latest fit that
+  // the search found is tried.
+  for latest in [slid.latest, fits.latest] {
+    both = Fits.tied(earliest, remove(survey, latest, tolerance), level => {
+      slid.earliest.levels[level] == slid.latest.levels[level]
+    })
+
+    if both.are_optimal(survey, tolerance) { return both }
+  }
+
+  fits
 }
 
 // Says that `next` passes the check if `shares` do, and keeps each of their larger shares.

@@ -1,12 +1,11 @@
 import random
 import ./brackets { Bracket }
-import ./hazards { Hazards }
 import ./helpers { random_fading }
 import ./solver
 import ./units { Unit }
 
 // A tolerance of 0 is out of reach, so the search's own shares come back, traces and all.
-fn searched(survey: Survey) -> Shares { solver.solve(survey, 0.0, 20).shares }
+fn searched(survey: Survey) -> Shares { solver.solve(survey, 0.0, 20).fits.earliest }
 
 fn expect_each_trace_needed(survey: Survey, shares: Shares, tolerance: F64) {
   expect is_optimal(shares, survey.gains(shares), tolerance)
@@ -69,12 +68,6 @@ test "a sweep whose tries run out stops early, with shares that still pass the c
   expect left[0] == traces_in(found).size and left[0] > left[1] > left[2]
 }
 
-fn searched_late(survey: Survey) -> Shares {
-  var hazards = Hazards.of(Shares.of(List.filled(survey.overlaps.size, 1.0)))
-  for _ in 0..20 { hazards = late_steps.improved(survey, hazards) }
-  hazards.shares()
-}
-
 // Half of the units fail before the others enter. Of those, the second day has a true share of
 // 1.25e-11. Without it, its gain is 1 + 2.5e-6 at first, and half as far from 1 after a refit.
 test "with late entries, a true share goes just when the check can pass without it" {
@@ -85,7 +78,7 @@ test "with late entries, a true share goes just when the check can pass without 
 
   survey = Survey.of(early + late.map(bracket => Unit(bracket, -1.0)))
   (tolerance, share) = each((1e-3, 0.0), (1.3e-6, 0.0), (1.2e-6, 1.25e-11))
-  expect remove(survey, searched_late(survey), tolerance).share(2).is_near(share, 0.01 * share)
+  expect remove(survey, searched(survey), tolerance).share(2).is_near(share, 0.01 * share)
 }
 
 // Each day halves the number that are left, so the last overlaps all have less than 1e-10. Some
@@ -112,5 +105,5 @@ fn random_steep(seed: u32) -> Survey {
 test "where whole brackets are below the limit, each trace that's left is needed" (seed: u32) {
   survey = random_steep(seed)
   tolerance = each(1e-4, 0.3, 0.99)
-  expect_each_trace_needed(survey, remove(survey, searched_late(survey), tolerance), tolerance)
+  expect_each_trace_needed(survey, remove(survey, searched(survey), tolerance), tolerance)
 }

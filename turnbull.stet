@@ -104,7 +104,7 @@ pub fn fit_unconfirmed(observed: [Bracket], options: Options = Options {}) -> Es
   found = solver.solve(surveyed, options.tolerance, options.max_rounds)
   Estimate {
     survey: surveyed,
-    fits: Fits.only(found.shares),
+    fits: found.fits,
     tolerance: options.tolerance,
     rounds: found.rounds,
     is_settled: found.is_settled,
