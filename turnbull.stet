@@ -37,6 +37,15 @@ FitError is Shown {
   }
 }
 
+// No unit was watched through this overlap, so nothing links the later ages to the earlier.
+pub data WatchGap { span: Bracket }
+
+WatchGap is Shown {
+  fn text(self) -> Text {
+    "no unit was watched through {@span}, so nothing links the later ages to the earlier"
+  }
+}
+
 // A fitted distribution of the events' times.
 pub type Estimate {
   survey: Survey,
@@ -44,6 +53,9 @@ pub type Estimate {
   tolerance: Tolerance,
   pub readonly rounds: Size,
   is_settled: Bool,
+  // None unless every unit has an entry. Then the answers are for units that were intact at this
+  // one.
+  pub readonly earliest_entry: F64?,
 }
   claim @fits.earliest.size() == @survey.overlaps.size
   claim if @is_settled { @rounds > 0 }
@@ -77,7 +89,10 @@ pub fn fit(observed: [Bracket], options: Options = Options {}) -> Estimate fails
   // A fit that has settled and passes the check is never refused.
   claim if fit_unconfirmed(observed, options) returns found { succeeds == found.is_converged() }
 
-  estimate = fit_unconfirmed(observed, options)
+  confirmed(fit_unconfirmed(observed, options), options)
+}
+
+fn confirmed(take estimate: Estimate, options: Options) -> Estimate fails FitError {
   if not estimate.is_converged() { fail FitError.not_converged(options) }
   estimate
 }
@@ -100,7 +115,56 @@ pub fn fit_unconfirmed(observed: [Bracket], options: Options = Options {}) -> Es
   claim if succeeds { result.rounds == options.max_rounds or result.is_converged() }
 
   if observed.is_empty() { fail FitError.no_brackets }
-  surveyed = Survey(observed)
+  estimated(Survey(observed), none, options)
+}
+
+// Like `fit`, for units that may have entered late.
+pub fn fit_units(observed: [Unit], options: Options = Options {}) -> Estimate
+    fails FitError | WatchGap {
+  claim if succeeds {
+    result.is_converged() and result.tolerance == options.tolerance
+  }
+
+  claim if succeeds { result.is_of(informative(observed)) }
+  claim if fit_units_unconfirmed(observed, options) returns found {
+    succeeds == found.is_converged()
+  }
+
+  confirmed(fit_units_unconfirmed(observed, options), options)
+}
+
+// Like `fit_unconfirmed`, for units that may have entered late.
+pub fn fit_units_unconfirmed(observed: [Unit], options: Options = Options {}) -> Estimate
+    fails FitError | WatchGap {
+  claim fails
+    == (informative(observed).is_empty()
+      or Survey.of(informative(observed)).first_gap() is not none)
+  claim if succeeds {
+    result.tolerance == options.tolerance and result.rounds <= options.max_rounds
+  }
+
+  claim if succeeds { result.is_of(informative(observed)) }
+  claim if succeeds { result.rounds == options.max_rounds or result.is_converged() }
+
+  kept = informative(observed)
+  earliest = kept.min_by(unit => unit.entered.time) else fail FitError.no_brackets
+  surveyed = Survey.of(kept)
+  if surveyed.first_gap() is some(span) { fail WatchGap { span } }
+  estimated(surveyed, earliest.entry(), options)
+}
+
+fn informative(observed: [Unit]) -> List<Unit> { observed.filter(unit => not unit.says_nothing()) }
+
+// Says that the estimate works from just these units, and reports their earliest entry.
+spec fn Estimate.is_of(self, kept: [Unit]) -> Bool {
+  @survey.is_of(kept) and match @earliest_entry {
+    some(earliest) => (any unit in kept { unit.entry() == earliest })
+      and every unit in kept { unit.entry() is some(entry) and entry >= earliest }
+    none => any unit in kept { unit.entry() is none }
+  }
+}
+
+fn estimated(take surveyed: Survey, earliest_entry: F64?, options: Options) -> Estimate {
   found = solver.solve(surveyed, options.tolerance, options.max_rounds)
   Estimate {
     survey: surveyed,
@@ -108,6 +172,7 @@ pub fn fit_unconfirmed(observed: [Bracket], options: Options = Options {}) -> Es
     tolerance: options.tolerance,
     rounds: found.rounds,
     is_settled: found.is_settled,
+    earliest_entry,
   }
 }
 

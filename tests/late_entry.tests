@@ -1,0 +1,152 @@
+// Surveys with entries whose answers are known, seen as a caller sees them.
+
+import turnbull {
+  Bounds, Bracket, Estimate, FitError, Unit, WatchGap, fit_units, fit_units_unconfirmed,
+}
+
+fn entered(entry: F64, observed: [Bracket]) -> List<Unit> {
+  observed.map(bracket => Unit(bracket, entry))
+}
+
+fn spans(estimate: Estimate) -> Text { estimate.overlaps().map(o => "{o.span}").join(" ") }
+
+// An expected 0 has to be exact.
+fn expect_near(found: [F64], expected: [F64]) {
+  expect found.size == expected.size
+  for at, value in expected {
+    expect found[at].is_near(value, if value == 0.0 { 0.0 } else { 1e-9 })
+  }
+}
+
+fn expect_fits(estimate: Estimate, earliest: [F64], latest: [F64]) {
+  expect_near(estimate.overlaps().map(overlap => overlap.probability), earliest)
+  expect_near(estimate.overlaps().map(overlap => overlap.latest.probability), latest)
+}
+
+fn expect_gains(estimate: Estimate, gains: [F64]) {
+  expect_near(estimate.overlaps().map(overlap => overlap.gain), gains)
+  expect_near(estimate.overlaps().map(overlap => overlap.latest.gain), gains)
+}
+
+fn expect_bounds(bounds: Bounds, lower: F64, upper: F64) {
+  expect_near([bounds.lower, bounds.upper], [lower, upper])
+  expect (bounds.lower == bounds.upper) == (lower == upper)
+}
+
+test "a unit doesn't count toward a failure at or before its entry" {
+  estimate = fit_units(
+    entered(0.0, [Bracket.exactly(1.0), Bracket.exactly(4.0)])
+      + entered(1.0, [Bracket.exactly(3.0), Bracket.after(5.0)])
+  )
+
+  expect spans(estimate) == "[1, 1] [3, 3] [4, 4] (5, Infinity)"
+  shares = [0.5, 1.0 / 6.0, 1.0 / 6.0, 1.0 / 6.0]
+  expect_fits(estimate, shares, shares)
+  expect "{estimate.percentile(50.0)}" == "[1, 3]"
+  expect estimate.earliest_entry == 0.0
+}
+
+test "units with and without entries can be mixed" {
+  estimate = fit_units(
+    [Unit(Bracket.between(0.0, 4.0)), Unit(Bracket.after(3.0))]
+      + entered(2.0, [Bracket.after(5.0), Bracket.after(5.0)])
+  )
+
+  expect spans(estimate) == "(0, 2] (3, 4] (5, Infinity)"
+  expect_fits(estimate, [0.5, 0.0, 0.5], [0.5, 0.0, 0.5])
+  expect_gains(estimate, [1.0, 2.0 / 3.0, 1.0])
+  expect_bounds(estimate.cumulative(3.0), 0.5, 0.5)
+  expect estimate.log_likelihood().is_near((0.25).ln(), 1e-9)
+  expect estimate.earliest_entry is none
+}
+
+fn relay() -> List<Unit> {
+  entered(0.0, [Bracket.between(1.0, 4.0), Bracket.after(3.0)])
+    + entered(2.0, [Bracket.after(10.0)])
+}
+
+test "the answers take in several best fits" {
+  estimate = fit_units(relay())
+  expect spans(estimate) == "(1, 2] (3, 4] (10, Infinity)"
+  expect_fits(estimate, [0.5, 0.0, 0.5], [0.0, 0.5, 0.5])
+  expect "{estimate.percentile(25.0)}" == "(1, 4]"
+
+  curve = estimate.curve()
+  expect curve.map(stretch => "{stretch.span}").join(" ")
+    == "(-Infinity, 1] (1, 4) [4, 10] (10, Infinity)"
+  for at, (lower, upper) in [(0.0, 0.0), (0.0, 0.5), (0.5, 0.5), (0.5, 1.0)] {
+    expect_bounds(curve[at].cumulative, lower, upper)
+  }
+}
+
+test "a unit whose bracket is just after its entry changes nothing" {
+  entry = each(20.0, -1.0, 2.5)
+  without = fit_units(relay())
+  estimate = fit_units(relay() + [Unit(Bracket.after(entry), entry)])
+  expect estimate.overlaps() == without.overlaps() and estimate.curve() == without.curve()
+  expect estimate.log_likelihood() == without.log_likelihood() and estimate.earliest_entry == 0.0
+}
+
+test "best fits that differ on both sides of a time are exactly equal at it" {
+  estimate = fit_units(
+    entered(0.0, [Bracket.between(0.0, 2.0), Bracket.between(1.0, 3.0)])
+      + entered(1.0, [Bracket.after(2.0), Bracket.after(5.0)])
+  )
+
+  expect spans(estimate) == "(0, 1] (1, 2] (2, 3] (5, Infinity)"
+  expect_fits(estimate, [0.5, 0.0, 0.25, 0.25], [0.0, 0.5, 0.0, 0.5])
+  expect_gains(estimate, [1.0; 4])
+  expect estimate.log_likelihood().is_near((1.0 / 16.0).ln(), 1e-9)
+  expect_bounds(estimate.cumulative(1.0), 0.0, 0.5)
+  expect_bounds(estimate.cumulative(2.0), 0.5, 0.5)
+  expect_bounds(estimate.cumulative(4.0), 0.5, 0.75)
+  expect "{estimate.percentile(60.0)}" == "(2, Infinity)"
+}
+
+test "percentile 0 runs through the first overlap that has probability in the latest fit" {
+  expect "{fit_units(relay()).percentile(0.0)}" == "(1, 4]"
+}
+
+test "a survey with a gap in its watch is refused" {
+  (first, gap) = each(
+    (Bracket.between(0.0, 1.0), Bracket.between(0.0, 1.0)),
+    (Bracket.after(1.0), Bracket.between(1.0, 2.0)),
+  )
+
+  observed = [Unit(first, 0.0), Unit(Bracket.between(3.0, 4.0), 2.0)]
+  expect fit_units(observed) fails WatchGap { span } and span == gap
+  expect fit_units_unconfirmed(observed) fails WatchGap { span } and span == gap
+  expect "{WatchGap { span: gap }}"
+    == "no unit was watched through {gap}, so nothing links the later ages to the earlier"
+}
+
+test "there has to be a unit that says something" {
+  observed = List.filled(each(0, 1), Unit(Bracket.after(2.0), 2.0))
+  expect fit_units(observed) fails FitError.no_brackets
+  expect fit_units_unconfirmed(observed) fails FitError.no_brackets
+}
+
+// Each day, one unit enters and fails, and `lasting` others enter and outlast the day.
+fn daily(days: Size, lasting: Size) -> List<Unit> {
+  List.filled_by(days, day => F64(day)).flat_map(day => {
+    entered(day, [Bracket.between(day, day + 1.0)] + List.filled(lasting, Bracket.after(day + 1.0)))
+  })
+}
+
+test "a thousand days' units are chained together" {
+  estimate = fit_units(daily(1000, 99))
+  for day in 0..=1000 {
+    failed = 1.0 - (0.99).powi(day)
+    expect_bounds(estimate.cumulative(F64(day)), failed, failed)
+  }
+
+  expect "{estimate.percentile(50.0)}" == "(68, 69]"
+}
+
+test "a fit isn't converged if too few would last to an entry" {
+  observed = daily(each(200, 1200), 1)
+  expect fit_units(observed) fails FitError.not_converged(_)
+
+  estimate = fit_units_unconfirmed(observed)
+  expect not estimate.is_converged() and "{estimate.percentile(50.0)}" == "(0, 2]"
+}
