@@ -1,0 +1,176 @@
+// Generated surveys with entries, judged by the plain model.
+
+import random
+import turnbull { Bracket, Estimate, Options, Unit, fit, fit_units, fit_units_unconfirmed }
+import ../helpers { probes, probes_in, random_batches }
+import ../late_helpers {
+  Arrival, Placed, model_late_gain, model_late_log_likelihood, random_fleet, watched_units,
+}
+
+// Every end is a whole day, so a quarter of a day from an open end is as near as it matters.
+fn first_time(span: Bracket) -> F64 {
+  match span.lower() {
+    :closed(time) => time
+    :open(time) => time + 0.25
+    :unbounded => -1.0
+  }
+}
+
+// Stands for the end of time, so it's never asked about.
+const never_seen = 1e9
+
+fn last_time(span: Bracket) -> F64 {
+  match span.upper() {
+    :closed(time) => time
+    :open(time) => time - 0.25
+    :unbounded => never_seen
+  }
+}
+
+fn earliest(estimate: Estimate) -> Placed {
+  estimate.overlaps().map(overlap => (first_time(overlap.span), overlap.probability))
+}
+
+fn latest(estimate: Estimate) -> Placed {
+  estimate.overlaps().map(overlap => (last_time(overlap.span), overlap.latest.probability))
+}
+
+fn probability_by(shares: Placed, time: F64) -> F64 {
+  shares.sum(((at, share)) => if at <= time { share } else { 0.0 })
+}
+
+test "in either fit, no time at all deserves more probability" (arrivals: List<Arrival>) {
+  units = watched_units(arrivals)
+  estimate = fit_units(units)
+  shares = each(earliest(estimate), latest(estimate))
+  expect shares.sum(((_, share)) => share).is_near(1.0, 1e-14)
+  expect estimate.log_likelihood().is_near(model_late_log_likelihood(units, shares), 1e-10)
+  for time in probes().filter(time => time > (estimate.earliest_entry else -1.0)) {
+    expect model_late_gain(units, shares, time) <= 1.0 + 1e-9 + 1e-13
+  }
+}
+
+// Multiplies the probability of reaching each chosen overlap by `factor`. Returns none if that
+// would leave an overlap with less than nothing.
+fn nudged(shares: Placed, chosen: Int, factor: F64) -> Placed? {
+  reaching = List.filled_by(shares.size + 1, at => {
+    shares[at..].sum(((_, share)) => share) * if (chosen >> at) % 2 == 1 { factor } else { 1.0 }
+  })
+
+  moved = List.filled_by(shares.size, at => (shares[at].0, reaching[at] - reaching[at + 1]))
+  if moved.all(((_, share)) => share >= 0.0) { moved } else { none }
+}
+
+// The best fits are a convex set in the logarithms of those probabilities, and only differences
+// between them are bounded. So if a best fit lay beyond one of the two, some such nudge would cost
+// nothing.
+fn expect_no_best_fit_beyond(units: [Unit]) {
+  estimate = fit_units(units)
+  for (shares, factor) in [(earliest(estimate), 0.9999), (latest(estimate), 1.0001)] {
+    for chosen in 2..(1 << shares.size) by 2 {
+      moved = nudged(shares, chosen, factor) else continue
+      expect model_late_log_likelihood(units, moved) < estimate.log_likelihood() - 1e-12
+    }
+  }
+}
+
+test "no best fit is earlier than the earliest, or later than the latest" (
+  arrivals: List<Arrival>,
+) {
+  expect_no_best_fit_beyond(watched_units(arrivals))
+}
+
+test "no best fit of a small fleet lies beyond the two" (seed: u32) {
+  expect_no_best_fit_beyond(random_fleet(seed, 13))
+}
+
+test "drawn fleets often have several best fits" {
+  expect List.filled_by(100, seed => u32(seed)).count(seed => {
+    fit_units(random_fleet(seed, 13)).overlaps().any(o => o.probability != o.latest.probability)
+  }) > 10
+}
+
+test "the answers are those of the two fits, and are exactly equal where they agree" (seed: u32) {
+  estimate = fit_units(random_fleet(seed, each(13, 30, 100)))
+  (early, late) = (earliest(estimate), latest(estimate))
+  curve = estimate.curve()
+  for at in 1..curve.size { expect curve[at - 1].cumulative != curve[at].cumulative }
+
+  days = (early + late).map(((time, _)) => time.floor()).filter(day => day < never_seen)
+  for time in days.flat_map(day => [day, day + 0.5, day + 1.0]) {
+    bounds = estimate.cumulative(time)
+    expect bounds.lower.is_near(probability_by(late, time), 1e-14)
+    expect bounds.upper.is_near(probability_by(early, time), 1e-14)
+    expect bounds.lower == bounds.upper or bounds.upper - bounds.lower > 1e-9
+    expect curve.filter(each => each.span.contains(time)).map(each => each.cumulative) == [bounds]
+  }
+}
+
+type Twelfths = Int where 1 <= it <= 11
+
+test "a percentile's range is the times that some best fit allows, with entries too" (
+  arrivals: List<Arrival>,
+  twelfths: Twelfths,
+) {
+  estimate = fit_units(watched_units(arrivals))
+  wanted = F64(twelfths) / 12.0
+  allowed = probes().filter(time => {
+    probability_by(earliest(estimate), time) >= wanted - 1e-8
+      and probability_by(latest(estimate), time - 0.125) <= wanted + 1e-8
+  })
+
+  expect probes_in(estimate.percentile(100.0 * wanted)) == allowed
+}
+
+fn has_stayed(before: Placed, after: Placed) -> Bool {
+  before.all(
+    ((time, _)) => probability_by(before, time).is_near(probability_by(after, time), 1e-10)
+  )
+}
+
+test "a fit is converged just when both fits have settled and pass, by their own numbers" (
+  seed: u32,
+) {
+  units = random_fleet(seed, 20)
+  tolerance = each(1e-9, 0.05)
+  finished = fit_units(units, Options { tolerance })
+  var before = fit_units_unconfirmed(units, Options { tolerance, max_rounds: 0 })
+  for max_rounds in 1..=finished.rounds {
+    estimate = fit_units_unconfirmed(units, Options { tolerance, max_rounds })
+    (early, late) = (earliest(estimate), latest(estimate))
+    for at, overlap in estimate.overlaps() {
+      expect overlap.gain.is_near(model_late_gain(units, early, early[at].0), 1e-12)
+      expect overlap.latest.gain.is_near(model_late_gain(units, late, late[at].0), 1e-12)
+    }
+
+    passes =
+      estimate.overlaps().all(overlap => overlap.passes_check and overlap.latest.passes_check)
+    is_settled = has_stayed(earliest(before), early) and has_stayed(latest(before), late)
+    expect estimate.is_converged() == (passes and is_settled)
+    expect estimate.is_converged() == (max_rounds == finished.rounds)
+    before = estimate
+  }
+
+  expect before.overlaps() == finished.overlaps()
+}
+
+test "shuffling the units changes no digit of the answer" (seed: u32) {
+  var units = random_fleet(seed, 100), rng = random.new(seed)
+  estimate = fit_units(units)
+  rng.shuffle(edit units)
+  expect fit_units(units).overlaps() == estimate.overlaps()
+}
+
+test "units with no entry, or one before all the brackets, get every digit that brackets do" (
+  seed: u32,
+) {
+  entry = each(-F64.infinity(), -100.0)
+  observed = random_batches(seed)
+      .flat_map(batch => batch.brackets())
+      .filter(bracket => entry < -100.0 or bracket.lower() != :unbounded)
+    + [Bracket.exactly(0.0)]
+  plain = fit(observed)
+  estimate = fit_units(observed.map(bracket => Unit(bracket, entry)))
+  expect estimate.overlaps() == plain.overlaps() and estimate.rounds == plain.rounds
+  expect estimate.log_likelihood() == plain.log_likelihood() and plain.earliest_entry is none
+}
