@@ -81,10 +81,20 @@ pub fn model_late_log_likelihood(units: [Unit], shares: Placed) -> F64 {
 }
 
 pub fn model_late_gain(units: [Unit], shares: Placed, time: F64) -> F64 {
-  holding = units.filter(unit => unit.bracket.contains(time))
-  entered = units.filter(unit => entry_of(unit) < time)
-  holding.sum(unit => 1.0 / held(shares, unit.bracket))
-    / entered.sum(unit => 1.0 / beyond(shares, entry_of(unit)))
+  gains_at(units, shares, [time])[0]
+}
+
+pub fn model_late_gains(units: [Unit], shares: Placed) -> List<F64> {
+  gains_at(units, shares, shares.map(((time, _)) => time))
+}
+
+fn gains_at(units: [Unit], shares: Placed, times: [F64]) -> List<F64> {
+  holding = units.map(unit => (unit.bracket, 1.0 / held(shares, unit.bracket)))
+  entered = units.map(unit => (entry_of(unit), 1.0 / beyond(shares, entry_of(unit))))
+  times.map(time => {
+    holding.sum(((bracket, part)) => if bracket.contains(time) { part } else { 0.0 })
+      / entered.sum(((entry, part)) => if entry < time { part } else { 0.0 })
+  })
 }
 
 // The arrivals' units, less those that say nothing. If that leaves none, or a gap in the watch,
@@ -125,6 +135,29 @@ pub fn random_fleet(seed: u32, size: Size) -> List<Unit> {
     }
 
     units.push(Unit(Bracket.between(last_clear, first_found), entry))
+  }
+
+  units
+}
+
+// Every ten days, new units take over the watch, and most of them fail. So about one in 2.5^stages
+// would last to the end. Many levels can slide, and a long bracket holds some others only faintly.
+pub fn random_relay(seed: u32, stages: Int) -> List<Unit> {
+  var rng = random.new(seed), units = List<Unit>()
+  for stage in 0..stages {
+    day = F64(10 * stage)
+    units.push(Unit(Bracket.after(day + 10.0), day))
+    failed = Bracket.between(day + F64(rng.below(3)), day + F64(rng.between(7, 10)))
+    units.grow_by(rng.between(1, 3), Unit(failed, day))
+    if rng.chance(0.6) {
+      units.push(Unit(Bracket.after(day + F64(rng.between(3, 6))), day))
+      units.push(Unit(Bracket.after(day + 10.0), day + F64(rng.between(2, 5))))
+    }
+
+    if rng.chance(0.3) {
+      start = day + F64(rng.below(10))
+      units.push(Unit(Bracket.between(start, start + F64(rng.between(1, 10 * stages))), day))
+    }
   }
 
   units

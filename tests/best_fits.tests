@@ -2,12 +2,13 @@
 
 import random
 import turnbull { Bracket, Estimate, Options, Unit, fit, fit_units, fit_units_unconfirmed }
-import ../helpers { probes, probes_in, random_batches }
+import ../helpers { probes, probes_in, random_batches, random_fading }
 import ../late_helpers {
-  Arrival, Placed, model_late_gain, model_late_log_likelihood, random_fleet, watched_units,
+  Arrival, Placed, model_late_gain, model_late_gains, model_late_log_likelihood, random_fleet,
+  random_relay, watched_units,
 }
 
-// Every end is a whole day, so a quarter of a day from an open end is as near as it matters.
+// Ends are at least half a day apart, so a quarter of a day from an open end is as near as matters.
 fn first_time(span: Bracket) -> F64 {
   match span.lower() {
     :closed(time) => time
@@ -173,4 +174,52 @@ test "units with no entry, or one before all the brackets, get every digit that 
   estimate = fit_units(observed.map(bracket => Unit(bracket, entry)))
   expect estimate.overlaps() == plain.overlaps() and estimate.rounds == plain.rounds
   expect estimate.log_likelihood() == plain.log_likelihood() and plain.earliest_entry is none
+}
+
+fn model_passes(units: [Unit], shares: Placed, tolerance: F64) -> Bool {
+  gains = model_late_gains(units, shares)
+  for at, (_, share) in shares {
+    if not (gains[at] <= 1.0 + tolerance and (share == 0.0 or gains[at] >= 1.0 - tolerance)) {
+      return false
+    }
+  }
+
+  true
+}
+
+// Each fit has to pass the plain model's check, and fail it without any one share below 1e-10.
+// Where the two agree, they have to be exactly equal.
+fn expect_only_needed_traces(units: [Unit], tolerance: F64) {
+  estimate = fit_units(units, Options { tolerance })
+  for shares in [earliest(estimate), latest(estimate)] {
+    expect model_passes(units, shares, tolerance + 1e-13)
+    for at, (_, share) in shares {
+      if not (0.0 < share < 1e-10) { continue }
+      var without = copy shares
+      without[at].1 = 0.0
+      expect not model_passes(units, without, tolerance - 1e-13)
+    }
+  }
+
+  for (time, _) in latest(estimate).filter(((time, _)) => time < never_seen) {
+    bounds = estimate.cumulative(time)
+    expect bounds.lower == bounds.upper or bounds.upper - bounds.lower > 1e-9 * (1.0 - bounds.lower)
+  }
+}
+
+test "shares that die away are kept just where they're needed, in both fits" (seed: u32) {
+  sliding = [
+    Unit(Bracket.between(-9.0, -5.0)),
+    Unit(Bracket.after(-6.0)),
+    Unit(Bracket.after(-1.0), -7.0),
+  ]
+
+  expect_only_needed_traces(
+    sliding + random_fading(seed).map(bracket => Unit(bracket)),
+    each(1e-11, 1e-9, 1e-6),
+  )
+}
+
+test "where few last, both fits keep just the small shares that they need" (seed: u32) {
+  expect_only_needed_traces(random_relay(seed, 30), each(1e-2, 0.5))
 }

@@ -1,7 +1,7 @@
 // Surveys with entries whose answers are known, seen as a caller sees them.
 
 import turnbull {
-  Bounds, Bracket, Estimate, FitError, Unit, WatchGap, fit_units, fit_units_unconfirmed,
+  Bounds, Bracket, Estimate, FitError, Options, Unit, WatchGap, fit_units, fit_units_unconfirmed,
 }
 
 fn entered(entry: F64, observed: [Bracket]) -> List<Unit> {
@@ -149,4 +149,10 @@ test "a fit isn't converged if too few would last to an entry" {
 
   estimate = fit_units_unconfirmed(observed)
   expect not estimate.is_converged() and "{estimate.percentile(50.0)}" == "(0, 2]"
+}
+
+// README.md gives this limit. The last day's first bracket has a probability of just over it.
+test "a fit converges while every bracket's probability is at least 1e-18 over the tolerance" {
+  (days, lasting, tolerance) = each((29, 1, 1e-9), (49, 2, 1e-9), (175, 9, 1e-9), (768, 24, 1e-3))
+  expect fit_units(daily(days, lasting), Options { tolerance }) succeeds
 }
