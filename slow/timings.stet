@@ -2,7 +2,7 @@
 // minute, so the gate doesn't run it. It fails if a fit doesn't converge.
 
 import random
-import turnbull { Bracket }
+import turnbull { Bracket, Estimate, Unit }
 
 // Each bracket starts a day after the one before it, so they form one long chain.
 fn chain(size: Size, width: Int) -> List<Bracket> {
@@ -28,12 +28,25 @@ fn many_small_shares(size: Size) -> List<Bracket> {
   })
 }
 
+// One unit in a hundred enters late, which leaves it a close call whether each overlap is empty.
+fn late_chain(size: Size) -> List<Unit> {
+  var rng = random.new(1)
+  List.filled_by(size, day => {
+    entry = if rng.chance(0.01) { F64(rng.below(day + 1)) } else { -F64.infinity() }
+    Unit(Bracket.between(F64(day), F64(day + 10)), entry)
+  })
+}
+
 fn report(shape: Str, observed: [Bracket]) {
+  report_time(shape, observed.size, () => turnbull.fit(observed))
+}
+
+fn report_time<E>(shape: Str, size: Size, fitted: fn() -> Estimate fails E) fails E {
   start = Clock.monotonic()
-  estimate = turnbull.fit(observed)
+  estimate = fitted()
   taken = Clock.monotonic() - start
   cost = "{estimate.overlaps().size} overlaps, {estimate.rounds} rounds, {taken.ms()} ms"
-  Console.print("{shape.pad_end(13)} {observed.size} brackets, {cost}")
+  Console.print("{shape.pad_end(13)} {size} brackets, {cost}")
 }
 
 fn main() {
@@ -43,4 +56,7 @@ fn main() {
     report("mixed widths", mixed_widths(size))
     report("small shares", many_small_shares(size))
   }
+
+  units = late_chain(100_000)
+  report_time("late chain", units.size, () => turnbull.fit_units(units))
 }
