@@ -22,14 +22,24 @@ internal fn Fits.tied(take earliest: Shares, latest: Shares, is_tied: fn(Int) ->
 
 internal fn Fits.are_same(self) -> Bool { @earliest.levels == @latest.levels }
 
+// Says that the fits have a share for each of the survey's overlaps, and only differ if it has late
+// entries.
+internal spec fn Fits.suits(self, survey: Survey) -> Bool {
+  @earliest.size() == survey.overlaps.size and (survey.has_late_entries() or @are_same())
+}
+
 internal fn Fits.has_share(self, at: Int) -> Bool {
   @earliest.has_share(at) or @latest.has_share(at)
 }
 
+internal spec fn Fits.both_pass(self, survey: Survey, tolerance: F64) -> Bool {
+  @earliest.size() == survey.overlaps.size
+    and is_optimal(@earliest, survey.gains(@earliest), tolerance)
+    and is_optimal(@latest, survey.gains(@latest), tolerance)
+}
+
 internal fn Fits.are_optimal(self, survey: Survey, tolerance: F64) -> Bool {
-  claim result
-    == (is_optimal(@earliest, survey.gains(@earliest), tolerance)
-      and is_optimal(@latest, survey.gains(@latest), tolerance))
+  claim result == @both_pass(survey, tolerance)
 
   is_optimal(@earliest, survey.gains(@earliest), tolerance)
     and (@are_same() or is_optimal(@latest, survey.gains(@latest), tolerance))

@@ -96,6 +96,7 @@ internal fn Shares.units(self, first: Int, end: Int) -> Int { @levels[end] - @le
 internal fn Shares.within(self, first: Int, end: Int) -> F64 {
   claim (result == 0.0) == (@levels[first] == @levels[end])
   claim if first <= end { 0.0 <= result <= 1.0 }
+  claim if result == 0.0 { identical(result, 0.0) }
   claim if first == 0 and end == @size() { result == 1.0 }
 
   prove 1.0 <= F64(@total()) <= 1e19

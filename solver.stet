@@ -20,11 +20,10 @@ internal data Outcome { fits: Fits, rounds: Size, is_settled: Bool }
 // `max_rounds` only cuts the search short, so raising it can't change an outcome that's converged.
 // The survey can't have a gap in its watch.
 internal fn solve(survey: Survey, tolerance: F64, max_rounds: Size) -> Outcome {
-  claim result.fits.earliest.size() == survey.overlaps.size and result.rounds <= max_rounds
+  claim result.fits.suits(survey) and result.rounds <= max_rounds
   claim if result.is_settled { result.rounds > 0 }
   claim result.rounds == max_rounds
-    or (result.is_settled and result.fits.are_optimal(survey, tolerance))
-  claim survey.has_late_entries() or result.fits.are_same()
+    or (result.is_settled and result.fits.both_pass(survey, tolerance))
 
   even = Shares.of(List.filled(survey.overlaps.size, 1.0))
   var search = if survey.has_late_entries() {
@@ -35,6 +34,9 @@ internal fn solve(survey: Survey, tolerance: F64, max_rounds: Size) -> Outcome {
 
   var found = search.fits(survey), answer = found, is_settled = false, is_final = false
   for round in 0..max_rounds {
+    invariant search.suits(survey) and answer.suits(survey)
+    invariant if is_final { answer.both_pass(survey, tolerance) }
+
     search = search.after_round(survey)
     next = search.fits(survey)
 
@@ -70,7 +72,16 @@ internal fn solve(survey: Survey, tolerance: F64, max_rounds: Size) -> Outcome {
 // it's judged by the earliest and the latest of those.
 type Search = plain(Shares) | late(Hazards)
 
+spec fn Search.suits(self, survey: Survey) -> Bool {
+  match self {
+    :plain(shares) => shares.size() == survey.overlaps.size
+    :late(hazards) => hazards.values.size + 1 == survey.overlaps.size and survey.has_late_entries()
+  }
+}
+
 fn Search.after_round(self, survey: Survey) -> Search {
+  claim if @suits(survey) { result.suits(survey) }
+
   match self {
     :plain(shares) => :plain(improved(survey, shares))
     :late(hazards) => :late(late_steps.improved(survey, hazards))
@@ -78,6 +89,8 @@ fn Search.after_round(self, survey: Survey) -> Search {
 }
 
 fn Search.fits(self, survey: Survey) -> Fits {
+  claim if @suits(survey) { result.suits(survey) }
+
   match self {
     :plain(shares) => Fits.only(shares)
     :late(hazards) => Play(survey, hazards).extremes(hazards)

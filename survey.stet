@@ -50,14 +50,17 @@ internal fn Survey.new(brackets: [Bracket]) -> Survey {
   tallied(brackets, innermost.find(brackets), [])
 }
 
+internal spec fn is_overlap_of(span: Bracket, units: [Unit]) -> Bool {
+  innermost.is_innermost(span, units.map(unit => unit.bracket), units.map(unit => unit.entered))
+}
+
 // Says that the overlaps, the groups and the headcounts are those of the units.
 internal spec fn Survey.is_of(self, units: [Unit]) -> Bool {
-  brackets = units.map(unit => unit.bracket)
-  entries = units.map(unit => unit.entered)
-  (every overlap: Bracket {
-    @overlaps.has(overlap) == innermost.is_innermost(overlap, brackets, entries)
-  })
-    and @counts(brackets)
+  (every overlap in @overlaps { is_overlap_of(overlap, units) })
+    and (every span: Bracket {
+      if is_overlap_of(span, units) { @overlaps.has(span) }
+    })
+    and @counts(units.map(unit => unit.bracket))
     and @headcounts.size == @overlaps.size
     and every at, headcount in @headcounts { headcount.is_of(units, @overlaps[at]) }
 }
@@ -66,13 +69,46 @@ internal fn Survey.of(units: [Unit]) -> Survey {
   claim result.is_of(units)
 
   brackets = units.map(unit => unit.bracket)
-  overlaps = innermost.find(brackets, units.map(unit => unit.entered))
+  entries = units.map(unit => unit.entered)
+  overlaps = innermost.find(brackets, entries)
+  prove every overlap in overlaps { is_overlap_of(overlap, units) }
   tallied(brackets, overlaps, headcounts(units, overlaps))
 }
 
 // Says whether some unit entered after the first overlap. If none did, entries make no difference.
 internal fn Survey.has_late_entries(self) -> Bool {
   @headcounts.first() is some(first) and first.entered < @bracket_count
+}
+
+// Says that the span is an overlap other than the last, and that no unit was watched through it.
+internal spec fn is_gap(span: Bracket, units: [Unit]) -> Bool {
+  is_overlap_of(span, units)
+    and (any later: Bracket { is_overlap_of(later, units) and span.precedes(later) })
+    and every unit in units { not unit.is_watched_through(span) }
+}
+
+internal spec fn is_first_gap(span: Bracket, units: [Unit]) -> Bool {
+  is_gap(span, units)
+    and every other: Bracket { not (is_gap(other, units) and other.precedes(span)) }
+}
+
+internal proof fn finds_first_gap(survey: Survey, units: [Unit]) {
+  require survey.is_of(units)
+
+  claim if survey.first_gap() is some(span) { is_first_gap(span, units) }
+  claim if survey.first_gap() is none {
+    every span: Bracket { not is_gap(span, units) }
+  }
+
+  prove every at, span in survey.overlaps {
+    is_gap(span, units) == (at < survey.overlaps.size - 1 and survey.headcounts[at].watched == 0)
+  } by {
+    prove (survey.headcounts[at].watched == 0)
+      == every unit in units { not unit.is_watched_through(span) }
+    if at < survey.overlaps.size - 1 {
+      prove is_overlap_of(survey.overlaps[at + 1], units) and span.precedes(survey.overlaps[at + 1])
+    }
+  }
 }
 
 // The first overlap, other than the last, that no unit was watched through.

@@ -36,11 +36,10 @@ internal fn remove(survey: Survey, shares: Shares, tolerance: F64) -> Shares {
 // earliest once that has none, and the two are kept equal wherever nothing slides.
 internal fn remove_from_both(survey: Survey, fits: Fits, play: Play, tolerance: F64) -> Fits {
   claim result.earliest.size() == fits.earliest.size()
-  claim if fits.are_optimal(survey, tolerance) { result.are_optimal(survey, tolerance) }
+  claim identical(result, fits) or result.both_pass(survey, tolerance)
 
   earliest = remove(survey, fits.earliest, tolerance)
   slid = play.extremes(Hazards.of(earliest))
-  if slid.are_same() { return Fits.only(earliest) }
 
   // Sliding changes gains a little, so one that only just passed may not. Then the latest fit that
   // the search found is tried.

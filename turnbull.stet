@@ -9,7 +9,7 @@ import ./fits { Fits }
 import ./innermost
 import ./shares { Shares, curve_never_falls }
 import ./solver
-import ./survey { Survey, passes_check }
+import ./survey { Survey, finds_first_gap, is_first_gap, is_gap, passes_check }
 import ./units
 
 pub type Bracket = brackets.Bracket
@@ -136,19 +136,25 @@ pub fn fit_units(observed: [Unit], options: Options = Options {}) -> Estimate
 // Like `fit_unconfirmed`, for units that may have entered late.
 pub fn fit_units_unconfirmed(observed: [Unit], options: Options = Options {}) -> Estimate
     fails FitError | WatchGap {
-  claim fails
-    == (informative(observed).is_empty()
-      or Survey.of(informative(observed)).first_gap() is not none)
+  claim (fails FitError) == informative(observed).is_empty()
+  claim if fails WatchGap { span } { is_first_gap(span, informative(observed)) }
+  claim if succeeds {
+    every span: Bracket { not is_gap(span, informative(observed)) }
+  }
+
   claim if succeeds {
     result.tolerance == options.tolerance and result.rounds <= options.max_rounds
   }
 
   claim if succeeds { result.is_of(informative(observed)) }
-  claim if succeeds { result.rounds == options.max_rounds or result.is_converged() }
+  claim if succeeds {
+    result.rounds == options.max_rounds or result.settled_and_passes()
+  }
 
   kept = informative(observed)
   earliest = kept.min_by(unit => unit.entered.time) else fail FitError.no_brackets
   surveyed = Survey.of(kept)
+  proof finds_first_gap(surveyed, kept)
   if surveyed.first_gap() is some(span) { fail WatchGap { span } }
   estimated(surveyed, earliest.entry(), options)
 }
@@ -165,6 +171,11 @@ spec fn Estimate.is_of(self, kept: [Unit]) -> Bool {
 }
 
 fn estimated(take surveyed: Survey, earliest_entry: F64?, options: Options) -> Estimate {
+  claim identical(result.survey, old surveyed) and identical(result.earliest_entry, earliest_entry)
+  claim result.tolerance == options.tolerance and result.rounds <= options.max_rounds
+  claim result.fits.suits(result.survey)
+  claim result.rounds == options.max_rounds or result.settled_and_passes()
+
   found = solver.solve(surveyed, options.tolerance, options.max_rounds)
   Estimate {
     survey: surveyed,
@@ -239,6 +250,7 @@ pub fn Estimate.is_converged(self) -> Bool {
         and every overlap in all { overlap.passes_check and overlap.latest.passes_check })
   }
 
+  claim result == @settled_and_passes()
   claim if result { @rounds > 0 }
 
   claim if result {
@@ -249,6 +261,10 @@ pub fn Estimate.is_converged(self) -> Bool {
   }
 
   @is_settled and @fits.are_optimal(@survey, @tolerance)
+}
+
+spec fn Estimate.settled_and_passes(self) -> Bool {
+  @is_settled and @fits.both_pass(@survey, @tolerance)
 }
 
 // The sum of the natural logarithms of the brackets' probabilities, each divided by that of lasting
@@ -326,7 +342,9 @@ pub fn Estimate.curve(self) -> List<Stretch> {
   for at, span in @survey.overlaps {
     invariant reaches(stretches, start) and @may_break_at(start) and neighbors_differ(stretches)
     invariant every stretch in stretches {
-      @agrees_with(stretch) and @may_break_at(stretch.span.start)
+      @agrees_with(stretch)
+        and @may_break_at(stretch.span.start)
+        and stretch.cumulative.has_plain_zeros()
     }
 
     invariant @is_flat_from(start, at)
@@ -337,16 +355,16 @@ pub fn Estimate.curve(self) -> List<Stretch> {
     if not @fits.has_share(at) { continue }
     proof is_certain_before(self, start, at)
     proof is_open_inside(self, at)
-    add_stretch(edit stretches, start, span.start, @bounds(at, at))
+    @add_stretch(edit stretches, start, span.start, @bounds(at, at))
 
     // At its last instant an overlap is over, so it adds nothing to the doubt there.
     start = Cut { time: span.end.time, is_after: false }
-    add_stretch(edit stretches, span.start, start, @bounds(at, at + 1))
+    @add_stretch(edit stretches, span.start, start, @bounds(at, at + 1))
   }
 
   count = @survey.overlaps.size
   proof is_certain_before(self, start, count)
-  add_stretch(edit stretches, start, end_of_time, @bounds(count, count))
+  @add_stretch(edit stretches, start, end_of_time, @bounds(count, count))
   stretches
 }
 
@@ -373,9 +391,33 @@ spec fn neighbors_differ(stretches: [Stretch]) -> Bool {
   every at in 1..stretches.size { stretches[at - 1].cumulative != stretches[at].cumulative }
 }
 
-fn add_stretch(edit stretches: List<Stretch>, start: Cut, end: Cut, cumulative: Bounds) {
+fn Estimate.add_stretch(
+  self,
+  edit stretches: List<Stretch>,
+  start: Cut,
+  end: Cut,
+  cumulative: Bounds,
+) {
+  proved require reaches(stretches, start) and neighbors_differ(stretches)
+  proved require every stretch in stretches { @agrees_with(stretch) }
+  proved require @agrees_between(start, end, cumulative)
+  proved require cumulative.has_plain_zeros()
+    and every stretch in stretches { stretch.cumulative.has_plain_zeros() }
+
+  claim reaches(stretches, if start.is_before(end) { end } else { start })
+  claim neighbors_differ(stretches)
+  claim every stretch in stretches {
+    @agrees_with(stretch) and stretch.cumulative.has_plain_zeros()
+  }
+
+  claim every at, stretch in stretches {
+    stretch.span.start
+      == if at < (old stretches).size { (old stretches)[at].span.start } else { start }
+  }
+
   if not start.is_before(end) { return }
   if edit stretches.last() is some(last) and last.cumulative == cumulative {
+    prove identical(last.cumulative, cumulative)
     last.span = Bracket { start: last.span.start, end }
   } else {
     stretches.push(Stretch { span: Bracket { start, end }, cumulative })

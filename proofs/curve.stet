@@ -18,6 +18,15 @@ spec fn Estimate.agrees_with(self, stretch: Stretch) -> Bool {
   }
 }
 
+spec fn Estimate.agrees_between(self, start: Cut, end: Cut, bounds: Bounds) -> Bool {
+  every time: Time {
+    if start.is_before(Cut { time, is_after: true })
+        and Cut { time, is_after: false }.is_before(end) {
+      @answers(time, bounds)
+    }
+  }
+}
+
 spec fn Estimate.answers(self, time: Time, bounds: Bounds) -> Bool {
   spans = @survey.overlaps
   identical(bounds.lower, @fits.latest.within(0, spans.count(span => span.ends_by(time))))
@@ -71,4 +80,9 @@ proof fn is_open_inside(estimate: Estimate, at: Int) {
     prove if at > 0 { spans[at - 1].ends_by(time) }
     prove if at + 1 < spans.size { not spans[at + 1].starts_by(time) }
   }
+}
+
+// Bounds like this are the same to the last bit if they're equal.
+spec fn Bounds.has_plain_zeros(self) -> Bool {
+  not identical(@lower, -0.0) and not identical(@upper, -0.0)
 }
