@@ -417,7 +417,6 @@ fn Estimate.add_stretch(
 
   if not start.is_before(end) { return }
   if edit stretches.last() is some(last) and last.cumulative == cumulative {
-    prove identical(last.cumulative, cumulative)
     last.span = Bracket { start: last.span.start, end }
   } else {
     stretches.push(Stretch { span: Bracket { start, end }, cumulative })
