@@ -45,15 +45,49 @@ These fail with `BadBracket` if an end is NaN, or if no time lies between the en
 | `cumulative(time)` | The `lower` and `upper` probability that the event has happened at or before that time, which can't be NaN |
 | `curve()` | The whole curve, as stretches that each have a `span` and those `cumulative` bounds |
 | `percentile(percent)` | The range of times for a percent from 0 to 100. It has no upper end if it falls beyond the last inspection |
-| `overlaps()` | Each innermost overlap's `span`, `probability`, `gain` and `passes_check` |
-| `is_converged()` | Whether the curve has settled and every overlap passes the check |
+| `overlaps()` | Each innermost overlap's `span`, `probability`, `gain` and `passes_check`. Those three are for the earliest best fit, and `latest` has them for the latest, which only differs with late entry |
+| `is_converged()` | Whether the curve has settled and every overlap passes the check, in both fits |
+| `earliest_entry` | None unless every unit has an entry. Then the answers are for units that were intact at this time |
 | `log_likelihood()`, `rounds` | How well it fits, and how many rounds that took |
 
-**The least share.** In a converged fit, an overlap whose probability would be below 1e-10 gets exactly none, unless the check can't pass without it. A larger share is never dropped. An overlap with none is still listed, and makes no stretch, so the data can't say more just where the bounds are unequal. All answers, the gains and the check are those of the probabilities that are reported, which add up to 1. NOTES.md says what happens where a great many true shares lie near the limit.
+**The least share.** In a converged fit, an overlap whose probability would be below 1e-10 gets exactly none, unless the check can't pass without it. A larger share is never dropped. An overlap with none in either fit is still listed, and makes no stretch. Neighboring stretches with the same answers are one, and the data can't say more just where the bounds are unequal. All answers, the gains and the check are those of the probabilities that are reported, which add up to 1.
 
-**The check.** An overlap's gain is the sum of 1 / (the bracket's probability) over the brackets that hold it, divided by the number of all brackets. Shifting a little probability to an overlap with a higher gain improves the fit. So an overlap passes if its gain is 1, or if it has no probability and its gain is below 1, within the tolerance. When all pass, no distribution's log-likelihood is higher by more than the tolerance times the number of brackets.
+The search for such shares first tries dropping them all. If that fails, it fits the other overlaps again without them, in up to six batches, and then tries simply setting each one that's left to zero, for up to a few seconds. It stops there, and doesn't try a new fit for each share, which could take hundreds of times as long. So in rare, very regular surveys, where dozens of true shares lie on both sides of the limit, some can stay that a fit of their own would do without.
+
+**The check.** An overlap's gain is the sum of 1 / (the bracket's probability) over the brackets that hold it, divided by the sum of 1 / (the probability of lasting beyond entry) over the units that entered before it. A unit with no entry adds 1, so without entries that's the number of all brackets. Shifting a little probability to an overlap whose gain is above 1 improves the fit. So an overlap passes if its gain is 1, or if it has no probability and its gain is below 1, within the tolerance. When all pass and there are no entries, no distribution's log-likelihood is higher by more than the tolerance times the number of brackets.
 
 **The method.** Each round reweights the overlaps as Turnbull did, and then tries a convex minorant step and a Newton step, which it keeps only if they don't worsen the fit. The check can pass while the curve is still moving, so the curve also has to settle, which means that the last round moved it by no more than 1e-10, counting any shares that it dropped. A fit that took no rounds hasn't settled. Most data takes 5 to 20 rounds, and once a fit is converged, allowing more changes nothing.
+
+## Late entry
+A unit that joins the inspections partway through life is only in the data because it lasted that long. Counting it as watched from new flatters the curve. So give it an entry, which is a time at which it was intact, and call `fit_units` or `fit_units_unconfirmed`. They take the same options, and units with and without entries can be mixed.
+
+```stet
+import local/turnbull { Bracket, Unit }
+
+fn main() {
+  estimate = turnbull.fit_units([
+    Unit(Bracket.between(1.0, 4.0)),  // These two were watched from new.
+    Unit(Bracket.after(3.0)),
+    Unit(Bracket.after(10.0), entry: 2.0),  // This one was already two months old.
+  ])
+
+  failed = estimate.cumulative(2.5)
+  Console.print("{failed.lower.to_fixed(2)} to {failed.upper.to_fixed(2)}")  // 0.00 to 0.50
+  Console.print("{estimate.percentile(25.0)}")  // (1, 4]
+}
+```
+
+A unit's likelihood is its bracket's probability, divided by the probability of lasting beyond its entry. An entry ends an overlap, as a closed upper end does. Units that are only in the data because they failed (right truncation) aren't handled.
+
+- `Unit(bracket, entry)` fails with `BadEntry` if the entry is NaN, or if the bracket holds a time at or before it. An entry of -Infinity is none. Read a unit with `bracket` and `entry()`.
+- A unit whose bracket is just "after its entry" says nothing, and is left out of everything. If that leaves none, the fit fails as one with no brackets does.
+- For each overlap but the last, some unit has to have entered before it, or have no entry, and have a bracket that starts after it. Otherwise nothing links the later ages to the earlier, and both calls fail with `WatchGap`, whose `span` is the first such overlap.
+
+**Several best fits.** With entries, different curves often fit equally well. Above, the first unit's failure fits as well in (1, 2] as in (3, 4]. There's always an earliest of them, whose curve is nowhere below another's, and a latest. The upper answer comes from the earliest and the lower from the latest, so they can differ between overlaps too. Wherever all best fits agree, they're exactly equal. A percentile's range runs from its start in the earliest to its end in the latest.
+
+The search for small shares is made in each of the two, and they're then made equal again where they agree. That can leave a spare share in a rare close call. If they wouldn't both pass the check afterward, they keep all their small shares, and can differ by that much.
+
+**The limit of the arithmetic.** Probabilities are kept in steps of about 4e-19, and the check needs each bracket's to within the tolerance. So every bracket's probability has to be at least about 1e-18 divided by the tolerance, which is **1e-9 at the default**. A bracket can't be likelier than lasting to its unit's entry, so that means at least one in a billion would last to each entry, or one in ten million if a bracket then takes 1% of those. Beyond the limit, a fit usually uses all its rounds and isn't converged. It doesn't panic, and a looser tolerance reaches further.
 
 ## Speed
 The time depends on the brackets' shape as well as their number, and grows a little faster than the number does. These are from one ordinary core, and each needed under 450 MB.
@@ -66,6 +100,8 @@ The time depends on the brackets' shape as well as their number, and grows a lit
 | A chain of (i, i + 10], one for each i | 0.4 | 8 |
 | A short, a long and an unfinished bracket from each day, which leaves many true shares near 1e-10 | 0.2 | 20 |
 
+With late entry, on a core about half as fast, a fleet of 100,000 units with entries in whole days took under 0.2 seconds, and a million took 0.4 to 2.5. The slowest shape found is a chain of 100,000 brackets (i, i + 10] where one in a hundred entered late, which took 96 rounds and 18 seconds. test/late_fleets.stet times the fleets of 100,000.
+
 Rounds cost much the same as each other, so `max_rounds` limits the time, though dropping the smallest shares can make the last one longer. If your times are finer than you need, rounding each bracket outward, say to whole days, leaves fewer overlaps. test/large_surveys.stet times the first row, and slow/timings.stet the rest.
 
 ## What's proved
@@ -74,24 +110,29 @@ The proofs cover every call that returns. That no call panics is only tested.
 **Brackets**
 - `Bracket(lower, upper)`, `between`, `exactly`, `after` and `by` each hold just the times that the table above gives. They're refused just when an end is NaN or no time lies between the ends. Which of those two errors you get is only tested.
 - `lower()` and `upper()` describe the same times as `contains`.
+- A `Unit` keeps its bracket and its entry, and is refused just when the entry is NaN or the bracket holds a time at or before it. Which error you get is only tested.
 
 **Overlaps**
-- The overlaps are exactly the innermost ones: each runs from a bracket's start to a bracket's end with no other end inside it, and none is missed. They're in order, and no two share a time.
+- The overlaps are exactly the innermost ones: each runs from a bracket's start to a bracket's end or an entry, with none of those inside it, and none is missed. They're in order, and no two share a time.
 - Every bracket holds at least one overlap, and holds each of them wholly or not at all.
-- No overlap's probability is negative.
+- No overlap's probability is negative, in either fit.
+
+**Entries**
+- Just the units whose bracket is "after its entry" are left out. `earliest_entry` is the earliest entry of the others, and is none just if one of them has none.
+- `fit_units_unconfirmed` is refused just when no unit is left or there's a gap in the watch, and a `WatchGap` carries the first gap.
 
 **The check**
-- The fit and its check work from a tally that counts each of your brackets exactly once, with just the overlaps that it holds. Working out the gains from that tally is only tested.
-- `overlaps()` reports the same gains that the check used. An overlap passes exactly when its reported gain and probability meet the rule above, and `is_converged()` is true exactly when every overlap passes and the search found the curve settled, which takes at least one round. That it measures the last round's move rightly is only tested.
-- `fit` succeeds exactly when the estimate that `fit_unconfirmed` finds is converged. Neither gives up while it has rounds left.
+- The fit and its check work from a tally that counts each of your brackets exactly once, with just the overlaps that it holds, and counts just the units that entered before each overlap or were watched through it. Working out the gains from that tally is only tested.
+- `overlaps()` reports the same gains that the check used, for both fits. An overlap passes exactly when its reported gain and probability meet the rule above, and `is_converged()` is true exactly when every overlap passes in both fits and the search found the curve settled, which takes at least one round. That it measures the last round's move rightly is only tested.
+- `fit` succeeds exactly when the estimate that `fit_unconfirmed` finds is converged, and so does `fit_units` for `fit_units_unconfirmed`. None gives up while it has rounds left.
 
-**Answers.** These are proved of whatever probabilities the fit found. That those are near enough to the best fit's to get a percentile's tie right is only tested.
-- `cumulative`'s lower answer counts just the overlaps that are over, and its upper answer just those that have begun. Outside every overlap the two are equal.
+**Answers.** These are proved of whatever two fits were found. That those are the earliest and the latest best fit, that they're exactly equal wherever all best fits agree, and that they're near enough to get a percentile's tie right, is only tested.
+- `cumulative`'s lower answer counts just the overlaps that are over in the latest fit, and its upper answer just those that have begun in the earliest. After `fit` or `fit_unconfirmed`, the two are equal outside every overlap.
 - Even after rounding, 0 <= lower <= upper <= 1, and neither falls as time goes on. Both are exactly 0 before the first overlap, and exactly 1 after the last.
-- `curve()`'s stretches cover the time line in order, with no gap and no time twice. Each gives the same answer as `cumulative` at every time in it, and two only meet at an end of an overlap that has probability.
-- A percentile's range covers just the overlaps in which the curve comes within 1e-8 of that probability, give or take 1e-11, and reaches no further than they do. Before the range, the upper answer is below that probability or is 0. After it, the lower answer is above it or is 1.
+- `curve()`'s stretches cover the time line in order, with no gap and no time twice. Each gives the same answer as `cumulative` at every time in it, neighbors have different answers, and two only meet at an end of an overlap that has probability in either fit.
+- A percentile's range covers just the overlaps in which some curve between the two fits comes within 1e-8 of that probability, give or take 1e-11, and reaches no further than they do. Before the range, the upper answer is below that probability or is 0. After it, the lower answer is above it or is 1.
 
-**Checked on every call:** `fit` runs the check on its final answer, and fails if it doesn't pass. That the search gets there is only tested. Shares are only dropped if the check still passes, and each share that the search found to be 1e-10 or more still is. A query's time, a percent and a tolerance are checked to be in range.
+**Checked on every call:** `fit` and `fit_units` run the check on their final answer, and fail if it doesn't pass. That the search gets there is only tested. Shares are only dropped if the check still passes, and without entries, each share that the search found to be 1e-10 or more still is. With entries, that's checked in each fit, but not after the two are made equal again. A query's time, a percent and a tolerance are checked to be in range.
 
 **Only tested:** the gains, the likelihood and its distance from the best, that the overlaps' probabilities add up to `cumulative`'s answers, that the brackets' order changes no digit, that more rounds don't change a converged fit, that no share below 1e-10 is left that the check could do without, and how a bracket prints.
 - Generated surveys are compared with a plain model that tries every time. Small ones have many tied ends, and larger ones have up to 80 different brackets, some repeated hundreds of times.
@@ -99,4 +140,6 @@ The proofs cover every call that returns. That no call panics is only tested.
 - Generated surveys are fitted with one more round at a time, and each verdict is checked. In others, each share below 1e-10 is set to zero in turn, and the plain model's check has to fail.
 - Eleven surveys of a million brackets have their gains and likelihood worked out again from the brackets, and are compared with their true curve.
 - Two dozen surveys of 100,000 brackets, in shapes drawn at random, have to converge without taking far longer than exact times do.
+- Generated surveys with entries have both fits checked by a plain model. In the small ones, every way of nudging a fit further out has to lower the likelihood. Searches from random starts have to end between the two fits, and find the same two.
+- Six fleets of 100,000 units are compared with their true curve. Surveys just inside the limit of the arithmetic have to converge, and some far beyond it have to fail as not converged.
 - There are two published examples, Freireich's remissions and Gentleman and Geyer's.
