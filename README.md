@@ -100,7 +100,7 @@ The time depends on the brackets' shape as well as their number, and grows a lit
 | A chain of (i, i + 10], one for each i | 0.4 | 8 |
 | A short, a long and an unfinished bracket from each day, which leaves many true shares near 1e-10 | 0.2 | 20 |
 
-With late entry, on a core about half as fast, a fleet of 100,000 units with entries in whole days took under 0.2 seconds, and a million took 0.4 to 2.5. The slowest shape found is a chain of 100,000 brackets (i, i + 10] where one in a hundred entered late, which took 96 rounds and 18 seconds. test/late_fleets.stet times the fleets of 100,000.
+With late entry, on a somewhat slower core, a fleet of 100,000 units with entries in whole days took under 0.2 seconds, and a million took 0.4 to 2.5. The slowest shape found is a chain of 100,000 brackets (i, i + 10] where one in a hundred entered late, which took 96 rounds and 13 to 18 seconds. test/late_fleets.stet times the fleets of 100,000.
 
 Rounds cost much the same as each other, so `max_rounds` limits the time, though dropping the smallest shares can make the last one longer. If your times are finer than you need, rounding each bracket outward, say to whole days, leaves fewer overlaps. test/large_surveys.stet times the first row, and slow/timings.stet the rest.
 
