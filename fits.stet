@@ -10,15 +10,28 @@ import ./hazards { Hazards }
 import ./shares { Shares }
 import ./survey { Survey, is_optimal }
 
-internal type Fits { internal readonly earliest: Shares, internal readonly latest: Shares }
+internal type Fits {
+  internal readonly earliest: Shares,
+  internal readonly latest: Shares,
+  // None without late entries, where nothing slides.
+  family: Frozen<Family>?,
+}
   claim @latest.is_behind(@earliest)
 
-internal fn Fits.only(shares: Shares) -> Fits { Fits { earliest: shares, latest: shares } }
+// All the fits that are equally good, which are those that the hazards can slide to.
+type Family { play: Play, hazards: Hazards }
 
-internal fn Fits.tied(take earliest: Shares, latest: Shares, is_tied: fn(Int) -> Bool) -> Fits {
-  tied = latest.tied_to(earliest, is_tied)
-  Fits { earliest, latest: tied }
+internal fn Fits.only(shares: Shares) -> Fits {
+  Fits { earliest: shares, latest: shares, family: none }
 }
+
+// Puts tidier curves in place of these two, and makes them equal wherever these are.
+internal fn Fits.tidied(self, take earliest: Shares, latest: Shares) -> Fits {
+  tied = latest.tied_to(earliest, level => @agree_at(level))
+  Fits { earliest, latest: tied, family: @family }
+}
+
+fn Fits.agree_at(self, level: Int) -> Bool { @earliest.levels[level] == @latest.levels[level] }
 
 internal fn Fits.are_same(self) -> Bool { @earliest.levels == @latest.levels }
 
@@ -30,6 +43,25 @@ internal spec fn Fits.suits(self, survey: Survey) -> Bool {
 
 internal fn Fits.has_share(self, at: Int) -> Bool {
   @earliest.has_share(at) or @latest.has_share(at)
+}
+
+// The lowest `Shares.chance` of all the fits that are equally good.
+internal fn Fits.lowest_chance(self, first: Int, end: Int) -> F64 {
+  if @extremes_from(first) is some(fits) { return fits.latest.chance(first, end) }
+  @latest.chance(first, end)
+}
+
+internal fn Fits.highest_chance(self, first: Int, end: Int) -> F64 {
+  if @extremes_from(first) is some(fits) { return fits.earliest.chance(first, end) }
+  @earliest.chance(first, end)
+}
+
+// The earliest and the latest fit for units that last to a level, or none if these two serve, as
+// they do if the level can't slide. If it can, the highest chance may come from a fit that's late
+// up to that level and early after it.
+fn Fits.extremes_from(self, level: Int) -> Fits? {
+  if @agree_at(level) { return none }
+  @family.map(family => family.play.extremes(family.hazards, level))
 }
 
 internal spec fn Fits.both_pass(self, survey: Survey, tolerance: F64) -> Bool {
@@ -45,7 +77,7 @@ internal fn Fits.are_optimal(self, survey: Survey, tolerance: F64) -> Bool {
     and (@are_same() or is_optimal(@latest, survey.gains(@latest), tolerance))
 }
 
-// The set that each level is in. The first level's set is fixed, and the others slide at no cost.
+// The set that each level is in. While one set is fixed, the others slide at no cost.
 internal type Play { sets: List<Size> }
 
 // The survey can't have a gap in its watch, or a set could slide without end.
@@ -72,19 +104,26 @@ internal fn Play.new(survey: Survey, hazards: Hazards) -> Play {
   Play { sets: joined.labels(slopes.size + 1) }
 }
 
-// Slides every set as far up as it goes, and then as far down.
-internal fn Play.extremes(self, hazards: Hazards) -> Fits {
+// Slides every set as far up as it goes, and then as far down, while the set of level `first` stays
+// where it is. The two curves are for units that last to that level, so they start there.
+internal fn Play.extremes(self, hazards: Hazards, first: Int = 0) -> Fits {
   claim result.earliest.size() == hazards.values.size + 1
 
-  (rises, earliest) = @slid(hazards, at => (at, at + 1))
-  (falls, latest) = @slid(hazards, at => (at + 1, at))
-  Fits.tied(earliest, latest, level => rises[level] == 0.0 and falls[level] == 0.0)
+  (rises, earliest) = @slid(hazards, first, at => (at, at + 1))
+  (falls, latest) = @slid(hazards, first, at => (at + 1, at))
+  tied = latest.tied_to(earliest, level => rises[level] == 0.0 and falls[level] == 0.0)
+  Fits { earliest, latest: tied, family: Frozen.of(Family { play: self, hazards }) }
 }
 
 // Returns how far each level can slide in one direction, and the fit in which they all have.
 // `ends_of` gives an overlap's level that's behind in that direction, and then the one that's
 // ahead.
-fn Play.slid(self, hazards: Hazards, ends_of: fn(Int) -> (Int, Int)) -> (List<F64>, Shares) {
+fn Play.slid(
+  self,
+  hazards: Hazards,
+  first: Int,
+  ends_of: fn(Int) -> (Int, Int),
+) -> (List<F64>, Shares) {
   claim result.1.size() == hazards.values.size + 1
 
   var overlaps_behind = List.filled(@sets.size, List<Int>())
@@ -96,7 +135,7 @@ fn Play.slid(self, hazards: Hazards, ends_of: fn(Int) -> (Int, Int)) -> (List<F6
   // A set can go as far as one ahead of it does, and then empty the overlap between them. So the
   // distances are those of the shortest paths from the fixed set, by Dijkstra's method.
   var distances = List.filled(@sets.size, F64.infinity()), waiting = Heap<(F64, Int)>()
-  waiting.push((0.0, @sets[0]), is_nearer)
+  waiting.push((0.0, @sets[first]), is_nearer)
   while waiting.pop(is_nearer) is some((distance, set)) {
     if distances[set] <= distance { continue }
     distances[set] = distance
@@ -107,6 +146,7 @@ fn Play.slid(self, hazards: Hazards, ends_of: fn(Int) -> (Int, Int)) -> (List<F6
 
   moves = @sets.map(set => distances[set])
   values = List.filled_by(hazards.values.size, at => {
+    if at < first { return 0.0 }
     (behind, ahead) = ends_of(at)
 
     // This rounds as the distances did, so an overlap that's emptied gets exactly 0.

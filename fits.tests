@@ -35,3 +35,26 @@ test "the two extremes fit just as well as any hazards that they're made from" (
   likelihood = survey.log_likelihood(hazards.shares())
   expect survey.log_likelihood(each(fits.earliest, fits.latest)).is_near(likelihood, 1e-10)
 }
+
+// Half of the units fail on one side or the other of level 1, and half of the rest on one side or
+// the other of level 3.
+fn two_relays() -> Fits {
+  Play { sets: [0, 1, 0, 2, 0] }.extremes(Hazards([0.0, (2.0).ln(), 0.0, (2.0).ln()]))
+}
+
+test "the chances between levels that slide apart reach beyond those of the two extremes" {
+  fits = two_relays()
+  expect each(fits.earliest, fits.latest).chance(1, 3).is_near(0.5, 1e-15)
+  expect fits.lowest_chance(1, 3) == 0.0 and fits.highest_chance(1, 3).is_near(0.75, 1e-15)
+}
+
+test "the chances between levels that slide as one are exactly equal" {
+  fits = Play { sets: [0, 1, 0, 1] }.extremes(Hazards([0.1, 0.3, 0.2]))
+  expect fits.lowest_chance(1, 3) == fits.highest_chance(1, 3)
+  expect fits.lowest_chance(1, 3).is_near(1.0 - (-0.5).exp(), 1e-15)
+}
+
+test "the chances from a level that can't slide are those of the two extremes" {
+  fits = two_relays()
+  expect fits.lowest_chance(2, 3) == 0.0 and fits.highest_chance(2, 3).is_near(0.5, 1e-15)
+}

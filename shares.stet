@@ -119,6 +119,14 @@ internal fn Shares.share(self, at: Int) -> F64 { @within(at, at + 1) }
 // The probability of this overlap and all the later ones.
 internal fn Shares.lasting_to(self, at: Int) -> F64 { @within(at, @size()) }
 
+// The probability that a unit which lasts to level `first` doesn't last to level `end`. That's
+// certain if none at all do.
+internal fn Shares.chance(self, first: Int, end: Int) -> F64 {
+  if @levels[end] == @total() { return 1.0 }
+  if end <= first { return 0.0 }
+  F64(@units(first, end)) / F64(@units(first, @size()))
+}
+
 internal fn Shares.probabilities(self) -> List<F64> { List.filled_by(@size(), at => @share(at)) }
 
 internal fn Shares.has_share(self, at: Int) -> Bool { @units(at, at + 1) > 0 }

@@ -27,3 +27,9 @@ test "a tied curve is exactly equal at the ties, and keeps its empty overlaps" {
   tied = Shares.of([0.0, 0.1 + 1e-14, 0.0, 0.5, 0.4]).tied_to(ahead, at => at == 2 or at == 4)
   expect tied.levels == [0, 0, 2, 2, 4, 5].map(at => ahead.levels[at])
 }
+
+test "a chance is a part of what's left, and is certain once nothing is" {
+  shares = Shares.of([4.0, 1.0, 3.0, 0.0])
+  expect [0, 1, 2, 3, 4].map(end => shares.chance(1, end)) == [0.0, 0.0, 0.25, 1.0, 1.0]
+  expect shares.chance(3, 3) == 1.0
+}

@@ -44,10 +44,7 @@ internal fn remove_from_both(survey: Survey, fits: Fits, play: Play, tolerance: 
   // Sliding changes gains a little, so one that only just passed may not. Then the latest fit that
   // the search found is tried.
   for latest in [slid.latest, fits.latest] {
-    both = Fits.tied(earliest, remove(survey, latest, tolerance), level => {
-      slid.earliest.levels[level] == slid.latest.levels[level]
-    })
-
+    both = slid.tidied(earliest, remove(survey, latest, tolerance))
     if both.are_optimal(survey, tolerance) { return both }
   }
 
