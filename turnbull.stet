@@ -291,10 +291,17 @@ pub fn Estimate.cumulative(self, time: Time) -> Bounds {
   claim if not spans[0].starts_by(time) { result.upper == 0.0 }
   claim if spans[spans.size - 1].ends_by(time) { result.lower == 1.0 }
 
-  ended = @survey.overlaps.partition_point(span => span.ends_by(time))
-  begun = @survey.overlaps.partition_point(span => span.starts_by(time))
+  (ended, begun) = (@ended_by(time), @begun_by(time))
   proof curve_never_falls(@fits.earliest, ended, begun)
   @bounds(ended, begun)
+}
+
+fn Estimate.ended_by(self, time: Time) -> Int {
+  @survey.overlaps.partition_point(span => span.ends_by(time))
+}
+
+fn Estimate.begun_by(self, time: Time) -> Int {
+  @survey.overlaps.partition_point(span => span.starts_by(time))
 }
 
 // Neither answer is lower at a later time.
@@ -319,6 +326,35 @@ pub proof fn cumulative_never_falls(estimate: Estimate, earlier: Time, later: Ti
 
 fn Estimate.bounds(self, ended: Int, begun: Int) -> Bounds {
   Bounds { lower: @fits.latest.within(0, ended), upper: @fits.earliest.within(0, begun) }
+}
+
+// The estimate can't say what becomes of a unit that's intact at some time. `too_early` holds the
+// earliest entry.
+pub type BadStart = too_early(F64) | too_late
+
+BadStart is Shown {
+  fn text(self) -> Text {
+    match self {
+      :too_early(entry) => "no unit was watched that young, since the earliest entry is {entry}"
+      :too_late => "no unit lasts that long, since the curve has already reached 1"
+    }
+  }
+}
+
+// The chance that a unit which is intact at `from` has failed at or before `to`.
+pub fn Estimate.chance_of_failing(self, from: Time, to: Time) -> Bounds fails BadStart {
+  require from <= to
+
+  if @earliest_entry is some(entry) and from < entry { fail BadStart.too_early(entry) }
+  if @cumulative(from).lower == 1.0 { fail BadStart.too_late }
+  if from == to { return Bounds { lower: 0.0, upper: 0.0 } }
+
+  // An overlap that either time splits may have all its probability between the two, or none.
+  lower = @fits.lowest_chance(@begun_by(from), @ended_by(to))
+  upper = @fits.highest_chance(@ended_by(from), @begun_by(to))
+
+  // They're rounded separately, so two that are all but equal could land the wrong way round.
+  Bounds { lower: min(lower, upper), upper }
 }
 
 // A part of the time line in which `cumulative` gives the same answer throughout.
