@@ -97,6 +97,51 @@ fn gains_at(units: [Unit], shares: Placed, times: [F64]) -> List<F64> {
   })
 }
 
+// Lowers the probability of reaching each chosen overlap, all in proportion, until one is emptied.
+// Returns none if they can't move, or if nothing stops them.
+fn lowered(shares: Placed, chosen: Int) -> Placed? {
+  reaching = List.filled_by(shares.size + 1, at => shares[at..].sum(((_, share)) => share))
+  var factor = 0.0
+  for at in 0..shares.size {
+    if (chosen >> at) % 4 == 1 { factor = max(factor, reaching[at + 1] / reaching[at]) }
+  }
+
+  if not (0.0 < factor < 1.0 - 1e-9) { return none }
+  moved = List.filled_by(reaching.size, at => {
+    reaching[at] * if (chosen >> at) % 2 == 1 { factor } else { 1.0 }
+  })
+
+  List.filled_by(shares.size, at => (shares[at].0, (moved[at] - moved[at + 1]) / moved[0]))
+}
+
+// The best fits are a convex set in the logarithms of those probabilities, and each of its edges is
+// such a move. This finds all its corners from one of them, by trying every move from each. No
+// other best fit has the same empty overlaps as a corner, so it keeps one for each set of those.
+pub fn model_best_fits(units: [Unit], corner: Placed) -> List<Placed> {
+  best = model_late_log_likelihood(units, corner)
+  var found = [corner].map(shares => copy shares), done = 0
+  while done < found.size {
+    for chosen in 1..(1 << corner.size) {
+      moved = lowered(found[done], chosen) else continue
+      if not model_late_log_likelihood(units, moved).is_near(best, 1e-11) { continue }
+      if not found.any(known => empties(known) == empties(moved)) { found.push(moved) }
+    }
+
+    done += 1
+  }
+
+  found
+}
+
+fn empties(shares: Placed) -> List<Bool> { shares.map(((_, share)) => share < 1e-12) }
+
+// The curve's rise between the two times, divided by the probability of lasting beyond the first.
+// It's none if no unit does.
+pub fn model_chance(shares: Placed, from: F64, to: F64) -> F64? {
+  lasting = beyond(shares, from)
+  if lasting == 0.0 { none } else { (lasting - beyond(shares, to)) / lasting }
+}
+
 // The arrivals' units, less those that say nothing. If that leaves none, or a gap in the watch,
 // there's one more, which has no entry and outlasts them all.
 pub fn watched_units(arrivals: [Arrival]) -> List<Unit> {
