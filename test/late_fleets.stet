@@ -1,6 +1,6 @@
 // Fits large made-up fleets whose units join at ages of up to 1,000 days, and prints how long they
 // take. It fails if a fit doesn't converge, strays from the true curve, or takes far longer than
-// the same number of exact times does.
+// the same number of exact times does. It does the same for asking each unit's chance of failing.
 
 import random
 import turnbull { Bracket, Estimate, Unit }
@@ -70,6 +70,47 @@ fn worst_error(estimate: Estimate) -> F64 {
   worst
 }
 
+fn lasting_to(age: F64) -> F64 { (-(age / scale).powi(2)).exp() }
+
+// How far the true chance of failing within 90 days lies outside the bounds, at the worst of the
+// units' entries. A chance has two of the curve's errors, divided by the probability of lasting, so
+// this is scaled back to compare with one of those.
+fn worst_chance_error(estimate: Estimate, units: [Unit]) -> F64 {
+  var worst = 0.0
+  for unit in units {
+    age = unit.entry() else panic("every unit has an entry")
+    truth = 1.0 - lasting_to(age + 90.0) / lasting_to(age)
+    bounds = estimate.chance_of_failing(age, age + 90.0)
+    worst = max(worst, max(bounds.lower - truth, truth - bounds.upper) * lasting_to(age) / 2.0)
+  }
+
+  worst
+}
+
+// Every ten days, one unit fails before or after a change of watch, and nothing says which. So
+// every other level can slide by itself, which is the slowest case for a chance.
+fn has_right_sliding_chance() -> Bool {
+  (stages, lasting) = (size * 3 / 10, size / 10)
+  var units = List.filled(lasting, Unit(Bracket.after(F64(10 * stages))))
+  for stage in 0..stages {
+    day = F64(10 * stage)
+    units.push(Unit(Bracket.between(day + 1.0, day + 4.0), day))
+    units.push(Unit(Bracket.after(day + 3.0), day))
+    units.push(Unit(Bracket.after(day + 10.0), day + 2.0))
+  }
+
+  estimate = turnbull.fit_units(units)
+  start = Clock.monotonic()
+  bounds = estimate.chance_of_failing(1002.0, 2002.0)
+  taken = Clock.monotonic() - start
+  Console.print("sliding       {estimate.overlaps().size} overlaps, one chance in {taken.ms()} ms")
+
+  // From 99 to 101 of the failures lie between the two times.
+  outlasting = 1.0 - 1.0 / F64(lasting + 2)
+  bounds.lower.is_near(1.0 - outlasting.powi(99), 1e-9)
+    and bounds.upper.is_near(1.0 - outlasting.powi(101), 1e-9)
+}
+
 fn main() -> u8 {
   exact_times = List.filled_by(size, day => Bracket.exactly(F64(day)))
   for shape in Shape.all {
@@ -84,16 +125,28 @@ fn main() -> u8 {
     cost = "{estimate.overlaps().size} overlaps, {estimate.rounds} rounds, {taken.ms()} ms"
     Console.print("{shape.name.pad_end(13)} {cost}, off by {error.to_fixed(4)}")
 
+    asked = Clock.monotonic()
+    chance_error = worst_chance_error(estimate, units)
+    asking = Clock.monotonic() - asked
+    Console.print(
+      "              {size} chances, {asking.ms()} ms, off by {chance_error.to_fixed(4)}"
+    )
+
     // Ignoring the entries would be off by 0.1 or more.
-    if error > 1.0 / F64(size).cbrt() {
+    if max(error, chance_error) > 1.0 / F64(size).cbrt() {
       Log.line("that's too far from the true curve")
       return 1
     }
 
-    if taken > yardstick * most_times_as_long {
+    if max(taken, asking) > yardstick * most_times_as_long {
       Log.line("that took too long, when exact times took {yardstick.ms()} ms")
       return 1
     }
+  }
+
+  if not has_right_sliding_chance() {
+    Log.line("that chance is wrong")
+    return 1
   }
 
   0
