@@ -7,7 +7,7 @@
 
 import graph
 import ./hazards { Hazards }
-import ./shares { Shares }
+import ./shares { Shares, chance_rises }
 import ./survey { Survey, is_optimal }
 
 internal type Fits {
@@ -17,6 +17,7 @@ internal type Fits {
   family: Frozen<Family>?,
 }
   claim @latest.is_behind(@earliest)
+  claim if @family is some(family) { family.hazards.values.size + 1 == @earliest.size() }
 
 // All the fits that are equally good, which are those that the hazards can slide to.
 type Family { play: Play, hazards: Hazards }
@@ -27,6 +28,8 @@ internal fn Fits.only(shares: Shares) -> Fits {
 
 // Puts tidier curves in place of these two, and makes them equal wherever these are.
 internal fn Fits.tidied(self, take earliest: Shares, latest: Shares) -> Fits {
+  require earliest.size() == @earliest.size()
+
   tied = latest.tied_to(earliest, level => @agree_at(level))
   Fits { earliest, latest: tied, family: @family }
 }
@@ -56,10 +59,23 @@ internal fn Fits.highest_chance(self, first: Int, end: Int) -> F64 {
   @earliest.chance(first, end)
 }
 
+internal proof fn both_chances_rise(fits: Fits, first: Int, earlier: Int, later: Int) {
+  require 0 <= first <= fits.earliest.size(), 0 <= earlier <= later <= fits.earliest.size()
+
+  claim fits.lowest_chance(first, earlier) <= fits.lowest_chance(first, later)
+  claim fits.highest_chance(first, earlier) <= fits.highest_chance(first, later)
+
+  extremes = fits.extremes_from(first) else fits
+  chance_rises(extremes.earliest, first, earlier, later)
+  chance_rises(extremes.latest, first, earlier, later)
+}
+
 // The earliest and the latest fit for units that last to a level, or none if these two serve, as
 // they do if the level can't slide. If it can, the highest chance may come from a fit that's late
 // up to that level and early after it.
 fn Fits.extremes_from(self, level: Int) -> Fits? {
+  claim if result is some(fits) { fits.earliest.size() == @earliest.size() }
+
   if @agree_at(level) { return none }
   @family.map(family => family.play.extremes(family.hazards, level))
 }

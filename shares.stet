@@ -122,9 +122,26 @@ internal fn Shares.lasting_to(self, at: Int) -> F64 { @within(at, @size()) }
 // The probability that a unit which lasts to level `first` doesn't last to level `end`. That's
 // certain if none at all do.
 internal fn Shares.chance(self, first: Int, end: Int) -> F64 {
+  require 0 <= first <= @size()
+
+  claim 0.0 <= result <= 1.0
+  claim if @levels[first] == 0 { result == @within(0, end) }
+  claim if first <= end and @levels[first] < @total() {
+    result == F64(@units(first, end)) / F64(@units(first, @size()))
+  }
+
+  prove 1.0 <= F64(@total()) <= 1e19
+  prove F64(@total()) / F64(@total()) == 1.0
+  prove if @levels[first] < @total() { 1.0 <= F64(@units(first, @size())) <= 1e19 }
   if @levels[end] == @total() { return 1.0 }
   if end <= first { return 0.0 }
   F64(@units(first, end)) / F64(@units(first, @size()))
+}
+
+internal proof fn chance_rises(shares: Shares, first: Int, earlier: Int, later: Int) {
+  require 0 <= first <= shares.size(), 0 <= earlier <= later <= shares.size()
+
+  claim shares.chance(first, earlier) <= shares.chance(first, later)
 }
 
 internal fn Shares.probabilities(self) -> List<F64> { List.filled_by(@size(), at => @share(at)) }

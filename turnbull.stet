@@ -2,14 +2,14 @@
 
 pub module
 
-part proofs/curve, proofs/percentile
+part proofs/chance, proofs/curve, proofs/percentile
 
 import ./brackets { Cut }
-import ./fits { Fits }
+import ./fits { Fits, both_chances_rise }
 import ./innermost
 import ./shares { Shares, curve_never_falls }
 import ./solver
-import ./survey { Survey, finds_first_gap, is_first_gap, is_gap, passes_check }
+import ./survey { Survey, finds_first_gap, is_first_gap, is_gap, is_overlap_of, passes_check }
 import ./units
 
 pub type Bracket = brackets.Bracket
@@ -59,6 +59,11 @@ pub type Estimate {
 }
   claim @fits.earliest.size() == @survey.overlaps.size
   claim if @is_settled { @rounds > 0 }
+  claim if @earliest_entry is some(entry) { all_start_after(@survey.overlaps, entry) }
+
+spec fn all_start_after(spans: [Bracket], time: F64) -> Bool {
+  not time.is_nan() and every span in spans { not span.starts_by(time) }
+}
 
 // An innermost overlap. The data can't say where its probability lies within its span. If there are
 // several best fits, its own numbers are those of the earliest.
@@ -156,6 +161,7 @@ pub fn fit_units_unconfirmed(observed: [Unit], options: Options = Options {}) ->
   surveyed = Survey.of(kept)
   proof finds_first_gap(surveyed, kept)
   if surveyed.first_gap() is some(span) { fail WatchGap { span } }
+  proof starts_after_entry(surveyed, kept, earliest)
   estimated(surveyed, earliest.entry(), options)
 }
 
@@ -171,6 +177,8 @@ spec fn Estimate.is_of(self, kept: [Unit]) -> Bool {
 }
 
 fn estimated(take surveyed: Survey, earliest_entry: F64?, options: Options) -> Estimate {
+  proved require if earliest_entry is some(entry) { all_start_after(surveyed.overlaps, entry) }
+
   claim identical(result.survey, old surveyed) and identical(result.earliest_entry, earliest_entry)
   claim result.tolerance == options.tolerance and result.rounds <= options.max_rounds
   claim result.fits.suits(result.survey)
@@ -297,10 +305,14 @@ pub fn Estimate.cumulative(self, time: Time) -> Bounds {
 }
 
 fn Estimate.ended_by(self, time: Time) -> Int {
+  claim result == @survey.overlaps.count(span => span.ends_by(time))
+
   @survey.overlaps.partition_point(span => span.ends_by(time))
 }
 
 fn Estimate.begun_by(self, time: Time) -> Int {
+  claim result == @survey.overlaps.count(span => span.starts_by(time))
+
   @survey.overlaps.partition_point(span => span.starts_by(time))
 }
 
@@ -344,6 +356,13 @@ BadStart is Shown {
 // The chance that a unit which is intact at `from` has failed at or before `to`.
 pub fn Estimate.chance_of_failing(self, from: Time, to: Time) -> Bounds fails BadStart {
   require from <= to
+
+  spec is_too_early = @earliest_entry is some(entry) and from < entry
+
+  claim fails == (is_too_early or @cumulative(from).lower == 1.0)
+  claim (fails BadStart.too_early(_)) == is_too_early
+  claim if succeeds { 0.0 <= result.lower <= result.upper <= 1.0 }
+  claim if succeeds and from == to { result.upper == 0.0 }
 
   if @earliest_entry is some(entry) and from < entry { fail BadStart.too_early(entry) }
   if @cumulative(from).lower == 1.0 { fail BadStart.too_late }
