@@ -130,8 +130,6 @@ internal fn Shares.chance(self, first: Int, end: Int) -> F64 {
     result == F64(@units(first, end)) / F64(@units(first, @size()))
   }
 
-  prove 1.0 <= F64(@total()) <= 1e19
-  prove F64(@total()) / F64(@total()) == 1.0
   prove if @levels[first] < @total() { 1.0 <= F64(@units(first, @size())) <= 1e19 }
   if @levels[end] == @total() { return 1.0 }
   if end <= first { return 0.0 }

@@ -9,7 +9,7 @@ import ./fits { Fits, both_chances_rise }
 import ./innermost
 import ./shares { Shares, curve_never_falls }
 import ./solver
-import ./survey { Survey, finds_first_gap, is_first_gap, is_gap, is_overlap_of, passes_check }
+import ./survey { Survey, finds_first_gap, is_first_gap, is_gap, passes_check }
 import ./units
 
 pub type Bracket = brackets.Bracket

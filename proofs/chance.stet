@@ -71,8 +71,6 @@ proof fn is_whole_at_the_top(shares: Shares, end: Int) {
   require 0 <= end <= shares.size()
 
   claim if shares.levels[end] == shares.total() { shares.within(0, end) == 1.0 }
-
-  prove shares.chance(0, end) == shares.within(0, end)
 }
 
 // Every overlap starts with some unit's bracket, which is after that unit's entry.
@@ -83,7 +81,6 @@ proof fn starts_after_entry(surveyed: Survey, kept: [Unit], earliest: Unit) {
   claim all_start_after(surveyed.overlaps, earliest.entered.time)
 
   prove every span in surveyed.overlaps { not span.starts_by(earliest.entered.time) } by {
-    prove is_overlap_of(span, kept)
     prove any unit in kept { unit.bracket.start == span.start }
   }
 }
