@@ -43,6 +43,7 @@ These fail with `BadBracket` if an end is NaN, or if no time lies between the en
 | An Estimate's | Is |
 |-|-|
 | `cumulative(time)` | The `lower` and `upper` probability that the event has happened at or before that time, which can't be NaN |
+| `chance_of_failing(from, to)` | The `lower` and `upper` chance that a unit which is intact at `from` has failed at or before `to` |
 | `curve()` | The whole curve, as stretches that each have a `span` and those `cumulative` bounds |
 | `percentile(percent)` | The range of times for a percent from 0 to 100. It has no upper end if it falls beyond the last inspection |
 | `overlaps()` | Each innermost overlap's `span`, `probability`, `gain` and `passes_check`. Those three are for the earliest best fit, and `latest` has them for the latest, which only differs with late entry |
@@ -89,6 +90,37 @@ The search for small shares is made in each of the two, and they're then made eq
 
 **The limit of the arithmetic.** Probabilities are kept in steps of about 4e-19, and the check needs each bracket's to within the tolerance. So every bracket's probability has to be at least about 1e-18 divided by the tolerance, which is **1e-9 at the default**. A bracket can't be likelier than lasting to its unit's entry, so that means at least one in a billion would last to each entry, or one in ten million if a bracket then takes 1% of those. Beyond the limit, a fit usually uses all its rounds and isn't converged. It doesn't panic, and a looser tolerance reaches further.
 
+## The chance of failing
+A unit is intact today, so how likely is it to fail by the next visit? `chance_of_failing(from, to)` is the curve's rise between the two times, divided by the probability of lasting beyond the first. It works with or without entries, and on an unconfirmed estimate too.
+
+**If few units were watched at the youngest ages, their failures lift the whole curve.** In 19 of 300 drawn fleets of 2,000 units, the 10% life came out before day 100, against a true 325. Yet their chance of failing from day 200 to day 500 was 16% to 23%, against a true 19%. So don't trust `cumulative` or `percentile` there, and ask from a later age, at which many were watched.
+
+```stet
+import local/turnbull { Bracket, Unit }
+
+fn main() {
+  // Just two units were watched from new, and a hundred from day 10.
+  young = [Unit(Bracket.between(0.0, 10.0), entry: 0.0), Unit(Bracket.after(10.0), entry: 0.0)]
+  failed = List.filled(5, Unit(Bracket.between(10.0, 20.0), entry: 10.0))
+  intact = List.filled(95, Unit(Bracket.after(20.0), entry: 10.0))
+  estimate = turnbull.fit_units(young + failed + intact)
+
+  Console.print(estimate.cumulative(20.0).upper.to_fixed(3))  // 0.525, nearly all from one failure
+
+  chance = estimate.chance_of_failing(10.0, 20.0)
+  Console.print("{chance.lower.to_fixed(3)} to {chance.upper.to_fixed(3)}")  // 0.050 to 0.050
+}
+```
+
+- An event at exactly `from` doesn't count, and one at exactly `to` does. Equal times give 0.
+- Either time may be infinite. A NaN, or a `to` before `from`, panics.
+- It fails with `BadStart`. That's `:too_early(entry)` if `from` is before the earliest entry, and `:too_late` if the lower cumulative answer at `from` is already 1.
+- Asked from the earliest entry, or from -Infinity if there's none, it gives the cumulative answer at `to`.
+
+The two values are the lowest and the highest that any best fit gives, and are exactly equal where all agree. With late entry, those may come from fits that are neither the earliest nor the latest, so you can't work them out from `cumulative`'s answers.
+
+Dividing by a small probability magnifies the fit's errors. From an age to which one in a million lasts, a chance is good to about the tolerance, and a trace that the check needs can part the two values by about as much.
+
 ## Speed
 The time depends on the brackets' shape as well as their number, and grows a little faster than the number does. These are from one ordinary core, and each needed under 450 MB.
 
@@ -101,6 +133,8 @@ The time depends on the brackets' shape as well as their number, and grows a lit
 | A short, a long and an unfinished bracket from each day, which leaves many true shares near 1e-10 | 0.2 | 20 |
 
 With late entry, on a somewhat slower core, a fleet of 100,000 units with entries in whole days took under 0.2 seconds, and a million took 0.4 to 2.5. The slowest shape found is a chain of 100,000 brackets (i, i + 10] where one in a hundred entered late, which took 96 rounds and 13 to 18 seconds. test/late_fleets.stet times the fleets of 100,000.
+
+A chance takes well under a microsecond. But if the best fits differ at `from`, which is rare in a large fleet, each call works through all the overlaps, and takes about 20 ms for 60,000 of them.
 
 Rounds cost much the same as each other, so `max_rounds` limits the time, though dropping the smallest shares can make the last one longer. If your times are finer than you need, rounding each bracket outward, say to whole days, leaves fewer overlaps. test/large_surveys.stet times the first row, and slow/timings.stet the rest.
 
@@ -132,7 +166,13 @@ The proofs cover every call that returns. That no call panics is only tested.
 - `curve()`'s stretches cover the time line in order, with no gap and no time twice. Each gives the same answer as `cumulative` at every time in it, neighbors have different answers, and two only meet at an end of an overlap that has probability in either fit.
 - A percentile's range covers just the overlaps in which some curve between the two fits comes within 1e-8 of that probability, give or take 1e-11, and reaches no further than they do. Before the range, the upper answer is below that probability or is 0. After it, the lower answer is above it or is 1.
 
-**Checked on every call:** `fit` and `fit_units` run the check on their final answer, and fail if it doesn't pass. That the search gets there is only tested. Shares are only dropped if the check still passes, and without entries, each share that the search found to be 1e-10 or more still is. With entries, that's checked in each fit, but not after the two are made equal again. A query's time, a percent and a tolerance are checked to be in range.
+**The chance of failing.** These hold for unconfirmed estimates too.
+- It's refused just when `from` is before the earliest entry or the lower cumulative answer there is 1, and is `:too_early` just in the first case.
+- Even after rounding, 0 <= lower <= upper <= 1, and neither falls as `to` grows. Equal times give 0. The lower value is capped at the upper, so that this never depends on rounding.
+- From the earliest entry, or from -Infinity if there's none, it's never refused, and equals `cumulative(to)` exactly.
+- After `fit` or `fit_unconfirmed`, between times that are outside every overlap, both values are the rise divided by the probability that's left. Inside an overlap or with entries, that they're the lowest and the highest of all best fits, and exactly equal where those agree, is only tested.
+
+**Checked on every call:** `fit` and `fit_units` run the check on their final answer, and fail if it doesn't pass. That the search gets there is only tested. Shares are only dropped if the check still passes, and without entries, each share that the search found to be 1e-10 or more still is. With entries, that's checked in each fit, but not after the two are made equal again. A query's time, a percent and a tolerance are checked to be in range, and a chance's two times to be in order.
 
 **Only tested:** the gains, the likelihood and its distance from the best, that the overlaps' probabilities add up to `cumulative`'s answers, that the brackets' order changes no digit, that more rounds don't change a converged fit, that no share below 1e-10 is left that the check could do without, and how a bracket prints.
 - Generated surveys are compared with a plain model that tries every time. Small ones have many tied ends, and larger ones have up to 80 different brackets, some repeated hundreds of times.
@@ -141,5 +181,6 @@ The proofs cover every call that returns. That no call panics is only tested.
 - Eleven surveys of a million brackets have their gains and likelihood worked out again from the brackets, and are compared with their true curve.
 - Two dozen surveys of 100,000 brackets, in shapes drawn at random, have to converge without taking far longer than exact times do.
 - Generated surveys with entries have both fits checked by a plain model. In the small ones, every way of nudging a fit further out has to lower the likelihood. Searches from random starts have to end between the two fits, and find the same two.
-- Six fleets of 100,000 units are compared with their true curve. Surveys just inside the limit of the arithmetic have to converge, and some far beyond it have to fail as not converged.
+- In small generated surveys, a plain model finds every corner of the set of best fits, and the chances between their overlaps' ends, and times inside them, have to be its lowest and highest.
+- Six fleets of 100,000 units are compared with their true curve and their true chances. Surveys just inside the limit of the arithmetic have to converge, and some far beyond it have to fail as not converged.
 - There are two published examples, Freireich's remissions and Gentleman and Geyer's.
