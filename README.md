@@ -141,6 +141,13 @@ Rounds cost much the same as each other, so `max_rounds` limits the time, though
 ## What's proved
 The proofs cover every call that returns. That no call panics is only tested.
 
+**It isn't proved that the curve is a best fit.** The proofs say that your data is counted rightly, and that the answers are read rightly from the two fits that the search found. These are only tested:
+- that the gains and the likelihood are worked out rightly, and that the search reaches a fit that passes the check
+- that the two fits are the earliest and the latest best fit, and are exactly equal wherever all best fits agree
+- that they're accurate enough to get a percentile right where the curve is flat at that percent.
+
+Some regular surveys with late entry are known to go wrong here. They can be refused as not converged, show doubt where there's none, or get too narrow a percentile. REVIEWS.md has examples.
+
 **Brackets**
 - `Bracket(lower, upper)`, `between`, `exactly`, `after` and `by` each hold just the times that the table above gives. They're refused just when an end is NaN or no time lies between the ends. Which of those two errors you get is only tested.
 - `lower()` and `upper()` describe the same times as `contains`.
@@ -152,19 +159,22 @@ The proofs cover every call that returns. That no call panics is only tested.
 - No overlap's probability is negative, in either fit.
 
 **Entries**
-- Just the units whose bracket is "after its entry" are left out. `earliest_entry` is the earliest entry of the others, and is none just if one of them has none.
+- Just the units whose bracket is "after its entry" are left out. Recognizing such a unit is proved, but that no other is left out is only tested.
+- `earliest_entry` is the earliest entry of the units that are kept, and is none just if one of them has none.
 - `fit_units_unconfirmed` is refused just when no unit is left or there's a gap in the watch, and a `WatchGap` carries the first gap.
 
 **The check**
-- The fit and its check work from a tally that counts each of your brackets exactly once, with just the overlaps that it holds, and counts just the units that entered before each overlap or were watched through it. Working out the gains from that tally is only tested.
-- `overlaps()` reports the same gains that the check used, for both fits. An overlap passes exactly when its reported gain and probability meet the rule above, and `is_converged()` is true exactly when every overlap passes in both fits and the search found the curve settled, which takes at least one round. That it measures the last round's move rightly is only tested.
-- `fit` succeeds exactly when the estimate that `fit_unconfirmed` finds is converged, and so does `fit_units` for `fit_units_unconfirmed`. None gives up while it has rounds left.
+- Each of your brackets is counted exactly once, with just the overlaps that it holds. For each overlap, the counts of the units that entered before it, and that were watched through it, are right.
+- `overlaps()` reports the same gains that the check used, for both fits. An overlap passes exactly when its gain and probability meet the rule under "Fitting".
+- `is_converged()` is true exactly when every overlap passes in both fits and the search says that the curve has settled, which takes at least one round. That the curve really has settled is only tested.
+- `fit` succeeds exactly when the estimate that `fit_unconfirmed` finds is converged, and so does `fit_units` for `fit_units_unconfirmed`.
+- No fit gives up while it has rounds left. What's proved is that one that isn't converged reports `max_rounds` rounds. That it really ran them is only tested.
 
-**Answers.** These are proved of whatever two fits were found. That those are the earliest and the latest best fit, that they're exactly equal wherever all best fits agree, and that they're near enough to get a percentile's tie right, is only tested.
+**Answers**
 - `cumulative`'s lower answer counts just the overlaps that are over in the latest fit, and its upper answer just those that have begun in the earliest. After `fit` or `fit_unconfirmed`, the two are equal outside every overlap.
 - Even after rounding, 0 <= lower <= upper <= 1, and neither falls as time goes on. Both are exactly 0 before the first overlap, and exactly 1 after the last.
 - `curve()`'s stretches cover the time line in order, with no gap and no time twice. Each gives the same answer as `cumulative` at every time in it, neighbors have different answers, and two only meet at an end of an overlap that has probability in either fit.
-- A percentile's range covers just the overlaps in which some curve between the two fits comes within 1e-8 of that probability, give or take 1e-11, and reaches no further than they do. Before the range, the upper answer is below that probability or is 0. After it, the lower answer is above it or is 1.
+- A percentile's range covers just the overlaps in which some curve between the two fits comes within 1e-8 of that probability, give or take 1e-11, and reaches no further than they do. At any time before the range, `cumulative`'s upper answer is below that probability or is 0. After it, the lower answer is above it or is 1.
 
 **The chance of failing.** These hold for unconfirmed estimates too.
 - It's refused just when `from` is before the earliest entry or the lower cumulative answer there is 1, and is `:too_early` just in the first case.
@@ -172,9 +182,11 @@ The proofs cover every call that returns. That no call panics is only tested.
 - From the earliest entry, or from -Infinity if there's none, it's never refused, and equals `cumulative(to)` exactly.
 - After `fit` or `fit_unconfirmed`, between times that are outside every overlap, both values are the rise divided by the probability that's left. Inside an overlap or with entries, that they're the lowest and the highest of all best fits, and exactly equal where those agree, is only tested.
 
-**Checked on every call:** `fit` and `fit_units` run the check on their final answer, and fail if it doesn't pass. That the search gets there is only tested. Shares are only dropped if the check still passes, and without entries, each share that the search found to be 1e-10 or more still is. With entries, that's checked in each fit, but not after the two are made equal again. A query's time, a percent and a tolerance are checked to be in range, and a chance's two times to be in order.
+**Checked on every call:** `fit` and `fit_units` run the check on their final answer, and fail if it doesn't pass. Small shares are only dropped if the check still passes and no larger share falls below 1e-10. With entries, the larger shares aren't checked again once the two fits are made equal where they agree. A query's time, a percent and a tolerance are checked to be in range, and a chance's two times to be in order.
 
-**Only tested:** the gains, the likelihood and its distance from the best, that the overlaps' probabilities add up to `cumulative`'s answers, that the brackets' order changes no digit, that more rounds don't change a converged fit, that no share below 1e-10 is left that the check could do without, and how a bracket prints.
+**Also only tested:** how far the likelihood is from the best, that the overlaps' probabilities add up to `cumulative`'s answers, that the brackets' order changes no digit, that more rounds don't change a converged fit, that no share below 1e-10 is left that the check could do without, and how a bracket prints.
+
+**The tests**
 - Generated surveys are compared with a plain model that tries every time. Small ones have many tied ends, and larger ones have up to 80 different brackets, some repeated hundreds of times.
 - Surveys that are built from a known curve have to give it back to 1e-9, with every tie and no other stretch, at tight and loose tolerances.
 - Generated surveys are fitted with one more round at a time, and each verdict is checked. In others, each share below 1e-10 is set to zero in turn, and the plain model's check has to fail.
