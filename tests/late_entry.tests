@@ -156,3 +156,16 @@ test "a fit converges while every bracket's probability is at least 1e-18 over t
   (days, lasting, tolerance) = each((29, 1, 1e-9), (49, 2, 1e-9), (175, 9, 1e-9), (768, 24, 1e-3))
   expect fit_units(daily(days, lasting), Options { tolerance }) succeeds
 }
+
+test "a survey in which nearly all fail by the first visit is fitted" {
+  estimate = fit_units(
+    List.filled(600_000, Unit(Bracket.between(0.0, 1.0), 0.0))
+      + [Unit(Bracket.between(1.0, 2.0), 0.0), Unit(Bracket.after(2.0), 1.0)]
+  )
+
+  expect spans(estimate) == "(0, 1] (1, 2] (2, Infinity)"
+  shares = [600_000.0 / 600_001.0, 1.0 / 1_200_002.0, 1.0 / 1_200_002.0]
+  expect_fits(estimate, shares, shares)
+  expect_gains(estimate, [1.0; 3])
+  expect_bounds(estimate.chance_of_failing(1.0, 2.0), 0.5, 0.5)
+}
