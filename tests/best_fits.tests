@@ -343,3 +343,17 @@ test "what befell other units before all of these entered changes no chance" (se
     }
   }
 }
+
+test "a crowd of like units doesn't slow a fit, or leave a bracket with no probability" (
+  seed: u32,
+) {
+  var rng = random.new(seed), units = random_fleet(seed, 13)
+  day = F64(rng.below(1000))
+  crowded = each(units[rng.below(units.size)], Unit(Bracket.between(day, day + 10.0), day))
+  units.grow_by(rng.between(1, 20_000), crowded)
+  for max_rounds in [1, 2, 3] {
+    expect fit_units_unconfirmed(units, Options { max_rounds }).log_likelihood().is_finite()
+  }
+
+  expect fit_units(units).rounds <= 50
+}
