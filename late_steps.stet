@@ -39,11 +39,12 @@ fn moved_toward(survey: Survey, hazards: Hazards, proposed: [F64]) -> Hazards {
   hazards
 }
 
-// Scales each hazard by what it earns, over what it costs.
+// Scales each overlap's odds of failing by what its hazard earns, over what it costs. Scaling the
+// hazard itself comes to the same while it's small, but a large one would overshoot enormously.
 fn reweighted(survey: Survey, hazards: Hazards) -> List<F64> {
   slopes = hazards.slopes(survey)
   List.filled_by(slopes.size, at => {
-    hazards.values[at] * (1.0 + slopes[at] / F64(survey.headcounts[at].watched))
+    (hazards.values[at].expm1() * (1.0 + slopes[at] / F64(survey.headcounts[at].watched))).log1p()
   })
 }
 
