@@ -207,3 +207,26 @@ pub fn random_relay(seed: u32, stages: Int) -> List<Unit> {
 
   units
 }
+
+// Each day, `copies` units enter and are intact `watch` days later. Every `step` days, one that
+// entered `lead` days before fails within `width` days. `last` units outlast them all. So many
+// units are alike that the best fit only just leaves many overlaps empty.
+pub fn regular(
+  days: Int,
+  width: Int,
+  step: Int,
+  lead: Int,
+  watch: Int,
+  copies: Size,
+  last: Size,
+) -> List<Unit> {
+  var units = List.filled(last, Unit(Bracket.after(F64(days + 40)), 0.0))
+  for day in 0..days {
+    units.grow_by(copies, Unit(Bracket.after(F64(day + watch)), F64(day)))
+    if day % step == 0 {
+      units.push(Unit(Bracket.between(F64(day), F64(day + width)), F64(max(0, day - lead))))
+    }
+  }
+
+  units
+}

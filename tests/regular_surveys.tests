@@ -1,0 +1,38 @@
+// Very regular surveys, in which it's a close call whether each overlap is empty.
+
+import turnbull { Bounds, Estimate, Options, fit_units }
+import ../late_helpers { regular }
+
+// An expected 0 has to be exact, and so does an expected tie.
+fn expect_bounds(bounds: Bounds, lower: F64, upper: F64) {
+  expect bounds.lower.is_near(lower, if lower == 0.0 { 0.0 } else { 1e-9 })
+  expect bounds.upper.is_near(upper, 1e-9) and (bounds.lower == bounds.upper) == (lower == upper)
+}
+
+fn expect_flat_at_19_percent(estimate: Estimate) {
+  expect "{estimate.percentile(10.0)}" == "(2, 8]"
+  expect "{estimate.percentile(19.0)}" == "(6, 12]"
+  expect_bounds(estimate.cumulative(9.0), 0.19, 0.19)
+  expect estimate.curve().size == 218
+}
+
+test "a looser tolerance doesn't narrow a percentile where the curve is flat" {
+  options = Options { tolerance: 1e-6, max_rounds: 20_000 }
+  expect_flat_at_19_percent(fit_units(regular(400, 4, 2, 30, 2, 1, 1), options))
+}
+
+test "there's no doubt where all the best fits agree" {
+  estimate = fit_units(regular(100, 4, 2, 30, 2, 1, 1))
+  expect_bounds(estimate.cumulative(3.0), 0.0, 0.1)
+  expect_bounds(estimate.cumulative(5.0), 0.1, 0.1)
+  expect_bounds(estimate.chance_of_failing(4.0, 6.0), 0.0, 0.0)
+  expect estimate.curve().size == 68
+}
+
+test "overlaps that every best fit leaves empty get exactly none" {
+  estimate = fit_units(regular(30, 4, 2, 0, 7, 1, 1))
+  empty = estimate.overlaps().filter(o => o.probability == 0.0 and o.latest.probability == 0.0)
+  expect empty.map(overlap => "{overlap.span}").has(each("(6, 7]", "(7, 8]"))
+  expect_bounds(estimate.cumulative(7.0), 7.0 / 15.0, 7.0 / 15.0)
+  expect estimate.curve().size == 20
+}
