@@ -230,3 +230,19 @@ pub fn regular(
 
   units
 }
+
+// It's short enough that at least about one in a thousand lasts to the end. Some have a few units
+// missing, and some have no entries.
+pub fn random_regular(seed: u32) -> List<Unit> {
+  var rng = random.new(seed)
+  (step, watch) = (rng.between(1, 7), rng.between(1, 8))
+  (copies, last) = (rng.between(1, 3), rng.between(1, 10))
+  width = if rng.chance(0.5) { step * rng.between(1, 3) } else { rng.between(1, 15) }
+  days = rng.between(1, min(120, 5 * step * (watch * copies + last)))
+  units = regular(days, width, step, [0, 1, 5, 30, days][rng.below(5)], watch, copies, last)
+  match rng.below(6) {
+    0 => units[..1] + units[1..].filter(_ => not rng.chance(0.02))
+    1 => units.map(unit => Unit(unit.bracket))
+    else => units
+  }
+}

@@ -5,7 +5,7 @@ import turnbull { Bounds, Bracket, Estimate, Options, Unit, fit, fit_units, fit_
 import ../helpers { probes, probes_in, random_batches, random_fading }
 import ../late_helpers {
   Arrival, Placed, model_best_fits, model_chance, model_late_gain, model_late_gains,
-  model_late_log_likelihood, random_fleet, random_relay, watched_units,
+  model_late_log_likelihood, random_fleet, random_regular, random_relay, watched_units,
 }
 
 // Ends are at least half a day apart, so a quarter of a day from an open end is as near as matters.
@@ -356,4 +356,24 @@ test "a crowd of like units doesn't slow a fit, or leave a bracket with no proba
   }
 
   expect fit_units(units).rounds <= 50
+}
+
+// The plain model's check is a thousand times stricter here than the default, which in a survey
+// this small leaves no room to be far from the best fits.
+test "whatever the tolerance, a regular survey gets the answers of its best fits" (seed: u32) {
+  units = random_regular(seed)
+  best = fit_units(units, Options { tolerance: 1e-12, max_rounds: 20_000 })
+  expect model_passes(units, earliest(best), 2e-12) and model_passes(units, latest(best), 2e-12)
+
+  for tolerance in [1e-9, 1e-6, 0.5] {
+    estimate = fit_units(units, Options { tolerance, max_rounds: 20_000 })
+    for time in times_to_ask(best) {
+      (expected, found) = (best.cumulative(time), estimate.cumulative(time))
+      expect found.lower.is_near(expected.lower, 1e-9) and found.upper.is_near(expected.upper, 1e-9)
+      expect found.lower == found.upper or expected.upper - expected.lower > 1e-11
+      if 0.0 < expected.lower < 1.0 {
+        expect estimate.percentile(100.0 * expected.lower).contains(time)
+      }
+    }
+  }
 }
