@@ -1,5 +1,6 @@
-// Another way to write a fit, which suits late entries. An overlap's hazard is the logarithm of how
-// many times likelier a unit is to reach it than to outlast it.
+// Another way to write a fit, which suits late entries and the last digits of any search. An
+// overlap's hazard is the logarithm of how many times likelier a unit is to reach it than to
+// outlast it.
 //
 // A unit's likelihood then depends only on the hazards after its entry, and keeps all its digits
 // however few last that long. The log-likelihood is concave in them too, as it isn't in the shares:
@@ -54,10 +55,13 @@ fn Hazards.odds(self, group: Group) -> F64 {
   if @can_outlast(group) { 1.0 / @within(group.first, group.end).expm1() } else { 0.0 }
 }
 
-// How fast the log-likelihood rises with each hazard.
+// How fast the log-likelihood rises with each hazard. What it earns isn't rounded until its cost is
+// taken off, since a long chain of brackets would add up those errors.
 internal fn Hazards.slopes(self, survey: Survey) -> List<F64> {
-  earned = survey.sums_by_overlap(group => F64(group.count) * @odds(group))
-  List.filled_by(@values.size, at => earned[at] - F64(survey.headcounts[at].watched))
+  earned = survey.unrounded_sums(group => F64(group.count) * @odds(group))
+  List.filled_by(@values.size, at => {
+    (earned[at].rounded - F64(survey.headcounts[at].watched)) + earned[at].lost
+  })
 }
 
 // How sharply the log-likelihood curves as a group's hazards change.

@@ -2,7 +2,7 @@
 // round, but in hazards.
 
 import graph
-import ./elimination { Spring }
+import ./elimination { Elimination, Spring }
 import ./hazards { Hazards }
 import ./newton
 import ./pooling { Pool }
@@ -143,7 +143,7 @@ fn spread_of(survey: Survey, hazards: Hazards, slopes: [F64]) -> F64 {
 }
 
 // Returns the free overlaps, and the springs between their levels.
-fn springs_of(
+internal fn springs_of(
   survey: Survey,
   hazards: Hazards,
   is_free: fn(Int) -> Bool,
@@ -169,16 +169,29 @@ fn springs_of(
 }
 
 fn stepped(hazards: Hazards, slopes: [F64], used: [Int], springs: [Spring]) -> List<F64> {
-  // `settle` keeps its last level fixed. Here that's the one after the last overlap, which has no
-  // springs.
-  var pulls = List.filled(used.size + 2, 0.0)
-  for level, at in used {
+  changes = Equations(used, springs).changes(slopes, newton.energy_to_leave)
+  List.filled_by(changes.size, at => hazards.values[at] + changes[at])
+}
+
+// Newton's equations for the hazards of the overlaps that are used.
+internal type Equations { used: [Int], springs: [Spring], rough: Elimination }
+
+internal fn Equations.new(used: [Int], springs: [Spring]) -> Equations {
+  // An elimination keeps its last level fixed. Here that's the one after the last overlap, which
+  // has no springs.
+  Equations { used, springs, rough: Elimination(springs, used.size + 2) }
+}
+
+// Returns the change in each hazard that would take these slopes to 0.
+internal fn Equations.changes(self, slopes: [F64], energy_to_leave: F64) -> List<F64> {
+  var pulls = List.filled(@used.size + 2, 0.0)
+  for level, at in @used {
     pulls[level] -= slopes[at]
     pulls[level + 1] += slopes[at]
   }
 
-  moves = newton.settle(springs, pulls)
-  var values = copy hazards.values
-  for level, at in used { values[at] += moves[level + 1] - moves[level] }
-  values
+  moves = newton.refined(@rough, @springs, pulls, energy_to_leave)
+  var changes = List.filled(slopes.size, 0.0)
+  for level, at in @used { changes[at] = moves[level + 1] - moves[level] }
+  changes
 }

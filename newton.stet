@@ -132,19 +132,29 @@ fn spread_of(shares: Shares, gains: [F64]) -> F64 {
 }
 
 // The next round corrects what's left, so a step needn't be exact.
-const energy_to_leave = 1e-4
+internal const energy_to_leave = 1e-4
 
-// Twenty are nearly always enough. The limit keeps a round short even if they aren't.
+// Returns how far each level moves before the springs balance its pull. The first and last levels
+// are fixed.
+fn settle(springs: [Spring], pulls: [F64]) -> List<F64> {
+  refined(Elimination(springs, pulls.size), springs, pulls, energy_to_leave)
+}
+
+// These are nearly always enough. The limit keeps a step short even if they aren't.
 const max_refinements = 50
 
-// Returns how far each level moves before the springs balance its pull, by refining a rough answer
-// with conjugate gradients. The first and last levels are fixed.
-internal fn settle(springs: [Spring], pulls: [F64]) -> List<F64> {
-  rough = Elimination(springs, pulls.size)
+// Like `settle`. It refines the elimination's rough answer with conjugate gradients, until just the
+// part `leaving` of the energy is left.
+internal fn refined(
+  rough: Elimination,
+  springs: [Spring],
+  pulls: [F64],
+  leaving: F64,
+) -> List<F64> {
   var moves = List.filled(pulls.size, 0.0), unbalanced = copy pulls
   var direction = rough.settle(unbalanced)
   var energy = dot(unbalanced, direction)
-  enough = energy * energy_to_leave
+  enough = energy * leaving
   for _ in 0..max_refinements {
     if not (energy > enough) { break }
     forces = forces_of(springs, direction)

@@ -1,6 +1,7 @@
 // Searches for the shares with the highest likelihood. No step here is trusted: the search has
 // succeeded only when the curve has settled and the optimality check passes.
 
+import ./finish
 import ./fits { Fits, Play }
 import ./hazards { Hazards }
 import ./late_steps
@@ -10,8 +11,9 @@ import ./shares { Shares }
 import ./survey { Survey }
 import ./traces
 
-// The curve has settled once a round moves it no further than this. That's a hundredth of the
-// margin for a percentile's tie, and like that margin it doesn't depend on the tolerance.
+// The curve has settled once the search is finished, and a round moves it no further than this.
+// That's a hundredth of the margin for a percentile's tie, and like that margin it doesn't depend
+// on the tolerance.
 const settled_move = 1e-10
 
 // The last fits that were tried, and the number of rounds that it took to reach them.
@@ -32,37 +34,38 @@ internal fn solve(survey: Survey, tolerance: F64, max_rounds: Size) -> Outcome {
     Search.plain(even)
   }
 
-  var found = search.fits(survey), answer = found, is_settled = false, is_final = false
+  var answer = search.fits(survey), next_try = 0
+  var is_finished = false, passes = false, is_settled = false
   for round in 0..max_rounds {
     invariant search.suits(survey) and answer.suits(survey)
-    invariant if is_final { answer.both_pass(survey, tolerance) }
+    invariant if passes { is_finished and answer.both_pass(survey, tolerance) }
 
-    search = search.after_round(survey)
-    next = search.fits(survey)
+    if is_finished {
+      // A round has nothing left to move.
+      is_settled = true
+    } else {
+      search = search.after_round(survey)
+      before = replace(edit answer, search.fits(survey))
 
-    // Gains are means over all the brackets, so where only a few say anything, the check can pass
-    // while the curve is still moving.
-    has_stopped = has_stayed(found, next)
-    was_final = replace(edit is_final, has_stopped and next.are_optimal(survey, tolerance))
+      // A curve that barely moves may only be creeping, so it hasn't settled until it's finished.
+      if round >= next_try and has_stayed(before, answer) {
+        // A try can cost as much as many rounds, so one that fails isn't repeated for a while.
+        next_try = 2 * round + 1
+        if search.finished(survey) is some(best) {
+          is_finished = true
+          answer = best.fits(survey)
+          passes = answer.are_optimal(survey, tolerance)
+          if passes { answer = best.without_traces(survey, answer, tolerance) }
 
-    // Removing traces moves the curve too. If that's too far, the answer stands for one more round.
-    // The search goes on from its own shares, or it would only put true ones back.
-    before = copy answer
-    if not is_final {
-      answer = next
-    } else if not was_final {
-      answer = match search {
-        :plain(shares) => Fits.only(traces.remove(survey, shares, tolerance))
-        :late(hazards) => traces.remove_from_both(survey, next, Play(survey, hazards), tolerance)
+          // That moves the curve too. If it's too far, the answer stands for one more round.
+          is_settled = has_stayed(before, answer)
+        }
       }
     }
 
-    is_settled = has_stopped and has_stayed(before, answer)
-    if is_final and is_settled {
+    if passes and is_settled {
       return Outcome { fits: answer, rounds: round + 1, is_settled }
     }
-
-    found = next
   }
 
   Outcome { fits: answer, rounds: max_rounds, is_settled }
@@ -94,6 +97,24 @@ fn Search.fits(self, survey: Survey) -> Fits {
   match self {
     :plain(shares) => Fits.only(shares)
     :late(hazards) => Play(survey, hazards).extremes(hazards)
+  }
+}
+
+// Returns a best fit, or none if it can't find one from here.
+fn Search.finished(self, survey: Survey) -> Search? {
+  claim if @suits(survey) and result is some(best) { best.suits(survey) }
+
+  match self {
+    :plain(shares) => Search.plain((try finish.from_guess(survey, Hazards.of(shares))).shares())
+    :late(hazards) => Search.late(try finish.from_guess(survey, hazards))
+  }
+}
+
+// `found` has to be this search's own fits.
+fn Search.without_traces(self, survey: Survey, found: Fits, tolerance: F64) -> Fits {
+  match self {
+    :plain(_) => Fits.only(traces.remove(survey, found.earliest, tolerance))
+    :late(hazards) => traces.remove_from_both(survey, found, Play(survey, hazards), tolerance)
   }
 }
 

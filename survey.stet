@@ -13,7 +13,7 @@ internal type Survey {
   internal readonly overlaps: List<Bracket>,
   internal readonly groups: List<Group>,
   internal readonly bracket_count: Size,
-  // One for each overlap, or none at all in a survey of plain brackets.
+  // One for each overlap.
   internal readonly headcounts: List<Headcount>,
 }
   claim innermost.are_in_order(@overlaps)
@@ -45,9 +45,19 @@ spec fn are_different(groups: [Group]) -> Bool {
 
 internal fn Survey.new(brackets: [Bracket]) -> Survey {
   claim result.overlaps == innermost.find(brackets)
-  claim result.counts(brackets)
+  claim result.counts(brackets) and not result.has_late_entries()
 
-  tallied(brackets, innermost.find(brackets), [])
+  survey = tallied(brackets, innermost.find(brackets), [])
+
+  // With no entries, a unit is watched through each overlap before its bracket.
+  var watched = List.filled(survey.overlaps.size, 0)
+  for group in survey.groups {
+    if group.first > 0 { watched[group.first - 1] += group.count }
+  }
+
+  for at in reverse 1..watched.size { watched[at - 1] += watched[at] }
+  counted = watched.map(count => Headcount { entered: brackets.size, watched: count })
+  Survey { ..survey, headcounts: counted }
 }
 
 internal spec fn is_overlap_of(span: Bracket, units: [Unit]) -> Bool {
@@ -301,6 +311,12 @@ fn Survey.running_means(self, part_at: fn(Int) -> F64) -> List<F64> {
 internal fn Survey.sums_by_overlap(self, part_of: fn(Group) -> F64) -> List<F64> {
   claim result.size == @overlaps.size
 
+  @unrounded_sums(part_of).map(sum => sum.value())
+}
+
+internal fn Survey.unrounded_sums(self, part_of: fn(Group) -> F64) -> List<Sum> {
+  claim result.size == @overlaps.size
+
   var changes = List.filled(@overlaps.size + 1, Sum {})
   for group in @groups {
     part = part_of(group)
@@ -308,14 +324,15 @@ internal fn Survey.sums_by_overlap(self, part_of: fn(Group) -> F64) -> List<F64>
     changes[group.end].add(-part)
   }
 
-  var sums = List<F64>(), running = Sum {}
-  for change in changes[..@overlaps.size] {
+  var running = Sum {}
+  changes.truncate(@overlaps.size)
+  for edit change in changes {
     running.add(change.rounded)
     running.lost += change.lost
-    sums.push(running.value())
+    change = running
   }
 
-  sums
+  changes
 }
 
 // How sharply the mean log-likelihood curves as a group's probability changes.

@@ -119,3 +119,8 @@ test "the check fails if nothing lasts to an entry" {
   shares = Shares.of([1.0, 0.0])
   expect not is_optimal(shares, survey.gains(shares), 0.99)
 }
+
+test "brackets get the headcounts of units with no entry" (first: Sighting, rest: List<Sighting>) {
+  observed = brackets_of(rest + [first])
+  expect Survey(observed).headcounts == Survey.of(observed.map(bracket => Unit(bracket))).headcounts
+}
