@@ -1,7 +1,7 @@
 // Fits large and very regular surveys, and prints how long they take. It fails if a fit doesn't
-// converge, or has a wrong answer.
+// converge, takes far longer than exact times do, or has a wrong answer.
 
-import turnbull { Bracket, Estimate }
+import turnbull { Bracket, Estimate, Unit }
 
 // Each day has `copies` short brackets that start `offset` into it, and every `step` days there's a
 // long one.
@@ -12,7 +12,7 @@ fn two_schedules(
   offset: F64,
   long: F64,
   step: Int,
-) -> List<Bracket> {
+) -> List<Unit> {
   var observed = List<Bracket>()
   for day in 0..days {
     start = F64(day)
@@ -20,7 +20,32 @@ fn two_schedules(
     if day % step == 0 { observed.push(Bracket.between(start, start + long)) }
   }
 
-  observed
+  observed.map(bracket => Unit(bracket))
+}
+
+// One unit enters each day and is intact three days later. Every third day, one that was watched
+// from new fails within five days.
+fn daily_entries(days: Int) -> List<Unit> {
+  var units = List.filled(10, Unit(Bracket.after(F64(days + 40)), 0.0))
+  for day in 0..days {
+    start = F64(day)
+    units.push(Unit(Bracket.after(start + 3.0), start))
+    if day % 3 == 0 { units.push(Unit(Bracket.between(start, start + 5.0), 0.0)) }
+  }
+
+  units
+}
+
+// Each day, one unit ends a watch of two days, and one with no entry fails within three.
+fn short_watches(days: Int) -> List<Unit> {
+  var units = List.filled(10, Unit(Bracket.after(F64(days + 40))))
+  for day in 0..days {
+    start = F64(day)
+    units.push(Unit(Bracket.after(start), start - 2.0))
+    units.push(Unit(Bracket.between(start + 0.5, start + 3.5)))
+  }
+
+  units
 }
 
 type Fault { message: Text }
@@ -29,19 +54,40 @@ Fault is Shown {
   fn text(self) -> Text { @message }
 }
 
-fn timed<E>(name: Str, fitted: fn() -> Estimate fails E) -> Estimate fails E {
+// Comparing with 100,000 exact times keeps the machine's speed out of it. A search that creeps
+// takes a thousand times as long.
+const most_times_as_long = 300
+
+fn timed(name: Str, units: [Unit]) -> Estimate {
+  exact_times = List.filled_by(100_000, day => Bracket.exactly(F64(day)))
   start = Clock.monotonic()
-  estimate = fitted()
-  taken = Clock.monotonic() - start
-  Console.print("{name.pad_end(15)} {estimate.rounds} rounds, {taken.ms()} ms")
+  estimate = turnbull.fit_units(units)
+  fitted = Clock.monotonic()
+  _ = turnbull.fit(exact_times)
+  (taken, yardstick) = (fitted - start, Clock.monotonic() - fitted)
+
+  cost = "{estimate.rounds} rounds, {taken.ms()} ms"
+  Console.print("{name.pad_end(14)} {cost}, and {yardstick.ms()} ms for exact times")
+  if taken > yardstick * most_times_as_long { fail Fault { message: "that took too long" } }
   estimate
 }
 
 fn main() {
+  _ = timed("two schedules", two_schedules(100_000, 3.0, 1, 0.0, 14.0, 3))
+  _ = timed("daily entries", daily_entries(75_000))
+  _ = timed("short watches", short_watches(50_000))
+
   // The best fit has probability on 7,999 overlaps, and only just leaves the other 72,000 empty.
-  halves = timed("half days", () => turnbull.fit(two_schedules(40_000, 10.0, 3, 0.5, 20.0, 1)))
+  halves = timed("half days", two_schedules(40_000, 10.0, 3, 0.5, 20.0, 1))
   middle = halves.cumulative(20_009.75)
   if halves.curve().size != 15_999 or middle.lower != middle.upper {
     fail Fault { message: "it shows doubt where there's none" }
+  }
+
+  early = List.filled(5_000_000, Unit(Bracket.between(0.0, 1.0), 0.0))
+  later = [Unit(Bracket.between(1.0, 2.0), 0.0), Unit(Bracket.after(2.0), 1.0)]
+  chance = timed("early failures", early + later).chance_of_failing(1.0, 2.0)
+  if not (chance.lower.is_near(0.5, 1e-9) and chance.upper == chance.lower) {
+    fail Fault { message: "the chance of failing isn't a half" }
   }
 }

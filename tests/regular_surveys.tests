@@ -36,3 +36,21 @@ test "overlaps that every best fit leaves empty get exactly none" {
   expect_bounds(estimate.cumulative(7.0), 7.0 / 15.0, 7.0 / 15.0)
   expect estimate.curve().size == 20
 }
+
+test "a survey that's flat at 19% converges with the default options" {
+  expect_flat_at_19_percent(fit_units(regular(400, 4, 2, 30, 2, 1, 1)))
+}
+
+test "weekly failures among daily entries converge" {
+  estimate = fit_units(regular(200, 14, 7, 5, 7, 1, 1))
+  expect_bounds(estimate.cumulative(14.0), 1.0 / 3.0, 1.0 / 3.0)
+  expect_bounds(estimate.cumulative(21.0), 7.0 / 15.0, 7.0 / 15.0)
+  expect "{estimate.percentile(50.0)}" == "(28, 30]" and estimate.curve().size == 34
+}
+
+test "a year of daily entries converges" {
+  estimate = fit_units(regular(365, 5, 3, 0, 2, 5, 10))
+  expect_bounds(estimate.cumulative(4.0), 0.0, 1.0 / 11.0)
+  expect_bounds(estimate.cumulative(6.0), 1.0 / 11.0, 1.0 / 11.0)
+  expect "{estimate.percentile(50.0)}" == "(45, 47]" and estimate.curve().size == 124
+}
