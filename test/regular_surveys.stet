@@ -1,6 +1,7 @@
 // Fits large and very regular surveys, and prints how long they take. It fails if a fit doesn't
 // converge, takes far longer than exact times do, or has a wrong answer.
 
+import random
 import turnbull { Bracket, Estimate, Unit }
 
 // Each day has `copies` short brackets that start `offset` into it, and every `step` days there's a
@@ -68,11 +69,20 @@ fn timed(name: Str, units: [Unit]) -> Estimate {
 
   cost = "{estimate.rounds} rounds, {taken.ms()} ms"
   Console.print("{name.pad_end(14)} {cost}, and {yardstick.ms()} ms for exact times")
-  if taken > yardstick * most_times_as_long { fail Fault { message: "that took too long" } }
+  if estimate.rounds > 50 or taken > yardstick * most_times_as_long {
+    fail Fault { message: "that took too long" }
+  }
+
   estimate
 }
 
 fn main() {
+  var rng = random.new(1)
+  for _ in 0..20 {
+    (short, long, step) = (F64(rng.between(2, 10)), F64(rng.between(10, 40)), rng.between(1, 7))
+    _ = timed("{short}, {long} and {step}", two_schedules(10_000, short, 1, 0.0, long, step))
+  }
+
   _ = timed("two schedules", two_schedules(100_000, 3.0, 1, 0.0, 14.0, 3))
   _ = timed("daily entries", daily_entries(75_000))
   _ = timed("short watches", short_watches(50_000))

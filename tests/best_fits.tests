@@ -377,3 +377,7 @@ test "whatever the tolerance, a regular survey gets the answers of its best fits
     }
   }
 }
+
+test "a regular survey converges in far fewer rounds than the default allows" (seed: u32) {
+  expect fit_units(random_regular(seed)).rounds <= 50
+}
