@@ -183,7 +183,7 @@ fn forces_of(springs: [Spring], moves: [F64]) -> List<F64> {
   forces
 }
 
-fn dot(a: [F64], b: [F64]) -> F64 {
+internal fn dot(a: [F64], b: [F64]) -> F64 {
   var sum = 0.0
   for at, x in a { sum += x * b[at] }
   sum

@@ -4,6 +4,7 @@
 import ./finish
 import ./fits { Fits, Play }
 import ./hazards { Hazards }
+import ./interior
 import ./late_steps
 import ./newton
 import ./pooling
@@ -15,6 +16,10 @@ import ./traces
 // That's a hundredth of the margin for a percentile's tie, and like that margin it doesn't depend
 // on the tolerance.
 const settled_move = 1e-10
+
+// Most surveys stop moving in half as many rounds. One that hasn't is finished from where it is,
+// which can cost as much as these did.
+const patience = 40
 
 // The last fits that were tried, and the number of rounds that it took to reach them.
 internal data Outcome { fits: Fits, rounds: Size, is_settled: Bool }
@@ -48,14 +53,14 @@ internal fn solve(survey: Survey, tolerance: F64, max_rounds: Size) -> Outcome {
       before = replace(edit answer, search.fits(survey))
 
       // A curve that barely moves may only be creeping, so it hasn't settled until it's finished.
-      if round >= next_try and has_stayed(before, answer) {
+      if round >= next_try and (round + 1 >= patience or has_stayed(before, answer)) {
         // A try can cost as much as many rounds, so one that fails isn't repeated for a while.
         next_try = 2 * round + 1
         if search.finished(survey) is some(best) {
           is_finished = true
-          answer = best.fits(survey)
-          passes = answer.are_optimal(survey, tolerance)
-          if passes { answer = best.without_traces(survey, answer, tolerance) }
+          found = best.fits(survey)
+          passes = found.are_optimal(survey, tolerance)
+          answer = if passes { best.without_traces(survey, found, tolerance) } else { found }
 
           // That moves the curve too. If it's too far, the answer stands for one more round.
           is_settled = has_stayed(before, answer)
@@ -105,9 +110,15 @@ fn Search.finished(self, survey: Survey) -> Search? {
   claim if @suits(survey) and result is some(best) { best.suits(survey) }
 
   match self {
-    :plain(shares) => Search.plain((try finish.from_guess(survey, Hazards.of(shares))).shares())
-    :late(hazards) => Search.late(try finish.from_guess(survey, hazards))
+    :plain(shares) => Search.plain((try best_from(survey, Hazards.of(shares))).shares())
+    :late(hazards) => Search.late(try best_from(survey, hazards))
   }
+}
+
+fn best_from(survey: Survey, hazards: Hazards) -> Hazards? {
+  claim if result is some(best) { best.values.size == hazards.values.size }
+
+  finish.from_guess(survey, hazards) else interior.best_fit(survey, hazards)
 }
 
 // `found` has to be this search's own fits.
