@@ -4,12 +4,38 @@
 //
 // Levels are taken out one at a time. To make up for one exactly, every two of its neighbors would
 // need a spring between them, and the springs would multiply. So each neighbor gets just one, drawn
-// so that the network is as stiff as before on average.
+// so that the network is as stiff as before on average. If all the springs are short, there's no
+// need for that, and band.stet does the work.
 
 import random
+import ./band { Band }
 
 // Joins two levels. The first and the last level are fixed, and together they're the ground.
 internal data Spring { low: Int, high: Int, stiffness: F64 }
+
+internal type Elimination = exact(Band) | rough(Sampled)
+
+// A band's time grows as the square of its width. At this one, it takes about as much memory as
+// sampling does.
+const widest_band = 32
+
+// Takes out every level but the first and the last. Each has to be held, through other levels or
+// directly, by the ground.
+internal fn Elimination.new(springs: [Spring], level_count: Size) -> Elimination {
+  if band.width_of(springs, level_count) <= widest_band {
+    return :exact(Band(springs, level_count))
+  }
+
+  :rough(Sampled(springs, level_count))
+}
+
+// Returns about how far each level moves before the springs balance its pull.
+internal fn Elimination.settle(self, pulls: [F64]) -> List<F64> {
+  match self {
+    :exact(narrow) => narrow.settle(pulls)
+    :rough(sampled) => sampled.settle(pulls)
+  }
+}
 
 // A spring as it's seen from the end that's taken out first. `to` is the other end's turn.
 data Link { to: Int, stiffness: F64 }
@@ -25,11 +51,9 @@ fn Network.join(edit self, a: Int, b: Int, stiffness: F64) {
 // stiffly they and the ground held it.
 data Removal { level: Int, stiffness: F64, first: Int, end: Int }
 
-internal type Elimination { removals: List<Removal>, links: List<Link> }
+internal type Sampled { removals: List<Removal>, links: List<Link> }
 
-// Takes out every level but the first and the last. Each has to be held, through other levels or
-// directly, by the ground.
-internal fn Elimination.new(springs: [Spring], level_count: Size) -> Elimination {
+internal fn Sampled.new(springs: [Spring], level_count: Size) -> Sampled {
   // In any regular order, some network would hand all its springs on from each level to the next.
   // The seed is fixed, so the same brackets always give the same digits.
   var rng = random.new(1), order = List.filled_by(level_count - 2, at => at + 1)
@@ -44,7 +68,7 @@ internal fn Elimination.new(springs: [Spring], level_count: Size) -> Elimination
     links.extend(own)
   }
 
-  Elimination { removals, links }
+  Sampled { removals, links }
 }
 
 fn network_of(springs: [Spring], order: [Int]) -> Network {
@@ -99,8 +123,7 @@ fn Network.make_up_for(edit self, links: [Link], grounded: F64, edit rng: random
   held
 }
 
-// Returns about how far each level moves before the springs balance its pull.
-internal fn Elimination.settle(self, pulls: [F64]) -> List<F64> {
+internal fn Sampled.settle(self, pulls: [F64]) -> List<F64> {
   // Each level hands its pull on to its neighbors, and is left with how far it would move if they
   // stood still.
   var by_turn = @removals.map(removal => pulls[removal.level])
