@@ -246,3 +246,16 @@ pub fn random_regular(seed: u32) -> List<Unit> {
     else => units
   }
 }
+
+// Each day, one unit enters and outlasts two days, and `failures[day]` others fail within them.
+// Nothing says on which of the two, so all the odd days' levels can slide as one.
+pub fn two_day_failures(failures: [Size]) -> List<Unit> {
+  var units = List<Unit>()
+  for day, count in failures {
+    start = F64(day)
+    units.push(Unit(Bracket.after(start + 2.0), start))
+    units.grow_by(count, Unit(Bracket.between(start, start + 2.0), start))
+  }
+
+  units
+}

@@ -1,7 +1,7 @@
 // Very regular surveys, in which it's a close call whether each overlap is empty.
 
 import turnbull { Bounds, Estimate, Options, fit_units }
-import ../late_helpers { regular }
+import ../late_helpers { regular, two_day_failures }
 
 // An expected 0 has to be exact, and so does an expected tie.
 fn expect_bounds(bounds: Bounds, lower: F64, upper: F64) {
@@ -53,4 +53,13 @@ test "a year of daily entries converges" {
   expect_bounds(estimate.cumulative(4.0), 0.0, 1.0 / 11.0)
   expect_bounds(estimate.cumulative(6.0), 1.0 / 11.0, 1.0 / 11.0)
   expect "{estimate.percentile(50.0)}" == "(45, 47]" and estimate.curve().size == 124
+}
+
+// Two in three fail within any two days, but for the last two, when half do. So from none to half
+// fail on the first day, and what stops the slide is at ages to which about 1e-13 last.
+test "the smallest shares at great ages don't change the answers at young ones" {
+  units = two_day_failures(List.filled(54, 2) + [1])
+  estimate = fit_units(units, Options { tolerance: 1e-3 })
+  expect_bounds(estimate.cumulative(1.0), 0.0, 0.5)
+  expect "{estimate.percentile(50.0)}" == "(0, 2]"
 }
