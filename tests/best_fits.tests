@@ -5,7 +5,8 @@ import turnbull { Bounds, Bracket, Estimate, Options, Unit, fit, fit_units, fit_
 import ../helpers { probes, probes_in, random_batches, random_fading }
 import ../late_helpers {
   Arrival, Placed, model_best_fits, model_chance, model_late_gain, model_late_gains,
-  model_late_log_likelihood, random_fleet, random_regular, random_relay, watched_units,
+  model_late_log_likelihood, random_fleet, random_regular, random_relay, two_day_failures,
+  watched_units,
 }
 
 // Ends are at least half a day apart, so a quarter of a day from an open end is as near as matters.
@@ -380,4 +381,34 @@ test "whatever the tolerance, a regular survey gets the answers of its best fits
 
 test "a regular survey converges in far fewer rounds than the default allows" (seed: u32) {
   expect fit_units(random_regular(seed)).rounds <= 50
+}
+
+// About one in a trillion lasts to the end of it.
+fn random_long_slide(seed: u32) -> List<Unit> {
+  var rng = random.new(seed), failures = List<Size>(), lasting = 1.0
+  usual = rng.between(1, 6)
+  while lasting > 1e-12 or failures.size % 2 == 0 {
+    count = if lasting < 1e-8 and rng.chance(0.3) { rng.between(1, 6) } else { usual }
+    failures.push(count)
+    lasting /= F64(count + 1).sqrt()
+  }
+
+  two_day_failures(failures)
+}
+
+// A tolerance of 0 is out of reach, so those fits are the search's own, with every small share.
+test "dropping the smallest shares leaves both curves where they were" (seed: u32) {
+  (units, tolerance) = each(
+    (random_long_slide(seed), 1e-3),
+    (random_long_slide(seed), 0.5),
+    (random_relay(seed, 25), 0.5),
+    (random_regular(seed), 0.5),
+  )
+
+  searched = fit_units_unconfirmed(units, Options { tolerance: 0.0 })
+  estimate = fit_units(units, Options { tolerance })
+  for time in times_to_ask(searched) {
+    (expected, found) = (searched.cumulative(time), estimate.cumulative(time))
+    expect found.lower.is_near(expected.lower, 2e-9) and found.upper.is_near(expected.upper, 2e-9)
+  }
 }
