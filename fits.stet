@@ -120,15 +120,19 @@ internal fn Play.new(survey: Survey, hazards: Hazards) -> Play {
   Play { sets: joined.labels(slopes.size + 1) }
 }
 
+// A hazard below this leaves no room to slide. It's rounding, or else too small to keep its share.
+const least_room = 1e-10
+
 // Slides every set as far up as it goes, and then as far down, while the set of level `first` stays
 // where it is. The two curves are for units that last to that level, so they start there.
 internal fn Play.extremes(self, hazards: Hazards, first: Int = 0) -> Fits {
   claim result.earliest.size() == hazards.values.size + 1
 
-  (rises, earliest) = @slid(hazards, first, at => (at, at + 1))
-  (falls, latest) = @slid(hazards, first, at => (at + 1, at))
+  rooms = Hazards(hazards.values.map(value => if value < least_room { 0.0 } else { value }))
+  (rises, earliest) = @slid(hazards, rooms, first, at => (at, at + 1))
+  (falls, latest) = @slid(hazards, rooms, first, at => (at + 1, at))
   tied = latest.tied_to(earliest, level => rises[level] == 0.0 and falls[level] == 0.0)
-  Fits { earliest, latest: tied, family: Frozen.of(Family { play: self, hazards }) }
+  Fits { earliest, latest: tied, family: Frozen.of(Family { play: self, hazards: rooms }) }
 }
 
 // Returns how far each level can slide in one direction, and the fit in which they all have.
@@ -137,6 +141,7 @@ internal fn Play.extremes(self, hazards: Hazards, first: Int = 0) -> Fits {
 fn Play.slid(
   self,
   hazards: Hazards,
+  rooms: Hazards,
   first: Int,
   ends_of: fn(Int) -> (Int, Int),
 ) -> (List<F64>, Shares) {
@@ -156,7 +161,7 @@ fn Play.slid(
     if distances[set] <= distance { continue }
     distances[set] = distance
     for at in overlaps_behind[set] {
-      waiting.push((distance + hazards.values[at], @sets[ends_of(at).0]), is_nearer)
+      waiting.push((distance + rooms.values[at], @sets[ends_of(at).0]), is_nearer)
     }
   }
 

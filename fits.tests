@@ -27,6 +27,10 @@ test "one unit in 100,000 breaks a tie" {
   expect not Play(relay(99_999, 99_999), hazards).extremes(hazards).are_same()
 }
 
+test "a set that only rounding would let slide stays where it is" {
+  expect Play { sets: [0, 1, 0, 1, 0] }.extremes(Hazards([0.3, 1e-16, 2e-16, 0.3])).are_same()
+}
+
 test "the two extremes fit just as well as any hazards that they're made from" (seed: u32) {
   survey = Survey.of(random_fleet(seed, 30))
   var rng = random.new(seed)

@@ -107,6 +107,16 @@ internal fn Shares.within(self, first: Int, end: Int) -> F64 {
   F64(@units(first, end)) / F64(@total())
 }
 
+// How far apart the two curves get.
+internal fn farthest_move(from: Shares, to: Shares) -> F64 {
+  var farthest = 0.0
+  for end in 1..from.size() {
+    farthest = max(farthest, (to.within(0, end) - from.within(0, end)).abs())
+  }
+
+  farthest
+}
+
 // Rounding to a float never makes the curve fall.
 internal proof fn curve_never_falls(shares: Shares, earlier: Int, later: Int) {
   require 0 <= earlier <= later <= shares.size()

@@ -8,7 +8,7 @@ import ./interior
 import ./late_steps
 import ./newton
 import ./pooling
-import ./shares { Shares }
+import ./shares { Shares, farthest_move }
 import ./survey { Survey }
 import ./traces
 
@@ -60,7 +60,7 @@ internal fn solve(survey: Survey, tolerance: F64, max_rounds: Size) -> Outcome {
           is_finished = true
           found = best.fits(survey)
           passes = found.are_optimal(survey, tolerance)
-          answer = if passes { best.without_traces(survey, found, tolerance) } else { found }
+          answer = if passes { without_traces(survey, found, tolerance) } else { found }
 
           // That moves the curve too. If it's too far, the answer stands for one more round.
           is_settled = has_stayed(before, answer)
@@ -121,12 +121,9 @@ fn best_from(survey: Survey, hazards: Hazards) -> Hazards? {
   finish.from_guess(survey, hazards) else interior.best_fit(survey, hazards)
 }
 
-// `found` has to be this search's own fits.
-fn Search.without_traces(self, survey: Survey, found: Fits, tolerance: F64) -> Fits {
-  match self {
-    :plain(_) => Fits.only(traces.remove(survey, found.earliest, tolerance))
-    :late(hazards) => traces.remove_from_both(survey, found, Play(survey, hazards), tolerance)
-  }
+fn without_traces(survey: Survey, found: Fits, tolerance: F64) -> Fits {
+  if survey.has_late_entries() { return traces.remove_from_both(survey, found, tolerance) }
+  Fits.only(traces.remove(survey, found.earliest, tolerance))
 }
 
 // One round: reweighting, then pooling, then Newton's step.
@@ -170,13 +167,4 @@ fn moved_toward(survey: Survey, shares: Shares, proposed: [F64]) -> Shares {
 fn has_stayed(from: Fits, to: Fits) -> Bool {
   farthest_move(from.earliest, to.earliest) <= settled_move
     and farthest_move(from.latest, to.latest) <= settled_move
-}
-
-fn farthest_move(from: Shares, to: Shares) -> F64 {
-  var farthest = 0.0
-  for end in 1..from.size() {
-    farthest = max(farthest, (to.within(0, end) - from.within(0, end)).abs())
-  }
-
-  farthest
 }

@@ -2,11 +2,10 @@
 // a trace from a true share, so any share below a fixed limit goes if the check can do without it.
 // The shares are only ever replaced by others that pass too.
 
-import ./fits { Fits, Play }
-import ./hazards { Hazards }
+import ./fits { Fits }
 import ./late_steps
 import ./newton
-import ./shares { Shares }
+import ./shares { Shares, farthest_move }
 import ./survey { Survey, is_optimal, passes_check }
 
 const least_share = 1e-10
@@ -32,23 +31,16 @@ internal fn remove(survey: Survey, shares: Shares, tolerance: F64) -> Shares {
   kept
 }
 
-// A trace also lets levels slide that should be fixed. So the latest fit is found again from the
-// earliest once that has none, and the two are kept equal wherever nothing slides.
-internal fn remove_from_both(survey: Survey, fits: Fits, play: Play, tolerance: F64) -> Fits {
+// Each fit is tidied by itself. If one were found again from the other, a trace or a rounding at an
+// age that few reach could stop a set of levels from sliding at ages that many do.
+internal fn remove_from_both(survey: Survey, fits: Fits, tolerance: F64) -> Fits {
   claim result.earliest.size() == fits.earliest.size()
   claim identical(result, fits) or result.both_pass(survey, tolerance)
 
   earliest = remove(survey, fits.earliest, tolerance)
-  slid = play.extremes(Hazards.of(earliest))
-
-  // Sliding changes gains a little, so one that only just passed may not. Then the latest fit that
-  // the search found is tried.
-  for latest in [slid.latest, fits.latest] {
-    both = slid.tidied(earliest, remove(survey, latest, tolerance))
-    if both.are_optimal(survey, tolerance) { return both }
-  }
-
-  fits
+  latest = if fits.are_same() { earliest } else { remove(survey, fits.latest, tolerance) }
+  both = fits.tidied(earliest, latest)
+  if both.are_optimal(survey, tolerance) { both } else { fits }
 }
 
 // Says that `next` passes the check if `shares` do, and keeps each of their larger shares.
@@ -116,6 +108,11 @@ fn batches_to_try(survey: Survey, shares: Shares, tolerance: F64) -> List<List<I
 // One or two are nearly always enough.
 const max_steps = 8
 
+// A tenth of the margin for a percentile's tie. With entries, a trace at an age that few reach can
+// be emptied by sliding a whole set of levels, and the fit is then no longer the earliest or
+// latest.
+const max_move = 1e-9
+
 // Empties a batch of overlaps and fits the others again, by Newton's steps. Any that fail the check
 // even then get a share back.
 fn refit_without(survey: Survey, edit shares: Shares, batch: [Int], tolerance: F64) {
@@ -135,6 +132,7 @@ fn refit_without(survey: Survey, edit shares: Shares, batch: [Int], tolerance: F
       held[at] else weight
     })
 
+    if farthest_move(shares, next) > max_move { return }
     if can_replace(survey, next, shares, tolerance) {
       shares = next
       return
