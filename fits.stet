@@ -120,33 +120,40 @@ internal fn Play.new(survey: Survey, hazards: Hazards) -> Play {
   Play { sets: joined.labels(slopes.size + 1) }
 }
 
-// A hazard below this leaves no room to slide. It's rounding, or else too small to keep its share.
+// A set with less room than this, up and down together, doesn't slide. That room is rounding, or
+// else too little for any share in it to be kept.
 const least_room = 1e-10
+
+// The chances count a hazard below this as rounding, so that an empty overlap gives exactly 0.
+const least_hazard = 1e-13
 
 // Slides every set as far up as it goes, and then as far down, while the set of level `first` stays
 // where it is. The two curves are for units that last to that level, so they start there.
 internal fn Play.extremes(self, hazards: Hazards, first: Int = 0) -> Fits {
   claim result.earliest.size() == hazards.values.size + 1
 
-  rooms = Hazards(hazards.values.map(value => if value < least_room { 0.0 } else { value }))
-  (rises, earliest) = @slid(hazards, rooms, first, at => (at, at + 1))
-  (falls, latest) = @slid(hazards, rooms, first, at => (at + 1, at))
+  var rises = @moves(hazards, [first], upward), falls = @moves(hazards, [first], downward)
+  stuck = List
+    .filled_by(rises.size, level => level)
+    .filter(level => 0.0 < rises[level] + falls[level] < least_room)
+  if not stuck.is_empty() {
+    rises = @moves(hazards, stuck + [first], upward)
+    falls = @moves(hazards, stuck + [first], downward)
+  }
+
+  earliest = slid(hazards, first, rises, upward)
+  latest = slid(hazards, first, falls, downward)
   tied = latest.tied_to(earliest, level => rises[level] == 0.0 and falls[level] == 0.0)
-  Fits { earliest, latest: tied, family: Frozen.of(Family { play: self, hazards: rooms }) }
+  kept = Hazards(hazards.values.map(value => if value < least_hazard { 0.0 } else { value }))
+  Fits { earliest, latest: tied, family: Frozen.of(Family { play: self, hazards: kept }) }
 }
 
-// Returns how far each level can slide in one direction, and the fit in which they all have.
-// `ends_of` gives an overlap's level that's behind in that direction, and then the one that's
-// ahead.
-fn Play.slid(
-  self,
-  hazards: Hazards,
-  rooms: Hazards,
-  first: Int,
-  ends_of: fn(Int) -> (Int, Int),
-) -> (List<F64>, Shares) {
-  claim result.1.size() == hazards.values.size + 1
+// Each gives an overlap's level that's behind in that direction, and then the one that's ahead.
+fn upward(at: Int) -> (Int, Int) { (at, at + 1) }
+fn downward(at: Int) -> (Int, Int) { (at + 1, at) }
 
+// Returns how far each level can slide in one direction, while the sets of some levels are fixed.
+fn Play.moves(self, hazards: Hazards, fixed: [Int], ends_of: fn(Int) -> (Int, Int)) -> List<F64> {
   var overlaps_behind = List.filled(@sets.size, List<Int>())
   for at in 0..hazards.values.size {
     (behind, ahead) = ends_of(at)
@@ -154,28 +161,34 @@ fn Play.slid(
   }
 
   // A set can go as far as one ahead of it does, and then empty the overlap between them. So the
-  // distances are those of the shortest paths from the fixed set, by Dijkstra's method.
+  // distances are those of the shortest paths from the fixed sets, by Dijkstra's method.
   var distances = List.filled(@sets.size, F64.infinity()), waiting = Heap<(F64, Int)>()
-  waiting.push((0.0, @sets[first]), is_nearer)
+  for level in fixed { waiting.push((0.0, @sets[level]), is_nearer) }
   while waiting.pop(is_nearer) is some((distance, set)) {
     if distances[set] <= distance { continue }
     distances[set] = distance
     for at in overlaps_behind[set] {
-      waiting.push((distance + rooms.values[at], @sets[ends_of(at).0]), is_nearer)
+      waiting.push((distance + hazards.values[at], @sets[ends_of(at).0]), is_nearer)
     }
   }
 
-  moves = @sets.map(set => distances[set])
+  @sets.map(set => distances[set])
+}
+
+// The fit in which each level has made its move.
+fn slid(hazards: Hazards, first: Int, moves: [F64], ends_of: fn(Int) -> (Int, Int)) -> Shares {
+  claim result.size() == hazards.values.size + 1
+
   values = List.filled_by(hazards.values.size, at => {
     if at < first { return 0.0 }
     (behind, ahead) = ends_of(at)
 
     // This rounds as the distances did, so an overlap that's emptied gets exactly 0.
-    slid = (moves[ahead] + hazards.values[at]) - moves[behind]
-    if moves[ahead] == moves[behind] { hazards.values[at] } else { slid }
+    left = (moves[ahead] + hazards.values[at]) - moves[behind]
+    if moves[ahead] == moves[behind] { hazards.values[at] } else { left }
   })
 
-  (moves, Hazards(values).shares())
+  Hazards(values).shares()
 }
 
 fn is_nearer(a: (F64, Int), b: (F64, Int)) -> Bool { a.0 < b.0 }

@@ -31,6 +31,16 @@ test "a set that only rounding would let slide stays where it is" {
   expect Play { sets: [0, 1, 0, 1, 0] }.extremes(Hazards([0.3, 1e-16, 2e-16, 0.3])).are_same()
 }
 
+test "a set that has room slides all the way, however near to one end it starts" {
+  fits = Play { sets: [0, 1, 0] }.extremes(Hazards(each([0.3, 5e-11], [5e-11, 0.3])))
+  expect fits.earliest.share(1) == 0.0 and fits.latest.share(0) == 0.0
+}
+
+test "rounding between two levels that slide leaves no chance between them" {
+  fits = Play { sets: [0, 1, 1, 0] }.extremes(Hazards([0.1, 1e-16, 0.2]))
+  expect fits.highest_chance(1, 2) == 0.0
+}
+
 test "the two extremes fit just as well as any hazards that they're made from" (seed: u32) {
   survey = Survey.of(random_fleet(seed, 30))
   var rng = random.new(seed)
