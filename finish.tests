@@ -7,7 +7,7 @@ fn close_call() -> Survey {
 }
 
 test "a guess that's near is taken to the last digits" {
-  found = from_guess(close_call(), Hazards([0.693, each(0.0, 1e-4)])) else panic("it's near")
+  found = from_guess(close_call(), Hazards([0.693, each(0.0, 1e-4)]), 1e-13) else panic("it's near")
   expect found.values[0].is_near((2.0).ln(), 1e-14) and found.values[1] < 1e-14
 }
 
@@ -19,10 +19,10 @@ test "an overlap that the guess wrongly leaves empty is filled" {
       + List.filled(999, Bracket.after(2.0))
   )
 
-  found = from_guess(survey, Hazards([0.001, 0.0])) else panic("it's near")
+  found = from_guess(survey, Hazards([0.001, 0.0]), 1e-13) else panic("it's near")
   expect found.shares().share(1).is_near(1.0 / 1_001_000.0, 1e-17)
 }
 
 test "a guess that's far off, or no fit at all, gives none" {
-  expect from_guess(close_call(), Hazards([each(30.0, 0.0, F64.nan()), 0.0])) is none
+  expect from_guess(close_call(), Hazards([each(30.0, 0.0, F64.nan()), 0.0]), 1e-13) is none
 }

@@ -20,16 +20,17 @@ const first_gap = 1e-3
 
 // The finish is first tried at this gap, and again each time that it has shrunk by `gap_per_try`.
 const first_try = 1e-10
-const gap_per_try = 1e-4
+const gap_per_try = 1e-3
 
 // No survey that's been tried has needed half of these.
 const max_steps = 200
 
 // A step needn't be exact, but its errors mustn't swamp the smallest hazards.
-const energy_to_leave = 1e-8
+const energy_to_leave = 1e-5
 
-// Returns none if the arithmetic gives out. `start` has to give every bracket some probability.
-internal fn best_fit(survey: Survey, start: Hazards) -> Hazards? {
+// Like `finish.from_guess`, but it only returns none if the arithmetic gives out. `start` just has
+// to give every bracket some probability.
+internal fn best_fit(survey: Survey, start: Hazards, most_slope: F64) -> Hazards? {
   claim if result is some(best) { best.values.size == start.values.size }
 
   every_overlap = List.filled_by(start.values.size, at => at)
@@ -46,7 +47,7 @@ internal fn best_fit(survey: Survey, start: Hazards) -> Hazards? {
     if gap < next_try {
       next_try = gap * gap_per_try
       guess = List.filled_by(start.values.size, at => guessed(point, straight, at))
-      if finish.from_guess(survey, Hazards(guess)) is some(best) { return best }
+      if finish.from_guess(survey, Hazards(guess), most_slope) is some(best) { return best }
     }
 
     // The further a step straight to a gap of 0 could go, the lower the real one aims. But the gap

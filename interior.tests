@@ -7,7 +7,7 @@ fn expect_best_from_anywhere(units: [Unit], seed: u32) {
   survey = Survey.of(units)
   var rng = random.new(seed)
   start = Hazards(List.filled_by(survey.overlaps.size - 1, _ => 0.001 + 0.1 * rng.float()))
-  best = best_fit(survey, start) else panic("it gave up")
+  best = best_fit(survey, start, 1e-13) else panic("it gave up")
   expect is_optimal(best.shares(), survey.gains(best.shares()), 1e-11)
 }
 

@@ -56,7 +56,7 @@ internal fn solve(survey: Survey, tolerance: F64, max_rounds: Size) -> Outcome {
       if round >= next_try and (round + 1 >= patience or has_stayed(before, answer)) {
         // A try can cost as much as many rounds, so one that fails isn't repeated for a while.
         next_try = 2 * round + 1
-        if search.finished(survey) is some(best) {
+        if search.finished(survey, tolerance) is some(best) {
           is_finished = true
           found = best.fits(survey)
           passes = found.are_optimal(survey, tolerance)
@@ -106,19 +106,21 @@ fn Search.fits(self, survey: Survey) -> Fits {
 }
 
 // Returns a best fit, or none if it can't find one from here.
-fn Search.finished(self, survey: Survey) -> Search? {
+fn Search.finished(self, survey: Survey, tolerance: F64) -> Search? {
   claim if @suits(survey) and result is some(best) { best.suits(survey) }
 
   match self {
-    :plain(shares) => Search.plain((try best_from(survey, Hazards.of(shares))).shares())
-    :late(hazards) => Search.late(try best_from(survey, hazards))
+    :plain(shares) => Search.plain((try best_from(survey, Hazards.of(shares), tolerance)).shares())
+    :late(hazards) => Search.late(try best_from(survey, hazards, tolerance))
   }
 }
 
-fn best_from(survey: Survey, hazards: Hazards) -> Hazards? {
+fn best_from(survey: Survey, hazards: Hazards, tolerance: F64) -> Hazards? {
   claim if result is some(best) { best.values.size == hazards.values.size }
 
-  finish.from_guess(survey, hazards) else interior.best_fit(survey, hazards)
+  // A loose tolerance doesn't loosen this, or it could change a percentile.
+  most_slope = (tolerance / 4.0).clamp(1e-13, 1e-11)
+  finish.from_guess(survey, hazards, most_slope) else interior.best_fit(survey, hazards, most_slope)
 }
 
 fn without_traces(survey: Survey, found: Fits, tolerance: F64) -> Fits {

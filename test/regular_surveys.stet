@@ -24,14 +24,14 @@ fn two_schedules(
   observed.map(bracket => Unit(bracket))
 }
 
-// One unit enters each day and is intact three days later. Every third day, one that was watched
-// from new fails within five days.
-fn daily_entries(days: Int) -> List<Unit> {
+// One unit enters each day and is intact `step` days later. Every `step` days, one that was watched
+// from new fails within `width` days.
+fn daily_entries(days: Int, width: F64, step: Int) -> List<Unit> {
   var units = List.filled(10, Unit(Bracket.after(F64(days + 40)), 0.0))
   for day in 0..days {
     start = F64(day)
-    units.push(Unit(Bracket.after(start + 3.0), start))
-    if day % 3 == 0 { units.push(Unit(Bracket.between(start, start + 5.0), 0.0)) }
+    units.push(Unit(Bracket.after(F64(day + step)), start))
+    if day % step == 0 { units.push(Unit(Bracket.between(start, start + width), 0.0)) }
   }
 
   units
@@ -84,7 +84,8 @@ fn main() {
   }
 
   _ = timed("two schedules", two_schedules(100_000, 3.0, 1, 0.0, 14.0, 3))
-  _ = timed("daily entries", daily_entries(75_000))
+  _ = timed("daily entries", daily_entries(75_000, 5.0, 3))
+  _ = timed("long brackets", daily_entries(100_000, 50.0, 30))
   _ = timed("short watches", short_watches(50_000))
 
   // The best fit has probability on 7,999 overlaps, and only just leaves the other 72,000 empty.
