@@ -15,14 +15,16 @@ internal data Spring { low: Int, high: Int, stiffness: F64 }
 
 internal type Elimination = exact(Band) | rough(Sampled)
 
-// A band's time grows as the square of its width. At this one, it takes about as much memory as
-// sampling does.
-const widest_band = 32
+// Says whether a network whose springs reach this far is eliminated exactly. A band's time grows as
+// the square of its width, and the second limit keeps it to 256 MB.
+internal fn is_narrow(width: Size, level_count: Size) -> Bool {
+  width <= 64 and width * level_count <= 32_000_000
+}
 
 // Takes out every level but the first and the last. Each has to be held, through other levels or
 // directly, by the ground.
 internal fn Elimination.new(springs: [Spring], level_count: Size) -> Elimination {
-  if band.width_of(springs, level_count) <= widest_band {
+  if is_narrow(band.width_of(springs, level_count), level_count) {
     return :exact(Band(springs, level_count))
   }
 

@@ -28,6 +28,16 @@ const max_steps = 200
 // A step needn't be exact, but its errors mustn't swamp the smallest hazards.
 const energy_to_leave = 1e-5
 
+// Roughly how long this takes. Most surveys stop moving in under half as many rounds.
+internal fn cost_in_rounds(survey: Survey) -> Int {
+  count = survey.overlaps.size
+  is_narrow = survey.groups.all(group => {
+    group.first == 0 or group.end == count or elimination.is_narrow(group.end - group.first, count)
+  })
+
+  if is_narrow { 40 } else { 100 }
+}
+
 // Like `finish.from_guess`, but it only returns none if the arithmetic gives out. `start` just has
 // to give every bracket some probability.
 internal fn best_fit(survey: Survey, start: Hazards, most_slope: F64) -> Hazards? {

@@ -17,10 +17,6 @@ import ./traces
 // on the tolerance.
 const settled_move = 1e-10
 
-// Most surveys stop moving in half as many rounds. One that hasn't is finished from where it is,
-// which can cost as much as these did.
-const patience = 40
-
 // The last fits that were tried, and the number of rounds that it took to reach them.
 internal data Outcome { fits: Fits, rounds: Size, is_settled: Bool }
 
@@ -39,6 +35,7 @@ internal fn solve(survey: Survey, tolerance: F64, max_rounds: Size) -> Outcome {
     Search.plain(even)
   }
 
+  patience = interior.cost_in_rounds(survey)
   var answer = search.fits(survey), next_try = 0
   var is_finished = false, passes = false, is_settled = false
   for round in 0..max_rounds {
@@ -53,6 +50,7 @@ internal fn solve(survey: Survey, tolerance: F64, max_rounds: Size) -> Outcome {
       before = replace(edit answer, search.fits(survey))
 
       // A curve that barely moves may only be creeping, so it hasn't settled until it's finished.
+      // One that's still moving is finished too, once the rounds have cost as much as that would.
       if round >= next_try and (round + 1 >= patience or has_stayed(before, answer)) {
         // A try can cost as much as many rounds, so one that fails isn't repeated for a while.
         next_try = 2 * round + 1
