@@ -28,17 +28,40 @@ fn many_small_shares(size: Size) -> List<Bracket> {
   })
 }
 
+// A bracket of three days starts on each day, and one of fourteen on every third.
+fn two_schedules(size: Size) -> List<Bracket> {
+  chain(size * 3 / 4, 3)
+    + List.filled_by(size / 4, at => Bracket.between(F64(3 * at), F64(3 * at + 14)))
+}
+
+// One unit enters each day and is intact thirty days later. Every thirty days, one that was watched
+// from new fails within 140. The rounds creep here, and the brackets are too long for a band.
+fn daily_entries(days: Size) -> List<Unit> {
+  var units = List.filled(10, Unit(Bracket.after(F64(days + 40))))
+  for day in 0..days {
+    start = F64(day)
+    units.push(Unit(Bracket.after(start + 30.0), start))
+    if day % 30 == 0 { units.push(Unit(Bracket.between(start, start + 140.0))) }
+  }
+
+  units
+}
+
 // One unit in a hundred enters late, which leaves it a close call whether each overlap is empty.
-fn late_chain(size: Size) -> List<Unit> {
+fn late_chain(size: Size, width: Int) -> List<Unit> {
   var rng = random.new(1)
   List.filled_by(size, day => {
     entry = if rng.chance(0.01) { F64(rng.below(day + 1)) } else { -F64.infinity() }
-    Unit(Bracket.between(F64(day), F64(day + 10)), entry)
+    Unit(Bracket.between(F64(day), F64(day + width)), entry)
   })
 }
 
 fn report(shape: Str, observed: [Bracket]) {
   report_time(shape, observed.size, () => turnbull.fit(observed))
+}
+
+fn report_late(shape: Str, units: [Unit]) {
+  report_time(shape, units.size, () => turnbull.fit_units(units))
 }
 
 fn report_time<E>(shape: Str, size: Size, fitted: fn() -> Estimate fails E) fails E {
@@ -53,10 +76,12 @@ fn main() {
   for size in [100_000, 1_000_000] {
     report("(i, i + 2]", chain(size, 2))
     report("(i, i + 10]", chain(size, 10))
+    report("two schedules", two_schedules(size))
     report("mixed widths", mixed_widths(size))
     report("small shares", many_small_shares(size))
   }
 
-  units = late_chain(100_000)
-  report_time("late chain", units.size, () => turnbull.fit_units(units))
+  report_late("late, 10 days", late_chain(100_000, 10))
+  report_late("late, 100", late_chain(100_000, 100))
+  report_late("daily entries", daily_entries(97_000))
 }
