@@ -259,3 +259,10 @@ pub fn two_day_failures(failures: [Size]) -> List<Unit> {
 
   units
 }
+
+// Half of the units fail on each of this many days before day 0.
+pub fn halvings(days: Size) -> List<Unit> {
+  List.filled_by(days, day => F64(day - days)).flat_map(day => {
+    [Unit(Bracket.between(day, day + 1.0), day), Unit(Bracket.after(day + 1.0), day)]
+  })
+}

@@ -1,7 +1,7 @@
 // Very regular surveys, in which it's a close call whether each overlap is empty.
 
 import turnbull { Bounds, Estimate, Options, fit_units }
-import ../late_helpers { regular, two_day_failures }
+import ../late_helpers { halvings, regular, two_day_failures }
 
 // An expected 0 has to be exact, and so does an expected tie.
 fn expect_bounds(bounds: Bounds, lower: F64, upper: F64) {
@@ -62,4 +62,9 @@ test "the smallest shares at great ages don't change the answers at young ones" 
   estimate = fit_units(units, Options { tolerance: 1e-3 })
   expect_bounds(estimate.cumulative(1.0), 0.0, 0.5)
   expect "{estimate.percentile(50.0)}" == "(0, 2]"
+}
+
+test "hundreds of small shares at great ages don't narrow a percentile at young ones" {
+  estimate = fit_units(halvings(24) + regular(1000, 3, 1, 5, 3, 1, 300), Options { tolerance: 0.5 })
+  expect "{estimate.percentile(87.5)}" == "(-22, -20]"
 }
