@@ -4,9 +4,9 @@ import random
 import turnbull { Bounds, Bracket, Estimate, Options, Unit, fit, fit_units, fit_units_unconfirmed }
 import ../helpers { probes, probes_in, random_batches, random_fading }
 import ../late_helpers {
-  Arrival, Placed, model_best_fits, model_chance, model_late_gain, model_late_gains,
-  model_late_log_likelihood, random_fleet, random_regular, random_relay, two_day_failures,
-  watched_units,
+  Arrival, Placed, halvings, regular, model_best_fits, model_chance, model_late_gain,
+  model_late_gains, model_late_log_likelihood, random_fleet, random_regular, random_relay,
+  two_day_failures, watched_units,
 }
 
 // Ends are at least half a day apart, so a quarter of a day from an open end is as near as matters.
@@ -325,12 +325,8 @@ test "the chances climb from 0 to 1 in order, even if the fit is unconfirmed" (s
 // There a fit is only as exact as its tolerance, so that's tighter than the margin below.
 test "what befell other units before all of these entered changes no chance" (seed: u32) {
   units = each(random_fleet(seed, 13), random_relay(seed, 3))
-  before = List.filled_by(20, day => F64(day - 20)).flat_map(day => {
-    [Unit(Bracket.between(day, day + 1.0), day), Unit(Bracket.after(day + 1.0), day)]
-  })
-
   alone = fit_units(units)
-  together = fit_units(before + units, Options { tolerance: 1e-10 })
+  together = fit_units(halvings(20) + units, Options { tolerance: 1e-10 })
 
   // The check can need a trace in an overlap that's truly empty, which then parts the two values.
   has_traces = (earliest(together) + latest(together)).any(((_, share)) => 0.0 < share < 1e-13)
@@ -397,6 +393,16 @@ fn random_long_slide(seed: u32) -> List<Unit> {
 }
 
 // A tolerance of 0 is out of reach, so those fits are the search's own, with every small share.
+fn expect_curves_kept(units: [Unit], tolerance: F64, margin: F64) {
+  searched = fit_units_unconfirmed(units, Options { tolerance: 0.0 })
+  estimate = fit_units(units, Options { tolerance })
+  for time in times_to_ask(searched) {
+    (expected, found) = (searched.cumulative(time), estimate.cumulative(time))
+    expect found.lower.is_near(expected.lower, margin)
+    expect found.upper.is_near(expected.upper, margin)
+  }
+}
+
 test "dropping the smallest shares leaves both curves where they were" (seed: u32) {
   (units, tolerance) = each(
     (random_long_slide(seed), 1e-3),
@@ -405,10 +411,12 @@ test "dropping the smallest shares leaves both curves where they were" (seed: u3
     (random_regular(seed), 0.5),
   )
 
-  searched = fit_units_unconfirmed(units, Options { tolerance: 0.0 })
-  estimate = fit_units(units, Options { tolerance })
-  for time in times_to_ask(searched) {
-    (expected, found) = (searched.cumulative(time), estimate.cumulative(time))
-    expect found.lower.is_near(expected.lower, 2e-9) and found.upper.is_near(expected.upper, 2e-9)
-  }
+  expect_curves_kept(units, tolerance, 2e-9)
+}
+
+test "however many shares are dropped, the curves stay within a percentile's margin" (seed: u32) {
+  var rng = random.new(seed)
+  (days, width, last) = (rng.between(300, 600), rng.between(2, 5), rng.between(200, 400))
+  units = halvings(rng.between(24, 26)) + regular(days, width, 1, 5, 3, 1, last)
+  expect_curves_kept(units, 0.9, 0.9e-8)
 }
