@@ -10,8 +10,13 @@ import ./survey { Survey, is_optimal, passes_check }
 
 const least_share = 1e-10
 
+// Hundreds of traces can add up to more than the margin for a percentile's tie, so they only go
+// while the curve stays this near to the one that the search found. The latest fit is moved by the
+// earliest's traces as well as its own, so this is under half of that margin.
+const max_drift = 4e-9
+
 internal fn remove(survey: Survey, shares: Shares, tolerance: F64) -> Shares {
-  claim stands_in(survey, result, shares, tolerance)
+  claim stands_in(survey, result, shares, tolerance) and stays_near(shares, result)
 
   if traces_in(shares).is_empty() { return shares }
 
@@ -20,14 +25,14 @@ internal fn remove(survey: Survey, shares: Shares, tolerance: F64) -> Shares {
     if shares.share(at) < least_share { 0.0 } else { weight }
   })
 
-  if can_replace(survey, without_any, shares, tolerance) { return without_any }
+  if can_replace(survey, shares, without_any, shares, tolerance) { return without_any }
 
   var kept = copy shares
   for batch in batches_to_try(survey, shares, tolerance) {
-    refit_without(survey, edit kept, batch.filter(at => kept.has_share(at)), tolerance)
+    refit_without(survey, shares, edit kept, batch.filter(at => kept.has_share(at)), tolerance)
   }
 
-  sweep(survey, edit kept, tolerance, max_sweep_work / shares.size())
+  sweep(survey, shares, edit kept, tolerance, max_sweep_work / shares.size())
   kept
 }
 
@@ -53,16 +58,29 @@ internal spec fn stands_in(survey: Survey, next: Shares, shares: Shares, toleran
     }
 }
 
-fn can_replace(survey: Survey, next: Shares, shares: Shares, tolerance: F64) -> Bool {
+spec fn stays_near(found: Shares, next: Shares) -> Bool {
+  identical(next, found) or farthest_move(found, next) <= 4e-9
+}
+
+// Here and below, `found` is the search's own fit.
+fn can_replace(
+  survey: Survey,
+  found: Shares,
+  next: Shares,
+  shares: Shares,
+  tolerance: F64,
+) -> Bool {
   require next.size() == shares.size()
 
-  claim if result { stands_in(survey, next, shares, tolerance) }
+  claim if result {
+    stands_in(survey, next, shares, tolerance) and stays_near(found, next)
+  }
 
   for at in 0..shares.size() {
     if next.share(at) < least_share <= shares.share(at) { return false }
   }
 
-  is_optimal(next, survey.gains(next), tolerance)
+  is_optimal(next, survey.gains(next), tolerance) and farthest_move(found, next) <= max_drift
 }
 
 fn traces_in(shares: Shares) -> List<Int> {
@@ -115,8 +133,9 @@ const max_move = 1e-9
 
 // Empties a batch of overlaps and fits the others again, by Newton's steps. Any that fail the check
 // even then get a share back.
-fn refit_without(survey: Survey, edit shares: Shares, batch: [Int], tolerance: F64) {
+fn refit_without(survey: Survey, found: Shares, edit shares: Shares, batch: [Int], tolerance: F64) {
   claim stands_in(survey, shares, old shares, tolerance)
+  claim if stays_near(found, old shares) { stays_near(found, shares) }
 
   // The share that each overlap is held to, or none if it's free to change.
   var weights = shares.probabilities()
@@ -133,7 +152,7 @@ fn refit_without(survey: Survey, edit shares: Shares, batch: [Int], tolerance: F
     })
 
     if farthest_move(shares, next) > max_move { return }
-    if can_replace(survey, next, shares, tolerance) {
+    if can_replace(survey, found, next, shares, tolerance) {
       shares = next
       return
     }
@@ -166,8 +185,9 @@ fn refit_without(survey: Survey, edit shares: Shares, batch: [Int], tolerance: F
 const max_sweep_work = 200_000_000
 
 // Leaves only the traces that can't simply be set to zero, unless the tries run out.
-fn sweep(survey: Survey, edit shares: Shares, tolerance: F64, max_tries: Int) {
+fn sweep(survey: Survey, found: Shares, edit shares: Shares, tolerance: F64, max_tries: Int) {
   claim stands_in(survey, shares, old shares, tolerance)
+  claim if stays_near(found, old shares) { stays_near(found, shares) }
 
   var tries_left = max_tries
   loop {
@@ -181,14 +201,22 @@ fn sweep(survey: Survey, edit shares: Shares, tolerance: F64, max_tries: Int) {
         <= 1.0 + tolerance
     })
 
-    zero(survey, edit shares, spare, tolerance, edit tries_left)
+    zero(survey, found, edit shares, spare, tolerance, edit tries_left)
     if spare.all(at => shares.has_share(at)) { return }
   }
 }
 
 // Sets the whole batch to zero if the check allows that, or else what it can of each half.
-fn zero(survey: Survey, edit shares: Shares, batch: [Int], tolerance: F64, edit tries_left: Int) {
+fn zero(
+  survey: Survey,
+  found: Shares,
+  edit shares: Shares,
+  batch: [Int],
+  tolerance: F64,
+  edit tries_left: Int,
+) {
   claim stands_in(survey, shares, old shares, tolerance)
+  claim if stays_near(found, old shares) { stays_near(found, shares) }
   claim terminates
 
   if batch.is_empty() or tries_left <= 0 { return }
@@ -197,11 +225,11 @@ fn zero(survey: Survey, edit shares: Shares, batch: [Int], tolerance: F64, edit 
   var weights = shares.probabilities()
   for at in batch { weights[at] = 0.0 }
   without = Shares.of(weights)
-  if can_replace(survey, without, shares, tolerance) {
+  if can_replace(survey, found, without, shares, tolerance) {
     shares = without
   } else if batch.size > 1 {
     // allow(deep-input): each call has half as many.
-    zero(survey, edit shares, batch[..batch.size / 2], tolerance, edit tries_left)
-    zero(survey, edit shares, batch[batch.size / 2..], tolerance, edit tries_left)
+    zero(survey, found, edit shares, batch[..batch.size / 2], tolerance, edit tries_left)
+    zero(survey, found, edit shares, batch[batch.size / 2..], tolerance, edit tries_left)
   }
 }

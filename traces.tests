@@ -50,8 +50,9 @@ test "where they can't all go, no larger share goes and each trace that's left i
 test "a sweep alone leaves no trace that can simply be set to zero" (seed: u32) {
   survey = Survey(random_fading(seed))
   tolerance = each(1e-11, 1e-9)
-  var shares = searched(survey)
-  sweep(survey, edit shares, tolerance, 1000)
+  found = searched(survey)
+  var shares = copy found
+  sweep(survey, found, edit shares, tolerance, 1000)
   expect_each_trace_needed(survey, shares, tolerance)
 }
 
@@ -60,7 +61,7 @@ test "a sweep whose tries run out stops early, with shares that still pass the c
   found = searched(survey)
   left = [0, 4, 10_000].map(max_tries => {
     var shares = copy found
-    sweep(survey, edit shares, 1e-9, max_tries)
+    sweep(survey, found, edit shares, 1e-9, max_tries)
     expect is_optimal(shares, survey.gains(shares), 1e-9)
     traces_in(shares).size
   })
