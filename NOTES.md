@@ -7,8 +7,8 @@ None.
 1. A bracket means just what I wrote: an open end leaves its time out, a closed end keeps it, and a bracket with no time in it is refused. So is a unit whose entry is NaN, or whose bracket holds a time at or before its entry.
 2. The innermost overlaps are found exactly, with each entry counted as a closed upper end. None is missed, none is made up, and no two share a time.
 3. All the probability sits on those overlaps. No share is negative, and the curve climbs from exactly 0 to exactly 1.
-4. The lower and the upper answer take in every best fit, and reach no further than some best fit does. That goes for the chance of failing between two times too, where the best fit that gives it needn't be the earliest or the latest. I never get a guess between them. Wherever all best fits agree, the two are exactly equal, and without entries that's everywhere outside the overlaps.
-5. A percentile's range holds every time that some best fit allows for that percentile, and reaches no further.
+4. The lower and the upper answer take in every best fit, and reach no further than some best fit does. That goes for the chance of failing between two times too, where the best fit that gives it needn't be the earliest or the latest. I never get a guess between them. Wherever all best fits agree, the two are exactly equal whatever the tolerance, and without entries that's everywhere outside the overlaps.
+5. A percentile's range holds every time that some best fit allows for that percentile, and reaches no further, whatever the tolerance.
 6. A fit is called converged only when it has settled and the optimality check, with entries counted, passes for every overlap in both the earliest and the latest fit. That includes the overlaps that got no probability, and it's run on the very probabilities that I'm given.
 7. Allowing more rounds never changes a percentile of a converged fit.
 8. In a converged fit, no overlap has a probability between 0 and 1e-10 that the check could do without, in the earliest fit or the latest. README.md says where the search for those stops.
@@ -19,6 +19,7 @@ None.
 13. Both values of that chance are from 0 to 1, the lower is never above the upper, and neither falls as the second time grows. That holds for an unconfirmed estimate too.
 14. Asked from the earliest entry, or from -Infinity if there's none, the chance is the cumulative answer at the second time.
 15. The chance is refused just when the first time is before the earliest entry, or the lower cumulative answer there is already 1, even if the two times are equal.
+16. A survey with no gap in the watch, inside README.md's limit of the arithmetic, converges with the default options.
 
 ## Other rules
 - Times are compared exactly, so 0.1 + 0.2 and 0.3 are different times. Negative zero is zero.
@@ -31,9 +32,9 @@ None.
 - Percentile 0 starts with the first overlap, and percentile 100 ends with the last. If the first overlap is empty, percentile 0 runs on through the first one that has probability in the latest fit.
 - A curve in which no unit lasts beyond the first time has no say in the chance of failing. So from inside the last overlap to its end, both values are 1.
 - A share below 1e-10 also stays if doing without it would take a larger one below 1e-10.
-- The limit applies to the shares that the search settles on. In a rare, very regular survey those can be off by about 1e-9, so a share that small may land on the wrong side of it.
-- Shares are only dropped once the curve has settled and the check passes, so an estimate that isn't converged can have traces. If dropping them moves the curve by more than 1e-10, the fit takes one more round.
+- The limit applies to the shares that the search finishes with, so a true share that's very near it may land on the wrong side.
+- Shares are only dropped once the search is finished and the check passes, so an estimate that isn't converged can have traces. If dropping them moves the curve by more than 1e-10, the fit takes one more round.
 - An estimate that isn't converged has an earliest and a latest fit too. They fit as well as each other, but they needn't take in the best fits.
-- Whether the curve has settled doesn't depend on the tolerance, so a looser one saves few rounds, if any.
+- The search is the same at every tolerance from 4e-11 up, so a looser one saves no rounds, unless dropping shares takes one.
 - A tolerance below about 1e-12 may be out of reach of the arithmetic. The fit then uses all its rounds, and isn't converged.
 - A NaN query, a second time before the first, a percent outside 0 to 100, and a tolerance that isn't at least 0 and below 1 are the caller's mistakes, and panic.

@@ -53,11 +53,18 @@ These fail with `BadBracket` if an end is NaN, or if no time lies between the en
 
 **The least share.** In a converged fit, an overlap whose probability would be below 1e-10 gets exactly none, unless the check can't pass without it. A larger share is never dropped. An overlap with none in either fit is still listed, and makes no stretch. Neighboring stretches with the same answers are one, and the data can't say more just where the bounds are unequal. All answers, the gains and the check are those of the probabilities that are reported, which add up to 1.
 
-The search for such shares first tries dropping them all. If that fails, it fits the other overlaps again without them, in up to six batches, and then tries simply setting each one that's left to zero, for up to a few seconds. It stops there, and doesn't try a new fit for each share, which could take hundreds of times as long. So in rare, very regular surveys, where dozens of true shares lie on both sides of the limit, some can stay that a fit of their own would do without.
+The search for such shares first tries dropping them all. If that fails, it fits the other overlaps again without them, in up to six batches, and then tries simply setting each one that's left to zero, for up to a few seconds. It stops there, and doesn't try a new fit for each share, which could take hundreds of times as long. So in rare, very regular surveys, where dozens of true shares lie on both sides of the limit, some can stay that a fit of their own would do without. It also won't let one refit move the curve by more than 1e-9, or all that it drops by more than 4e-9, since that could change a percentile. So where a hundred or more true shares are below the limit, some may stay for that reason.
 
 **The check.** An overlap's gain is the sum of 1 / (the bracket's probability) over the brackets that hold it, divided by the sum of 1 / (the probability of lasting beyond entry) over the units that entered before it. A unit with no entry adds 1, so without entries that's the number of all brackets. Shifting a little probability to an overlap whose gain is above 1 improves the fit. So an overlap passes if its gain is 1, or if it has no probability and its gain is below 1, within the tolerance. When all pass and there are no entries, no distribution's log-likelihood is higher by more than the tolerance times the number of brackets.
 
-**The method.** Each round reweights the overlaps as Turnbull did, and then tries a convex minorant step and a Newton step, which it keeps only if they don't worsen the fit. The check can pass while the curve is still moving, so the curve also has to settle, which means that the last round moved it by no more than 1e-10, counting any shares that it dropped. A fit that took no rounds hasn't settled. Most data takes 5 to 20 rounds, and once a fit is converged, allowing more changes nothing.
+**The method.** Each round reweights the overlaps as Turnbull did, and then tries a convex minorant step and a Newton step, which it keeps only if they don't worsen the fit. Most data takes 5 to 20 rounds. Once the curve barely moves, the search is finished: it solves for the overlaps that have probability, as nearly as the arithmetic can, whatever the tolerance. In very regular surveys, such as one unit for each day of age, the rounds only creep. So after 40 of them, or 100 if some bracket holds more than a few dozen overlaps, an interior-point method finishes the search from where it is.
+
+The check can pass while the curve is still moving, so the curve also has to settle. That means that the search is finished, and the last round moved the curve by no more than 1e-10, counting any shares that it dropped. A fit that took no rounds hasn't settled. Once a fit is converged, allowing more changes nothing.
+
+**Ties and near ones.** A finished curve is usually within 1e-14 of a best fit before its small shares are dropped, and within about 1e-10 where true shares die away to nothing. These near ties can't be told from true ones:
+- A curve within 1e-8 of a percentile counts as being at it. If it's within a few times 1e-9 of that margin's edge, dropped shares can put it on either side.
+- Best fits that are less than about 1e-10 apart may count as one, with equal answers.
+- If moving probability to an overlap helps, but its gain is within about 1e-14 of 1, it may be left empty. That's at worst 1e-11 where true shares die away.
 
 ## Late entry
 A unit that joins the inspections partway through life is only in the data because it lasted that long. Counting it as watched from new flatters the curve. So give it an entry, which is a time at which it was intact, and call `fit_units` or `fit_units_unconfirmed`. They take the same options, and units with and without entries can be mixed.
@@ -88,7 +95,7 @@ A unit's likelihood is its bracket's probability, divided by the probability of 
 
 The search for small shares is made in each of the two, and they're then made equal again where they agree. That can leave a spare share in a rare close call. If they wouldn't both pass the check afterward, they keep all their small shares, and can differ by that much.
 
-**The limit of the arithmetic.** Probabilities are kept in steps of about 4e-19, and the check needs each bracket's to within the tolerance. So every bracket's probability has to be at least about 1e-18 divided by the tolerance, which is **1e-9 at the default**. A bracket can't be likelier than lasting to its unit's entry, so that means at least one in a billion would last to each entry, or one in ten million if a bracket then takes 1% of those. Beyond the limit, a fit usually uses all its rounds and isn't converged. It doesn't panic, and a looser tolerance reaches further.
+**The limit of the arithmetic.** Probabilities are kept in steps of about 4e-19, and the check needs each bracket's to within the tolerance. So every bracket's probability has to be at least about 1e-18 divided by the tolerance, which is **1e-9 at the default**. A bracket can't be likelier than lasting to its unit's entry, so that means at least one in a billion would last to each entry, or one in ten million if a bracket then takes 1% of those. Beyond the limit, a fit usually uses all its rounds and isn't converged. It doesn't panic, and a looser tolerance reaches further. There the last shares can be rounded to none, so gains and the log-likelihood can be NaN, and a chance can be refused as `:too_late` at an age at which units were watched.
 
 ## The chance of failing
 A unit is intact today, so how likely is it to fail by the next visit? `chance_of_failing(from, to)` is the curve's rise between the two times, divided by the probability of lasting beyond the first. It works with or without entries, and on an unconfirmed estimate too.
@@ -126,17 +133,18 @@ The time depends on the brackets' shape as well as their number, and grows a lit
 
 | Brackets | Seconds for 100,000 | For 1,000,000 |
 |-|-:|-:|
-| Exact times, unfinished cases, one or two visits each, or visits on a schedule or at random, over 1,000 days | | 0.1 to 3.5 |
-| Starts spread over 0 to 1000, and widths spread logarithmically from 0.001 to 1000 | 0.3 | 9 |
-| A chain of (i, i + 2], one for each i | 0.2 | 3 |
-| A chain of (i, i + 10], one for each i | 0.4 | 8 |
-| A short, a long and an unfinished bracket from each day, which leaves many true shares near 1e-10 | 0.2 | 20 |
+| Exact times, unfinished cases, one or two visits each, or visits on a schedule or at random, over 1,000 days | | 0.1 to 4 |
+| Starts spread over 0 to 1000, and widths spread logarithmically from 0.001 to 1000 | 0.6 | 21 |
+| A chain of (i, i + 2], one for each i | 0.2 | 2 |
+| A chain of (i, i + 10], one for each i | 0.3 | 4 |
+| Two schedules: (i, i + 3] for each i, and (i, i + 14] for every third | 1.5 | 24 |
+| A short, a long and an unfinished bracket from each day, which leaves many true shares near 1e-10 | 0.4 | 45 |
 
-With late entry, on a somewhat slower core, a fleet of 100,000 units with entries in whole days took under 0.2 seconds, and a million took 0.4 to 2.5. The slowest shape found is a chain of 100,000 brackets (i, i + 10] where one in a hundred entered late, which took 96 rounds and 13 to 18 seconds. test/late_fleets.stet times the fleets of 100,000.
+With late entry, a fleet of 100,000 units with entries in whole days took under 0.2 seconds. Very regular surveys of 100,000, with a unit entering on each day, took 3 to 6 seconds, or 10 with brackets of 140 days. A chain of 100,000 brackets (i, i + 10] where one in a hundred entered late took 7. The slowest shape found is that chain with (i, i + 100], which took 57 rounds and 16 to 18 seconds. test/late_fleets.stet times the fleets, and test/regular_surveys.stet the regular surveys with short brackets.
 
 A chance takes well under a microsecond. But if the best fits differ at `from`, which is rare in a large fleet, each call works through all the overlaps, and takes about 20 ms for 60,000 of them.
 
-Rounds cost much the same as each other, so `max_rounds` limits the time, though dropping the smallest shares can make the last one longer. If your times are finer than you need, rounding each bracket outward, say to whole days, leaves fewer overlaps. test/large_surveys.stet times the first row, and slow/timings.stet the rest.
+Rounds cost much the same as each other, so `max_rounds` limits the time. But the one that finishes the search and drops the smallest shares is longer, and with the interior-point method it can take as long as 40 to 100 others. If your times are finer than you need, rounding each bracket outward, say to whole days, leaves fewer overlaps. test/large_surveys.stet times the first row, and slow/timings.stet the rest.
 
 ## What's proved
 The proofs cover every call that returns. That no call panics is only tested.
@@ -146,7 +154,7 @@ The proofs cover every call that returns. That no call panics is only tested.
 - that the two fits are the earliest and the latest best fit, and are exactly equal wherever all best fits agree
 - that they're accurate enough to get a percentile right where the curve is flat at that percent.
 
-Some regular surveys with late entry are known to go wrong here. They can be refused as not converged, show doubt where there's none, or get too narrow a percentile. REVIEWS.md has examples.
+No survey inside the limit of the arithmetic is known to go wrong here, regular or not, but for the near ties under "Fitting".
 
 **Brackets**
 - `Bracket(lower, upper)`, `between`, `exactly`, `after` and `by` each hold just the times that the table above gives. They're refused just when an end is NaN or no time lies between the ends. Which of those two errors you get is only tested.
@@ -182,7 +190,7 @@ Some regular surveys with late entry are known to go wrong here. They can be ref
 - From the earliest entry, or from -Infinity if there's none, it's never refused, and equals `cumulative(to)` exactly.
 - After `fit` or `fit_unconfirmed`, between times that are outside every overlap, both values are the rise divided by the probability that's left. Inside an overlap or with entries, that they're the lowest and the highest of all best fits, and exactly equal where those agree, is only tested.
 
-**Checked on every call:** `fit` and `fit_units` run the check on their final answer, and fail if it doesn't pass. Small shares are only dropped if the check still passes and no larger share falls below 1e-10. With entries, the larger shares aren't checked again once the two fits are made equal where they agree. A query's time, a percent and a tolerance are checked to be in range, and a chance's two times to be in order.
+**Checked on every call:** `fit` and `fit_units` run the check on their final answer, and fail if it doesn't pass. A search is only finished if it has left no slope in the log-likelihood above 1e-11 of the number of units watched there. Small shares are only dropped if the check still passes, no larger share falls below 1e-10, and the curve stays within 4e-9 of the search's. With entries, the larger shares and that distance aren't checked again once the two fits are made equal where they agree. A query's time, a percent and a tolerance are checked to be in range, and a chance's two times to be in order.
 
 **Also only tested:** how far the likelihood is from the best, that the overlaps' probabilities add up to `cumulative`'s answers, that the brackets' order changes no digit, that more rounds don't change a converged fit, that no share below 1e-10 is left that the check could do without, and how a bracket prints.
 
@@ -193,6 +201,8 @@ Some regular surveys with late entry are known to go wrong here. They can be ref
 - Eleven surveys of a million brackets have their gains and likelihood worked out again from the brackets, and are compared with their true curve.
 - Two dozen surveys of 100,000 brackets, in shapes drawn at random, have to converge without taking far longer than exact times do.
 - Generated surveys with entries have both fits checked by a plain model. In the small ones, every way of nudging a fit further out has to lower the likelihood. Searches from random starts have to end between the two fits, and find the same two.
+- Generated regular surveys have to converge within 50 rounds. At every tolerance, they have to give the curve, the ties and the percentiles of a fit that passes the plain model's check at 2e-12. Regular surveys of 100,000 units have to converge without taking far longer than exact times do.
+- In generated surveys in which very few last, dropping the smallest shares has to leave both curves within a percentile's margin.
 - In small generated surveys, a plain model finds every corner of the set of best fits, and the chances between their overlaps' ends, and times inside them, have to be its lowest and highest.
 - Six fleets of 100,000 units are compared with their true curve and their true chances. Surveys just inside the limit of the arithmetic have to converge, and some far beyond it have to fail as not converged.
 - There are two published examples, Freireich's remissions and Gentleman and Geyer's.

@@ -1,4 +1,5 @@
 # Reviews
+The six bugs in these two reviews are fixed, and the matters for the owner are still open.
 
 ## 2027-01-09, of commit 85346f9
 I found three bugs. All need late entry and a regular survey, such as one unit for each day of age.

@@ -1,5 +1,5 @@
 // Searches for the shares with the highest likelihood. No step here is trusted: the search has
-// succeeded only when the curve has settled and the optimality check passes.
+// succeeded only when it's finished, the curve has settled and the optimality check passes.
 
 import ./finish
 import ./fits { Fits, Play }
