@@ -43,6 +43,9 @@ internal fn cost_in_rounds(survey: Survey) -> Int {
 internal fn best_fit(survey: Survey, start: Hazards, most_slope: F64) -> Hazards? {
   claim if result is some(best) { best.values.size == start.values.size }
 
+  // With just one overlap, there's no hazard to find.
+  if start.values.is_empty() { return start }
+
   every_overlap = List.filled_by(start.values.size, at => at)
   var point = inside(survey, start), next_try = first_try
   for _ in 0..max_steps {

@@ -1,4 +1,5 @@
 import random
+import ./brackets { Bracket }
 import ./late_helpers { Arrival, random_regular, random_relay, watched_units }
 import ./survey { is_optimal }
 import ./units { Unit }
@@ -16,8 +17,9 @@ test "regular surveys and relays reach a best fit with no rounds at all" (seed: 
 }
 
 test "small surveys reach a best fit with no rounds at all" (arrivals: List<Arrival>, seed: u32) {
-  units = watched_units(arrivals)
+  expect_best_from_anywhere(watched_units(arrivals), seed)
+}
 
-  // With just one overlap there's no hazard to find, and the finish always succeeds.
-  if Survey.of(units).overlaps.size > 1 { expect_best_from_anywhere(units, seed) }
+test "a survey with one overlap already has its best fit" {
+  expect_best_from_anywhere([Unit(Bracket.after(1.0))], 1)
 }
