@@ -142,9 +142,9 @@ The time depends on the brackets' shape as well as their number, and grows a lit
 
 With late entry, a fleet of 100,000 units with entries in whole days took under 0.2 seconds. Very regular surveys of 100,000, with a unit entering on each day, took 3 to 6 seconds, or 10 with brackets of 140 days. A chain of 100,000 brackets (i, i + 10] where one in a hundred entered late took 7. The slowest shape found is that chain with (i, i + 100], which took 57 rounds and 16 to 18 seconds. test/late_fleets.stet times the fleets, and test/regular_surveys.stet the regular surveys with short brackets.
 
-A chance takes well under a microsecond. But if the best fits differ at `from`, which is rare in a large fleet, each call works through all the overlaps, and takes about 20 ms for 60,000 of them.
+A chance takes well under a microsecond. But if the best fits differ at `from`, which is rare in a large fleet, each call works through all the overlaps, and takes about 30 ms for 60,000 of them.
 
-Rounds cost much the same as each other, so `max_rounds` limits the time. But the one that finishes the search and drops the smallest shares is longer, and with the interior-point method it can take as long as 40 to 100 others. If your times are finer than you need, rounding each bracket outward, say to whole days, leaves fewer overlaps. test/large_surveys.stet times the first row, and slow/timings.stet the rest.
+Rounds cost much the same as each other, so `max_rounds` limits the time. But the one that finishes the search and drops the smallest shares is longer, and with the interior-point method it can take as long as 40 to 100 others. Any after that have nothing to do, and take no time. If your times are finer than you need, rounding each bracket outward, say to whole days, leaves fewer overlaps. test/large_surveys.stet times the first row, and slow/timings.stet the rest.
 
 ## What's proved
 The proofs cover every call that returns. That no call panics is only tested.
@@ -176,7 +176,7 @@ No survey inside the limit of the arithmetic is known to go wrong here, regular 
 - `overlaps()` reports the same gains that the check used, for both fits. An overlap passes exactly when its gain and probability meet the rule under "Fitting".
 - `is_converged()` is true exactly when every overlap passes in both fits and the search says that the curve has settled, which takes at least one round. That the curve really has settled is only tested.
 - `fit` succeeds exactly when the estimate that `fit_unconfirmed` finds is converged, and so does `fit_units` for `fit_units_unconfirmed`.
-- No fit gives up while it has rounds left. What's proved is that one that isn't converged reports `max_rounds` rounds. That it really ran them is only tested.
+- No fit gives up while it has rounds left. What's proved is that one that isn't converged reports `max_rounds` rounds. That it really ran them, until the search was finished, is only tested.
 
 **Answers**
 - `cumulative`'s lower answer counts just the overlaps that are over in the latest fit, and its upper answer just those that have begun in the earliest. After `fit` or `fit_unconfirmed`, the two are equal outside every overlap.
