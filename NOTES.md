@@ -9,17 +9,12 @@ None.
 3. All the probability sits on those overlaps. No share is negative, and the curve climbs from exactly 0 to exactly 1.
 4. The lower and the upper answer take in every best fit, and reach no further than some best fit does. That goes for the chance of failing between two times too, where the best fit that gives it needn't be the earliest or the latest. I never get a guess between them. Wherever all best fits agree, the two are exactly equal whatever the tolerance, and without entries that's everywhere outside the overlaps.
 5. A percentile's range holds every time that some best fit allows for that percentile, and reaches no further, whatever the tolerance.
-6. A fit is called converged only when it has settled and the optimality check, with entries counted, passes for every overlap in both the earliest and the latest fit. That includes the overlaps that got no probability, and it's run on the very probabilities that I'm given.
-7. Allowing more rounds never changes a percentile of a converged fit.
-8. In a converged fit, no overlap has a probability between 0 and 1e-10 that the check could do without, in the earliest fit or the latest. README.md says where the search for those stops.
-9. A survey is refused if some overlap but the last had no unit watched through it, even for an unconfirmed fit.
-10. A unit whose bracket is just "after its entry" changes nothing.
-11. If so few would last to some entry that the arithmetic can't cope, the fit isn't converged. It never panics.
-12. The chance of failing between two times is the curve's rise between them, divided by the probability of lasting beyond the first. An event at exactly the first time doesn't count, one at exactly the second does, and equal times give 0.
-13. Both values of that chance are from 0 to 1, the lower is never above the upper, and neither falls as the second time grows. That holds for an unconfirmed estimate too.
-14. Asked from the earliest entry, or from -Infinity if there's none, the chance is the cumulative answer at the second time.
-15. The chance is refused just when the first time is before the earliest entry, or the lower cumulative answer there is already 1, even if the two times are equal.
-16. A survey with no gap in the watch, inside README.md's limit of the arithmetic, converges with the default options.
+6. A fit is called converged only when it has settled and the optimality check, with entries counted, passes for every overlap in both the earliest and the latest fit. That includes the overlaps that got no probability, and it's run on the very probabilities that I'm given. Allowing more rounds never changes a percentile of a converged fit.
+7. In a converged fit, no overlap has a probability between 0 and 1e-10 that the check could do without, in the earliest fit or the latest. Where that clashes with rule 5, the percentile wins: small shares stay if dropping them would move the curve by more than 4e-9 in all. README.md says where else the search for them stops.
+8. A survey is refused if some overlap but the last had no unit watched through it, even for an unconfirmed fit.
+9. A unit whose bracket is just "after its entry" changes nothing.
+10. A survey with no gap in the watch converges with the default options if it's inside README.md's limit of the arithmetic. If so few would last to some entry that the arithmetic can't cope, the fit isn't converged, and it never panics.
+11. The chance of failing between two times is the curve's rise between them, divided by the probability of lasting beyond the first. An event at exactly the first time doesn't count, one at exactly the second does, and equal times give 0. Both values are from 0 to 1, the lower is never above the upper, and neither falls as the second time grows, even in an unconfirmed estimate. Asked from the earliest entry, or from -Infinity if there's none, it's the cumulative answer at the second time. It's refused just when the first time is before the earliest entry, or the lower cumulative answer there is already 1, even if the two times are equal.
 
 ## Other rules
 - Times are compared exactly, so 0.1 + 0.2 and 0.3 are different times. Negative zero is zero.
