@@ -8,6 +8,9 @@ pub type Day = Int where 0 <= it <= 7
 pub type Kind = closed | open | unbounded
 pub data Sighting { a: Day, b: Day, lower: Kind, upper: Kind }
 
+// Twelfths include the halves, thirds and quarters at which small surveys tie.
+pub type Twelfths = Int where 1 <= it <= 11
+
 // Every end is a whole day, so these times stand for the whole time line: each day, a time between
 // each two, and a time beyond each end.
 pub fn probes() -> List<F64> { List.filled_by(17, i => F64(i - 1) / 2.0) }
@@ -73,16 +76,22 @@ pub fn model_overlaps(sightings: [Sighting]) -> List<List<F64>> {
   groups.values()
 }
 
-// The probability that a sighting gets, if each overlap's share is at the time that's given for it.
-fn model_probability(sighting: Sighting, shares: [(F64, F64)]) -> F64 {
+// Each overlap's share is at the time that's given for it.
+pub type Placed = List<(F64, F64)>
+
+pub fn probability_by(shares: Placed, time: F64) -> F64 {
+  shares.sum(((at, share)) => if at <= time { share } else { 0.0 })
+}
+
+fn model_probability(sighting: Sighting, shares: Placed) -> F64 {
   shares.sum(((time, share)) => if sighting.allows(time) { share } else { 0.0 })
 }
 
-pub fn model_log_likelihood(sightings: [Sighting], shares: [(F64, F64)]) -> F64 {
+pub fn model_log_likelihood(sightings: [Sighting], shares: Placed) -> F64 {
   sightings.sum(sighting => model_probability(sighting, shares).ln())
 }
 
-pub fn model_gain(sightings: [Sighting], shares: [(F64, F64)], time: F64) -> F64 {
+pub fn model_gain(sightings: [Sighting], shares: Placed, time: F64) -> F64 {
   allowing = sightings.filter(sighting => sighting.allows(time))
   allowing.sum(sighting => 1.0 / model_probability(sighting, shares)) / F64(sightings.size)
 }

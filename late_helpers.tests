@@ -2,8 +2,12 @@
 
 import random
 import ./brackets { Bracket }
-import ./helpers { Day, Sighting, brackets_of, probes }
+import ./helpers { Day, Placed, Sighting, brackets_of, probes }
 import ./units { Unit }
+
+pub fn entered(entry: F64, observed: [Bracket]) -> List<Unit> {
+  observed.map(bracket => Unit(bracket, entry))
+}
 
 // A sighting of a unit that entered `lead` days before the last day on which it could have. The
 // count wraps around at day 0, so that the probes stand for the whole time line.
@@ -62,9 +66,6 @@ pub fn model_gap(arrivals: [Arrival]) -> List<F64>? {
     })
   })
 }
-
-// Each overlap's share is at the time that's given for it.
-pub type Placed = List<(F64, F64)>
 
 fn beyond(shares: Placed, entry: F64) -> F64 {
   shares.sum(((time, share)) => if time > entry { share } else { 0.0 })

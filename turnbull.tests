@@ -1,10 +1,9 @@
 import random
+import ./expectations { spans }
 import ./helpers {
-  Sighting, brackets_of, model_gain, model_log_likelihood, model_overlaps, model_passes, probes,
-  probes_in, random_batches, random_fading, random_quarterly, random_solved,
+  Sighting, Twelfths, probability_by, brackets_of, model_gain, model_log_likelihood, model_overlaps,
+  model_passes, probes, probes_in, random_batches, random_fading, random_quarterly, random_solved,
 }
-
-fn spans(estimate: Estimate) -> Text { estimate.overlaps().map(o => "{o.span}").join(" ") }
 
 fn has_probabilities(estimate: Estimate, expected: [F64]) -> Bool {
   var left = copy expected
@@ -392,10 +391,6 @@ fn earliest_and_latest(estimate: Estimate) -> (List<(F64, F64)>, List<(F64, F64)
   (earliest, latest)
 }
 
-fn probability_by(shares: [(F64, F64)], time: F64) -> F64 {
-  shares.sum(((at, share)) => if at <= time { share } else { 0.0 })
-}
-
 test "the bounds are those of the earliest and the latest best fit" (
   first: Sighting,
   rest: List<Sighting>,
@@ -465,9 +460,6 @@ test "percentiles 0 and 100 are the first and the last overlap" (
   expect estimate.percentile(0.0) == estimate.overlaps().first()?.span
   expect estimate.percentile(100.0) == estimate.overlaps().last()?.span
 }
-
-// Twelfths include the halves, thirds and quarters at which small surveys tie.
-type Twelfths = Int where 1 <= it <= 11
 
 test "a percentile's range is the times that some best fit allows" (
   first: Sighting,

@@ -2,11 +2,13 @@
 
 import random
 import turnbull { Bounds, Bracket, Estimate, Options, Unit, fit, fit_units, fit_units_unconfirmed }
-import ../helpers { probes, probes_in, random_batches, random_fading }
+import ../helpers {
+  Placed, Twelfths, probability_by, probes, probes_in, random_batches, random_fading,
+}
 import ../late_helpers {
-  Arrival, Placed, halvings, regular, model_best_fits, model_chance, model_late_gain,
-  model_late_gains, model_late_log_likelihood, random_fleet, random_regular, random_relay,
-  two_day_failures, watched_units,
+  Arrival, halvings, regular, model_best_fits, model_chance, model_late_gain, model_late_gains,
+  model_late_log_likelihood, random_fleet, random_regular, random_relay, two_day_failures,
+  watched_units,
 }
 
 // Ends are at least half a day apart, so a quarter of a day from an open end is as near as matters.
@@ -35,10 +37,6 @@ fn earliest(estimate: Estimate) -> Placed {
 
 fn latest(estimate: Estimate) -> Placed {
   estimate.overlaps().map(overlap => (last_time(overlap.span), overlap.latest.probability))
-}
-
-fn probability_by(shares: Placed, time: F64) -> F64 {
-  shares.sum(((at, share)) => if at <= time { share } else { 0.0 })
 }
 
 test "in either fit, no time at all deserves more probability" (arrivals: List<Arrival>) {
@@ -107,8 +105,6 @@ test "the answers are those of the two fits, and are exactly equal where they ag
     expect curve.filter(each => each.span.contains(time)).map(each => each.cumulative) == [bounds]
   }
 }
-
-type Twelfths = Int where 1 <= it <= 11
 
 test "a percentile's range is the times that some best fit allows, with entries too" (
   arrivals: List<Arrival>,

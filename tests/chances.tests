@@ -3,21 +3,13 @@
 import sim
 import tasks
 import turnbull { BadStart, Bounds, Bracket, Estimate, Unit, fit, fit_units }
+import ../expectations { expect_bounds }
+import ../late_helpers { entered }
 
 const forever = F64.infinity()
 
-fn entered(entry: F64, observed: [Bracket]) -> List<Unit> {
-  observed.map(bracket => Unit(bracket, entry))
-}
-
-fn expect_between(estimate: Estimate, from: F64, to: F64, lower: F64, upper: F64) {
-  bounds = estimate.chance_of_failing(from, to)
-  expect bounds.lower.is_near(lower, 1e-9) and bounds.upper.is_near(upper, 1e-9)
-  expect (bounds.lower == bounds.upper) == (lower == upper)
-}
-
 fn expect_chance(estimate: Estimate, from: F64, to: F64, chance: F64) {
-  expect_between(estimate, from, to, chance, chance)
+  expect_bounds(estimate.chance_of_failing(from, to), chance, chance)
 }
 
 test "the chance is a part of the units that are still intact" {
@@ -51,15 +43,15 @@ test "equal times give 0, even inside an overlap" {
 }
 
 test "a time inside an overlap gets a lower and an upper chance" {
-  expect_between(seals(), 2.0, 4.0, 0.0, 2.0 / 3.0)
-  expect_between(seals(), 7.0, 12.0, 0.0, 1.0)
-  expect_between(seals(), -forever, 4.0, 0.25, 0.75)
-  expect_between(seals(), 4.0, each(5.0, 7.0), 0.0, 2.0 / 3.0)
+  expect_bounds(seals().chance_of_failing(2.0, 4.0), 0.0, 2.0 / 3.0)
+  expect_bounds(seals().chance_of_failing(7.0, 12.0), 0.0, 1.0)
+  expect_bounds(seals().chance_of_failing(-forever, 4.0), 0.25, 0.75)
+  expect_bounds(seals().chance_of_failing(4.0, each(5.0, 7.0)), 0.0, 2.0 / 3.0)
 }
 
 test "a unit that's intact inside the last overlap is sure to fail by its end" {
   expect_chance(seals(), 12.0, forever, 1.0)
-  expect_between(seals(), 12.0, 13.0, 0.0, 1.0)
+  expect_bounds(seals().chance_of_failing(12.0, 13.0), 0.0, 1.0)
   expect_chance(fit([Bracket.between(0.0, 2.0), Bracket.between(2.0, 4.0)]), 3.0, 4.0, 1.0)
 }
 
@@ -114,8 +106,8 @@ test "the chance takes in best fits that are neither the earliest nor the latest
   estimate = fit_units(relay(0.0) + relay(10.0))
 
   // The earliest and the latest fit both have one of the two failures in this stretch.
-  expect_between(estimate, 2.0, 12.0, 0.0, 0.75)
-  expect_between(estimate, 2.0, 14.0, 0.5, 0.75)
+  expect_bounds(estimate.chance_of_failing(2.0, 12.0), 0.0, 0.75)
+  expect_bounds(estimate.chance_of_failing(2.0, 14.0), 0.5, 0.75)
   expect_chance(estimate, 4.0, 14.0, 0.5)
 }
 
@@ -126,5 +118,5 @@ test "best fits that differ at both times can agree exactly on the chance betwee
   )
 
   expect_chance(estimate, 1.0, 3.0, 0.5)
-  expect_between(estimate, 1.0, 2.0, 0.0, 0.5)
+  expect_bounds(estimate.chance_of_failing(1.0, 2.0), 0.0, 0.5)
 }

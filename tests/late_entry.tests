@@ -1,37 +1,8 @@
 // Surveys with entries whose answers are known, seen as a caller sees them.
 
-import turnbull {
-  Bounds, Bracket, Estimate, FitError, Options, Unit, WatchGap, fit_units, fit_units_unconfirmed,
-}
-
-fn entered(entry: F64, observed: [Bracket]) -> List<Unit> {
-  observed.map(bracket => Unit(bracket, entry))
-}
-
-fn spans(estimate: Estimate) -> Text { estimate.overlaps().map(o => "{o.span}").join(" ") }
-
-// An expected 0 has to be exact.
-fn expect_near(found: [F64], expected: [F64]) {
-  expect found.size == expected.size
-  for at, value in expected {
-    expect found[at].is_near(value, if value == 0.0 { 0.0 } else { 1e-9 })
-  }
-}
-
-fn expect_fits(estimate: Estimate, earliest: [F64], latest: [F64]) {
-  expect_near(estimate.overlaps().map(overlap => overlap.probability), earliest)
-  expect_near(estimate.overlaps().map(overlap => overlap.latest.probability), latest)
-}
-
-fn expect_gains(estimate: Estimate, gains: [F64]) {
-  expect_near(estimate.overlaps().map(overlap => overlap.gain), gains)
-  expect_near(estimate.overlaps().map(overlap => overlap.latest.gain), gains)
-}
-
-fn expect_bounds(bounds: Bounds, lower: F64, upper: F64) {
-  expect_near([bounds.lower, bounds.upper], [lower, upper])
-  expect (bounds.lower == bounds.upper) == (lower == upper)
-}
+import turnbull { Bracket, FitError, Options, Unit, WatchGap, fit_units, fit_units_unconfirmed }
+import ../expectations { expect_bounds, expect_fits, expect_gains, spans }
+import ../late_helpers { entered }
 
 test "a unit doesn't count toward a failure at or before its entry" {
   estimate = fit_units(

@@ -1,13 +1,8 @@
 // Very regular surveys, in which it's a close call whether each overlap is empty.
 
-import turnbull { Bounds, Estimate, Options, fit_units }
+import turnbull { Estimate, Options, fit_units }
+import ../expectations { expect_bounds }
 import ../late_helpers { halvings, regular, two_day_failures }
-
-// An expected 0 has to be exact, and so does an expected tie.
-fn expect_bounds(bounds: Bounds, lower: F64, upper: F64) {
-  expect bounds.lower.is_near(lower, if lower == 0.0 { 0.0 } else { 1e-9 })
-  expect bounds.upper.is_near(upper, 1e-9) and (bounds.lower == bounds.upper) == (lower == upper)
-}
 
 fn expect_flat_at_19_percent(estimate: Estimate) {
   expect "{estimate.percentile(10.0)}" == "(2, 8]"
