@@ -27,3 +27,13 @@ pub fn expect_bounds(bounds: Bounds, lower: F64, upper: F64) {
   expect_near([bounds.lower, bounds.upper], [lower, upper])
   expect (bounds.lower == bounds.upper) == (lower == upper)
 }
+
+// Each stretch is given as its span and its two answers.
+pub fn expect_curve(estimate: Estimate, stretches: [(Str, F64, F64)]) {
+  curve = estimate.curve()
+  expect curve.size == stretches.size
+  for at, (span, lower, upper) in stretches {
+    expect "{curve[at].span}" == span
+    expect_bounds(curve[at].cumulative, lower, upper)
+  }
+}

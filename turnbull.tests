@@ -1,5 +1,5 @@
 import random
-import ./expectations { spans }
+import ./expectations { expect_bounds, expect_curve, expect_fits, spans }
 import ./helpers {
   Sighting, Twelfths, probability_by, brackets_of, model_gain, model_log_likelihood, model_overlaps,
   model_passes, probes, probes_in, random_batches, random_fading, random_quarterly, random_solved,
@@ -46,6 +46,37 @@ test "Gentleman and Geyer's example gets a third on each overlap" {
   estimate = fit(ends.map(((from, to)) => Bracket.between(from, to)))
   expect spans(estimate) == "(0, 1] (1, 2] (2, 3]"
   expect has_probabilities(estimate, [1.0 / 3.0; 3])
+}
+
+test "brackets that are closed below and open above keep those ends in every answer" {
+  early = Bracket(:closed(0.0), :open(2.0))
+  estimate =
+    fit([early, early, Bracket(:closed(2.0), :open(4.0)), Bracket(:closed(4.0), :unbounded)])
+
+  expect_curve(estimate, [
+    ("(-Infinity, 0)", 0.0, 0.0),
+    ("[0, 2)", 0.0, 0.5),
+    ("[2, 4)", 0.5, 0.75),
+    ("[4, Infinity)", 0.75, 1.0),
+  ])
+
+  expect "{estimate.percentile(50.0)}" == "[0, 4)"
+  expect_bounds(estimate.chance_of_failing(0.0, 2.0), 0.0, 0.75)
+}
+
+test "closed brackets that touch put their probability on the one time that they share" {
+  estimate = fit([
+    Bracket(:closed(0.0), :closed(3.0)),
+    Bracket(:closed(3.0), :closed(6.0)),
+    Bracket(:open(6.0), :open(9.0)),
+  ])
+
+  expect spans(estimate) == "[3, 3] (6, 9)"
+  shares = [2.0 / 3.0, 1.0 / 3.0]
+  expect_fits(estimate, shares, shares)
+  expect "{estimate.percentile(50.0)}" == "[3, 3]" and "{estimate.percentile(100.0)}" == "(6, 9)"
+  expect_bounds(estimate.chance_of_failing(3.0, 8.0), 0.0, 1.0)
+  expect estimate.chance_of_failing(9.0, 10.0) fails :too_late
 }
 
 test "there has to be a bracket" {

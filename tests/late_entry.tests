@@ -31,6 +31,34 @@ test "units with and without entries can be mixed" {
   expect estimate.earliest_entry is none
 }
 
+test "entries may be negative" {
+  estimate = fit_units(
+    entered(-10.0, [Bracket.between(-8.0, -5.0), Bracket.after(-5.0)])
+      + entered(-5.0, [Bracket.between(-5.0, -2.0), Bracket.after(-2.0), Bracket.after(-2.0)])
+  )
+
+  expect spans(estimate) == "(-8, -5] (-5, -2] (-2, Infinity)"
+  shares = [0.5, 1.0 / 6.0, 1.0 / 3.0]
+  expect_fits(estimate, shares, shares)
+  expect "{estimate.percentile(50.0)}" == "(-8, -2]"
+  expect_bounds(estimate.chance_of_failing(-5.0, -2.0), 1.0 / 3.0, 1.0 / 3.0)
+  expect estimate.chance_of_failing(-11.0, 0.0) fails :too_early(entry) and entry == -10.0
+}
+
+test "if no unit has failed, all the probability is beyond the last inspection" {
+  estimate = fit_units([
+    Unit(Bracket.after(5.0), 0.0),
+    Unit(Bracket.after(3.0), 1.0),
+    Unit(Bracket.after(8.0), 2.0),
+  ])
+
+  expect spans(estimate) == "(8, Infinity)"
+  expect "{estimate.percentile(each(0.0, 50.0, 100.0))}" == "(8, Infinity)"
+  expect estimate.log_likelihood().is_near(0.0, 1e-9)
+  expect_bounds(estimate.chance_of_failing(0.0, 8.0), 0.0, 0.0)
+  expect_bounds(estimate.chance_of_failing(8.0, 9.0), 0.0, 1.0)
+}
+
 fn relay() -> List<Unit> {
   entered(0.0, [Bracket.between(1.0, 4.0), Bracket.after(3.0)])
     + entered(2.0, [Bracket.after(10.0)])
@@ -89,6 +117,16 @@ test "a survey with a gap in its watch is refused" {
   expect fit_units_unconfirmed(observed) fails WatchGap { span } and span == gap
   expect "{WatchGap { span: gap }}"
     == "no unit was watched through {gap}, so nothing links the later ages to the earlier"
+}
+
+test "one unit beyond a gap in the watch gets the whole survey refused" {
+  watched = entered(0.0, [Bracket.between(0.0, 3.0), Bracket.after(3.0), Bracket.after(748.0)])
+  expect_bounds(fit_units(watched).cumulative(748.0), 1.0 / 3.0, 1.0 / 3.0)
+
+  observed = watched + [Unit(Bracket.between(1248.0, 1278.0), 1248.0)]
+  gap = Bracket.between(748.0, 1248.0)
+  expect fit_units(observed) fails WatchGap { span } and span == gap
+  expect fit_units_unconfirmed(observed) fails WatchGap { span } and span == gap
 }
 
 test "there has to be a unit that says something" {

@@ -24,6 +24,18 @@ test "there's no doubt where all the best fits agree" {
   expect estimate.curve().size == 68
 }
 
+// If a loose tolerance loosened the finish, all three percentiles would be wrong.
+test "a very loose tolerance changes no digit, and saves no round" {
+  units = regular(100, 4, 2, 30, 2, 1, 1)
+  (loose, usual) = (fit_units(units, Options { tolerance: 0.5 }), fit_units(units))
+  expect "{loose.percentile(10.0)}" == "(2, 8]"
+  expect "{loose.percentile(25.0)}" == "(10, 12]"
+  expect "{loose.percentile(90.0)}" == "(84, 86]"
+  expect loose.curve().size == 68
+  expect loose.overlaps() == usual.overlaps() and loose.curve() == usual.curve()
+  expect loose.rounds == usual.rounds
+}
+
 test "overlaps that every best fit leaves empty get exactly none" {
   estimate = fit_units(regular(30, 4, 2, 0, 7, 1, 1))
   empty = estimate.overlaps().filter(o => o.probability == 0.0 and o.latest.probability == 0.0)
