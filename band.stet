@@ -2,7 +2,7 @@
 // inspected every few days. Levels are taken out in order, so the springs that make up for them are
 // short too. That's exact, and several times as fast as the sampling that other networks need.
 
-import ./elimination { Spring }
+import ./springs { Spring }
 
 // Each level as it was when its turn came. It has `width` links, one to each of the levels just
 // above it, and its stiffness is how stiffly they and the ground held it.

@@ -1,5 +1,5 @@
 // Finds roughly where a network of springs settles, in about the same time whatever its shape. This
-// is Kyng and Sachdeva's approximate Gaussian elimination (2016), and Newton's step refines its
+// is Kyng and Sachdeva's approximate Gaussian elimination (2016), and springs.stet refines its
 // answer.
 //
 // Levels are taken out one at a time. To make up for one exactly, every two of its neighbors would
@@ -9,9 +9,7 @@
 
 import random
 import ./band { Band }
-
-// Joins two levels. The first and the last level are fixed, and together they're the ground.
-internal data Spring { low: Int, high: Int, stiffness: F64 }
+import ./springs { Spring }
 
 internal type Elimination = exact(Band) | rough(Sampled)
 

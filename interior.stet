@@ -5,11 +5,11 @@
 // up against its slope, and every hazard times its push is brought toward 0 together. That takes a
 // few dozen steps whatever the survey's shape, though each costs more than a round does.
 
-import ./elimination { Spring }
+import ./elimination
 import ./finish
 import ./hazards { Hazards }
 import ./late_steps { Equations }
-import ./newton
+import ./springs { Spring, dot }
 import ./survey { Survey }
 
 // A hazard and a push for each overlap but the last, or else a change in each.
@@ -66,7 +66,7 @@ internal fn best_fit(survey: Survey, start: Hazards, most_slope: F64) -> Hazards
     // The further a step straight to a gap of 0 could go, the lower the real one aims. But the gap
     // mustn't close much faster than the likelihood rises, or the hazards get stuck near zero.
     reach = point.reach(straight, 1.0)
-    to_gain = newton.dot(slopes, straight.hazards) / F64(slopes.size)
+    to_gain = dot(slopes, straight.hazards) / F64(slopes.size)
     aim = min(gap, max(gap * (1.0 - reach).powi(2), 0.01 * max(gap, to_gain)))
 
     // It also makes up for how the straight one would bend.
@@ -117,7 +117,7 @@ fn springs_of(survey: Survey, hazards: Hazards, pushes: [F64]) -> List<Spring> {
   springs
 }
 
-fn Point.gap(self) -> F64 { newton.dot(@hazards, @pushes) / F64(@hazards.size) }
+fn Point.gap(self) -> F64 { dot(@hazards, @pushes) / F64(@hazards.size) }
 
 // Newton's step to where each push balances its slope, and each hazard times its push is as aimed.
 fn Point.step(self, equations: Equations, slopes: [F64], aim_at: fn(Int) -> F64) -> Point {

@@ -2,11 +2,12 @@
 // round, but in hazards.
 
 import graph
-import ./elimination { Elimination, Spring }
+import ./elimination { Elimination }
 import ./hazards { Hazards }
 import ./newton
 import ./pooling { Pool }
 import ./shares { Shares }
+import ./springs { Spring, settle }
 import ./survey { Survey }
 
 // The survey can't have a gap in its watch.
@@ -190,7 +191,7 @@ internal fn Equations.changes(self, slopes: [F64], energy_to_leave: F64) -> List
     pulls[level + 1] += slopes[at]
   }
 
-  moves = newton.refined(@rough, @springs, pulls, energy_to_leave)
+  moves = settle(@rough, @springs, pulls, energy_to_leave)
   var changes = List.filled(slopes.size, 0.0)
   for level, at in @used { changes[at] = moves[level + 1] - moves[level] }
   changes

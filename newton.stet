@@ -3,8 +3,9 @@
 // they do when units are inspected every few days. This step moves the whole chain at once.
 
 import random
-import ./elimination { Elimination, Spring }
+import ./elimination { Elimination }
 import ./shares { Shares }
+import ./springs { Spring, settle }
 import ./survey { Survey }
 
 // Returns the weights at the top of the log-likelihood's quadratic approximation, with a little
@@ -72,7 +73,7 @@ internal fn numbered(overlap_count: Int, is_free: fn(Int) -> Bool) -> (List<Int>
 fn stepped(shares: Shares, gains: [F64], used: [Int], springs: [Spring]) -> List<F64> {
   var pulls = List.filled(used.size + 1, 0.0)
   for level in 1..used.size { pulls[level] = gains[used[level - 1]] - gains[used[level]] }
-  moves = settle(springs, pulls)
+  moves = settle(Elimination(springs, pulls.size), springs, pulls, energy_to_leave)
 
   var weights = shares.probabilities()
   for level, at in used { weights[at] += moves[level + 1] - moves[level] }
@@ -133,58 +134,3 @@ fn spread_of(shares: Shares, gains: [F64]) -> F64 {
 
 // The next round corrects what's left, so a step needn't be exact.
 internal const energy_to_leave = 1e-4
-
-// Returns how far each level moves before the springs balance its pull. The first and last levels
-// are fixed.
-fn settle(springs: [Spring], pulls: [F64]) -> List<F64> {
-  refined(Elimination(springs, pulls.size), springs, pulls, energy_to_leave)
-}
-
-// These are nearly always enough. The limit keeps a step short even if they aren't.
-const max_refinements = 50
-
-// Like `settle`. It refines the elimination's rough answer with conjugate gradients, until just the
-// part `leaving` of the energy is left.
-internal fn refined(
-  rough: Elimination,
-  springs: [Spring],
-  pulls: [F64],
-  leaving: F64,
-) -> List<F64> {
-  var moves = List.filled(pulls.size, 0.0), unbalanced = copy pulls
-  var direction = rough.settle(unbalanced)
-  var energy = dot(unbalanced, direction)
-  enough = energy * leaving
-  for _ in 0..max_refinements {
-    if not (energy > enough) { break }
-    forces = forces_of(springs, direction)
-    length = energy / dot(direction, forces)
-    for level in 0..pulls.size {
-      moves[level] += length * direction[level]
-      unbalanced[level] -= length * forces[level]
-    }
-
-    guess = rough.settle(unbalanced)
-    carried = dot(unbalanced, guess) / replace(edit energy, dot(unbalanced, guess))
-    for level in 0..pulls.size { direction[level] = guess[level] + carried * direction[level] }
-  }
-
-  moves
-}
-
-fn forces_of(springs: [Spring], moves: [F64]) -> List<F64> {
-  var forces = List.filled(moves.size, 0.0)
-  for spring in springs {
-    tension = spring.stiffness * (moves[spring.high] - moves[spring.low])
-    forces[spring.high] += tension
-    forces[spring.low] -= tension
-  }
-
-  forces
-}
-
-internal fn dot(a: [F64], b: [F64]) -> F64 {
-  var sum = 0.0
-  for at, x in a { sum += x * b[at] }
-  sum
-}
