@@ -6,8 +6,8 @@
 // strictly than the optimality check does. It works in hazards with or without entries, since they
 // keep all their digits.
 
+import ./hazard_newton { Equations }
 import ./hazards { Hazards }
-import ./late_steps { Equations }
 import ./survey { Survey }
 
 // Rounding can give a hazard about this much slope, as a part of its cost.
@@ -37,7 +37,7 @@ internal fn from_guess(survey: Survey, guess: Hazards, most_slope: F64) -> Hazar
   // Even a guess that passes takes one step, since a long chain turns slight slopes into large
   // moves.
   for step in 1..=max_steps {
-    (used, springs) = late_steps.springs_of(survey, hazards, at => is_free[at])
+    (used, springs) = hazard_newton.springs_of(survey, hazards, at => is_free[at])
     changes = Equations(used, springs).changes(slopes, energy_to_leave)
     whole = Hazards(List.filled_by(guess.values.size, at => hazards.values[at] + changes[at]))
     is_free = freed(survey, whole, is_free)

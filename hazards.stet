@@ -70,6 +70,10 @@ internal fn Hazards.stiffness(self, group: Group) -> F64 {
   F64(group.count) * odds * (1.0 + odds)
 }
 
+// With entries, there can be levels that no bracket holds in place. The pull on those is a whole
+// number of units, so with a spring this weak, they either stay or go as far as they can.
+internal const loose_stiffness = 1.0
+
 // How much the log-likelihood rises. Like `Survey.improvement`, it works from the changes.
 internal fn Hazards.improvement(self, survey: Survey, to: Hazards) -> F64 {
   changes = Hazards(List.filled_by(@values.size, at => to.values[at] - @values[at]))

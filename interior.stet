@@ -7,8 +7,8 @@
 
 import ./elimination
 import ./finish
+import ./hazard_newton { Equations }
 import ./hazards { Hazards }
-import ./late_steps { Equations }
 import ./springs { Spring, dot }
 import ./survey { Survey }
 

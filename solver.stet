@@ -6,8 +6,8 @@ import ./fits { Fits, Play }
 import ./hazards { Hazards }
 import ./interior
 import ./late_steps
-import ./newton
 import ./pooling
+import ./share_newton
 import ./shares { Shares, farthest_move }
 import ./survey { Survey }
 import ./traces
@@ -132,7 +132,7 @@ fn improved(survey: Survey, shares: Shares) -> Shares {
 
   voted = reweighted(shares, survey.gains(shares))
   pooled = moved_toward(survey, voted, pooling.propose(survey, voted, survey.gains(voted)))
-  moved_toward(survey, pooled, newton.propose(survey, pooled, survey.gains(pooled)))
+  moved_toward(survey, pooled, share_newton.propose(survey, pooled, survey.gains(pooled)))
 }
 
 // Turnbull's step. Each bracket divides one vote among its overlaps in proportion to their shares,

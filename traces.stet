@@ -3,8 +3,8 @@
 // The shares are only ever replaced by others that pass too.
 
 import ./fits { Fits }
-import ./late_steps
-import ./newton
+import ./hazard_newton
+import ./share_newton
 import ./shares { Shares, farthest_move }
 import ./survey { Survey, is_optimal, passes_check }
 
@@ -100,9 +100,9 @@ const close_batches = 3
 // again. Those that are surely needed are in no batch.
 fn batches_to_try(survey: Survey, shares: Shares, tolerance: F64) -> List<List<Int>> {
   slacks = if survey.has_late_entries() {
-    late_steps.slacks(survey, shares)
+    hazard_newton.slacks(survey, shares)
   } else {
-    newton.slacks(survey, shares)
+    share_newton.slacks(survey, shares)
   }
 
   stiffnesses = survey.overlap_stiffnesses(shares)
@@ -173,9 +173,9 @@ fn refit_without(survey: Survey, found: Shares, edit shares: Shares, batch: [Int
     }
 
     weights = if survey.has_late_entries() {
-      late_steps.propose_for(survey, next, at => held[at] is none)
+      hazard_newton.propose_for(survey, next, at => held[at] is none)
     } else {
-      newton.propose_for(survey, next, gains, at => held[at] is none)
+      share_newton.propose_for(survey, next, gains, at => held[at] is none)
     }
   }
 }
