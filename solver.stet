@@ -3,11 +3,10 @@
 
 import ./finish
 import ./fits { Fits, Play }
+import ./hazard_round
 import ./hazards { Hazards }
 import ./interior
-import ./late_steps
-import ./pooling
-import ./share_newton
+import ./share_round
 import ./shares { Shares, farthest_move }
 import ./survey { Survey }
 import ./traces
@@ -89,8 +88,8 @@ fn Search.after_round(self, survey: Survey) -> Search {
   claim if @suits(survey) { result.suits(survey) }
 
   match self {
-    :plain(shares) => :plain(improved(survey, shares))
-    :late(hazards) => :late(late_steps.improved(survey, hazards))
+    :plain(shares) => :plain(share_round.improved(survey, shares))
+    :late(hazards) => :late(hazard_round.improved(survey, hazards))
   }
 }
 
@@ -124,44 +123,6 @@ fn best_from(survey: Survey, hazards: Hazards, tolerance: F64) -> Hazards? {
 fn without_traces(survey: Survey, found: Fits, tolerance: F64) -> Fits {
   if survey.has_late_entries() { return traces.remove_from_both(survey, found, tolerance) }
   Fits.only(traces.remove(survey, found.earliest, tolerance))
-}
-
-// One round: reweighting, then pooling, then Newton's step.
-fn improved(survey: Survey, shares: Shares) -> Shares {
-  claim result.size() == shares.size()
-
-  voted = reweighted(shares, survey.gains(shares))
-  pooled = moved_toward(survey, voted, pooling.propose(survey, voted, survey.gains(voted)))
-  moved_toward(survey, pooled, share_newton.propose(survey, pooled, survey.gains(pooled)))
-}
-
-// Turnbull's step. Each bracket divides one vote among its overlaps in proportion to their shares,
-// and the votes become the new shares. That comes to multiplying each share by its gain.
-fn reweighted(shares: Shares, gains: [F64]) -> Shares {
-  claim result.size() == shares.size()
-
-  Shares.of(List.filled_by(shares.size(), at => shares.share(at) * gains[at]))
-}
-
-// A proposal that doesn't help after this many halvings is dropped, and the round goes on.
-const max_halvings = 20
-
-// Takes the whole of a proposed move if that improves the fit, or else half of it, and so on.
-fn moved_toward(survey: Survey, shares: Shares, proposed: [F64]) -> Shares {
-  claim result.size() == shares.size()
-
-  var part = 1.0
-  for _ in 0..max_halvings {
-    mixed =
-      List.filled_by(shares.size(), at => (1.0 - part) * shares.share(at) + part * proposed[at])
-
-    // An overlap that the move would take below zero is emptied.
-    moved = Shares.carrying(mixed, (_, weight) => max(weight, 0.0))
-    if survey.improvement(shares, moved) >= 0.0 { return moved }
-    part /= 2.0
-  }
-
-  shares
 }
 
 fn has_stayed(from: Fits, to: Fits) -> Bool {

@@ -1,19 +1,5 @@
 import random
-import ./brackets { Bracket }
 import ./late_helpers { random_fleet, random_relay }
-
-// The best fit is a half on each overlap.
-fn two_times() -> Survey { Survey([Bracket.exactly(1.0), Bracket.exactly(2.0)]) }
-
-test "a move that overshoots is halved until it helps" {
-  moved = moved_toward(two_times(), Shares.of([0.4, 0.6]), [0.7, 0.3])
-  expect moved.share(0).is_near(0.55, 1e-15)
-}
-
-test "a move that only worsens the fit is dropped" {
-  shares = Shares.of([0.4, 0.6])
-  expect moved_toward(two_times(), shares, each([0.1, 0.9], [-0.5, 1.5])).levels == shares.levels
-}
 
 test "with late entries, both fits settle, pass the check and have no traces" (seed: u32) {
   survey = Survey.of(random_fleet(seed, each(30, 300)))
@@ -29,7 +15,7 @@ test "a search from anywhere else ends between the two fits, and finds the same 
   found = solve(survey, 1e-9, 100).fits
   var rng = random.new(seed)
   var hazards = Hazards(List.filled_by(survey.overlaps.size - 1, _ => 0.001 + rng.float()))
-  for _ in 0..40 { hazards = late_steps.improved(survey, hazards) }
+  for _ in 0..40 { hazards = hazard_round.improved(survey, hazards) }
 
   (other, extremes) = (hazards.shares(), Play(survey, hazards).extremes(hazards))
   for end in 0..other.size() {

@@ -1,5 +1,5 @@
-// A round of the search for a survey with late entries. It takes the same three steps as any other
-// round, but in hazards.
+// A round of the search in hazards, for a survey with late entries. It takes the same three steps
+// as its twin, share_round.stet.
 
 import ./hazard_newton
 import ./hazards { Hazards, loose_stiffness }
@@ -15,7 +15,8 @@ internal fn improved(survey: Survey, hazards: Hazards) -> Hazards {
   moved_toward(survey, pooled, hazard_newton.propose(survey, pooled))
 }
 
-// A proposal that doesn't help after this many halvings is dropped, and the round goes on.
+// Like the twin's limit. This one is higher only to be safe, since a hazard has no upper bound, and
+// so neither has an overshoot. Making the two equal could change some survey's last digits.
 const max_halvings = 30
 
 // Takes the whole of a proposed move if that improves the fit, or else half of it, and so on.
