@@ -1,13 +1,10 @@
 // Searches for the shares with the highest likelihood. No step here is trusted: the search has
 // succeeded only when it's finished, the curve has settled and the optimality check passes.
 
-import ./finish
-import ./fits { Fits, Play }
-import ./hazard_round
-import ./hazards { Hazards }
+import ./fits { Fits }
 import ./interior
-import ./share_round
-import ./shares { Shares, farthest_move }
+import ./search { Search }
+import ./shares { farthest_move }
 import ./survey { Survey }
 import ./traces
 
@@ -27,97 +24,35 @@ internal fn solve(survey: Survey, tolerance: F64, max_rounds: Size) -> Outcome {
   claim result.rounds == max_rounds
     or (result.is_settled and result.fits.both_pass(survey, tolerance))
 
-  even = Shares.of(List.filled(survey.overlaps.size, 1.0))
-  var search = if survey.has_late_entries() {
-    Search.late(Hazards.of(even))
-  } else {
-    Search.plain(even)
-  }
-
+  var search = Search(survey), next_try = 0
+  var answer = search.fits(survey)
   patience = interior.cost_in_rounds(survey)
-  var answer = search.fits(survey), next_try = 0
-  var is_finished = false, passes = false, is_settled = false
-  for round in 0..max_rounds {
+  for round in 1..=max_rounds {
     invariant search.suits(survey) and answer.suits(survey)
-    invariant if passes { is_finished and answer.both_pass(survey, tolerance) }
 
-    if is_finished {
-      // A round has nothing left to move.
-      is_settled = true
-    } else {
-      search = search.after_round(survey)
-      before = replace(edit answer, search.fits(survey))
+    search = search.after_round(survey)
+    before = replace(edit answer, search.fits(survey))
 
-      // A curve that barely moves may only be creeping, so it hasn't settled until it's finished.
-      // One that's still moving is finished too, once the rounds have cost as much as that would.
-      if round >= next_try and (round + 1 >= patience or has_stayed(before, answer)) {
-        // A try can cost as much as many rounds, so one that fails isn't repeated for a while.
-        next_try = 2 * round + 1
-        if search.finished(survey, tolerance) is some(best) {
-          is_finished = true
-          found = best.fits(survey)
-          passes = found.are_optimal(survey, tolerance)
-          answer = if passes { without_traces(survey, found, tolerance) } else { found }
+    // A curve that barely moves may only be creeping, so it hasn't settled until it's finished. One
+    // that's still moving is finished too, once the rounds have cost as much as that would.
+    is_time_to_finish = round >= next_try and (round >= patience or has_stayed(before, answer))
+    if not is_time_to_finish { continue }
 
-          // That moves the curve too. If it's too far, the answer stands for one more round.
-          is_settled = has_stayed(before, answer)
-        }
-      }
-    }
+    // A try can cost as much as many rounds, so one that fails isn't repeated for a while.
+    next_try = 2 * round
+    best = search.finished(survey, tolerance) else continue
+    found = best.fits(survey)
+    passes = found.are_optimal(survey, tolerance)
+    answer = if passes { without_traces(survey, found, tolerance) } else { found }
 
-    if passes and is_settled {
-      return Outcome { fits: answer, rounds: round + 1, is_settled }
-    }
+    // Finishing moves the curve too. If that's too far, it settles in the next round. That has
+    // nothing left to move, and nor have any after it, so they're counted without being run.
+    settles_in = if has_stayed(before, answer) { round } else { round + 1 }
+    rounds = if passes { min(settles_in, max_rounds) } else { max_rounds }
+    return Outcome { fits: answer, rounds, is_settled: settles_in <= max_rounds }
   }
 
-  Outcome { fits: answer, rounds: max_rounds, is_settled }
-}
-
-// Where the search has got to. With late entries it may wander among fits that are equally good, so
-// it's judged by the earliest and the latest of those.
-type Search = plain(Shares) | late(Hazards)
-
-spec fn Search.suits(self, survey: Survey) -> Bool {
-  match self {
-    :plain(shares) => shares.size() == survey.overlaps.size
-    :late(hazards) => hazards.values.size + 1 == survey.overlaps.size and survey.has_late_entries()
-  }
-}
-
-fn Search.after_round(self, survey: Survey) -> Search {
-  claim if @suits(survey) { result.suits(survey) }
-
-  match self {
-    :plain(shares) => :plain(share_round.improved(survey, shares))
-    :late(hazards) => :late(hazard_round.improved(survey, hazards))
-  }
-}
-
-fn Search.fits(self, survey: Survey) -> Fits {
-  claim if @suits(survey) { result.suits(survey) }
-
-  match self {
-    :plain(shares) => Fits.only(shares)
-    :late(hazards) => Play(survey, hazards).extremes(hazards)
-  }
-}
-
-// Returns a best fit, or none if it can't find one from here.
-fn Search.finished(self, survey: Survey, tolerance: F64) -> Search? {
-  claim if @suits(survey) and result is some(best) { best.suits(survey) }
-
-  match self {
-    :plain(shares) => Search.plain((try best_from(survey, Hazards.of(shares), tolerance)).shares())
-    :late(hazards) => Search.late(try best_from(survey, hazards, tolerance))
-  }
-}
-
-fn best_from(survey: Survey, hazards: Hazards, tolerance: F64) -> Hazards? {
-  claim if result is some(best) { best.values.size == hazards.values.size }
-
-  // A loose tolerance doesn't loosen this, or it could change a percentile.
-  most_slope = (tolerance / 4.0).clamp(1e-13, 1e-11)
-  finish.from_guess(survey, hazards, most_slope) else interior.best_fit(survey, hazards, most_slope)
+  Outcome { fits: answer, rounds: max_rounds, is_settled: false }
 }
 
 fn without_traces(survey: Survey, found: Fits, tolerance: F64) -> Fits {

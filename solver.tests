@@ -1,4 +1,7 @@
 import random
+import ./fits { Play }
+import ./hazard_round
+import ./hazards { Hazards }
 import ./late_helpers { random_fleet, random_relay }
 
 test "with late entries, both fits settle, pass the check and have no traces" (seed: u32) {
