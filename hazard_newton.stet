@@ -5,8 +5,6 @@ import graph
 import ./elimination { Elimination }
 import ./hazards { Hazards, loose_stiffness }
 import ./newton
-import ./share_newton
-import ./shares { Shares }
 import ./springs { Spring, settle }
 import ./survey { Survey }
 
@@ -26,33 +24,6 @@ internal fn propose(survey: Survey, hazards: Hazards) -> List<F64> {
   }
 
   stepped(hazards, slopes, used, springs)
-}
-
-// Like `share_newton.propose_for`. Every bracket has to have some probability.
-internal fn propose_for(survey: Survey, shares: Shares, is_free: fn(Int) -> Bool) -> List<F64> {
-  hazards = Hazards.of(shares)
-  (used, springs) = springs_of(survey, hazards, is_free)
-
-  // These steps are tiny, so the shares follow them to first order.
-  var weights = shares.probabilities(), raised = 0.0
-  for at, value in stepped(hazards, hazards.slopes(survey), used, springs) {
-    rise = value - hazards.values[at]
-    weights[at] += rise * shares.lasting_to(at + 1) - raised * weights[at]
-    raised += rise
-  }
-
-  weights[shares.size() - 1] *= 1.0 - raised
-  weights
-}
-
-// Like `share_newton.slacks`.
-internal fn slacks(survey: Survey, shares: Shares) -> List<F64> {
-  (used, springs) = springs_of(survey, Hazards.of(shares), at => shares.has_share(at))
-  gives = share_newton.gives(springs, used.size + 2, used, shares.size())
-  exposures = survey.exposures(shares)
-  List.filled_by(shares.size(), at => {
-    gives[at] * shares.lasting_to(at + 1).powi(2) * exposures[at] * F64(survey.bracket_count)
-  })
 }
 
 // How far what a hazard earns typically is from what it costs, as a part of the cost.
@@ -93,7 +64,8 @@ internal fn springs_of(
   (used, springs)
 }
 
-fn stepped(hazards: Hazards, slopes: [F64], used: [Int], springs: [Spring]) -> List<F64> {
+// Returns the hazards after one step, in which only the overlaps that are used change.
+internal fn stepped(hazards: Hazards, slopes: [F64], used: [Int], springs: [Spring]) -> List<F64> {
   changes = Equations(used, springs).changes(slopes, newton.energy_to_leave)
   List.filled_by(changes.size, at => hazards.values[at] + changes[at])
 }

@@ -43,7 +43,7 @@ internal fn solve(survey: Survey, tolerance: F64, max_rounds: Size) -> Outcome {
     best = search.finished(survey, tolerance) else continue
     found = best.fits(survey)
     passes = found.are_optimal(survey, tolerance)
-    answer = if passes { without_traces(survey, found, tolerance) } else { found }
+    answer = if passes { traces.remove(survey, best, found, tolerance) } else { found }
 
     // Finishing moves the curve too. If that's too far, it settles in the next round. That has
     // nothing left to move, and nor have any after it, so they're counted without being run.
@@ -53,11 +53,6 @@ internal fn solve(survey: Survey, tolerance: F64, max_rounds: Size) -> Outcome {
   }
 
   Outcome { fits: answer, rounds: max_rounds, is_settled: false }
-}
-
-fn without_traces(survey: Survey, found: Fits, tolerance: F64) -> Fits {
-  if survey.has_late_entries() { return traces.remove_from_both(survey, found, tolerance) }
-  Fits.only(traces.remove(survey, found.earliest, tolerance))
 }
 
 fn has_stayed(from: Fits, to: Fits) -> Bool {

@@ -3,8 +3,8 @@
 // The shares are only ever replaced by others that pass too.
 
 import ./fits { Fits }
-import ./hazard_newton
-import ./share_newton
+import ./refits
+import ./search { Search }
 import ./shares { Shares, farthest_move }
 import ./survey { Survey, is_optimal, passes_check }
 
@@ -15,7 +15,15 @@ const least_share = 1e-10
 // earliest's traces as well as its own, so this is under half of that margin.
 const max_drift = 4e-9
 
-internal fn remove(survey: Survey, shares: Shares, tolerance: F64) -> Shares {
+// `fits` are those of the search, which has to be finished.
+internal fn remove(survey: Survey, search: Search, fits: Fits, tolerance: F64) -> Fits {
+  match search {
+    :plain(_) => Fits.only(remove_from_one(survey, search, fits.earliest, tolerance))
+    :late(_) => remove_from_both(survey, search, fits, tolerance)
+  }
+}
+
+fn remove_from_one(survey: Survey, search: Search, shares: Shares, tolerance: F64) -> Shares {
   claim stands_in(survey, result, shares, tolerance) and stays_near(shares, result)
 
   if traces_in(shares).is_empty() { return shares }
@@ -28,8 +36,15 @@ internal fn remove(survey: Survey, shares: Shares, tolerance: F64) -> Shares {
   if can_replace(survey, shares, without_any, shares, tolerance) { return without_any }
 
   var kept = copy shares
-  for batch in batches_to_try(survey, shares, tolerance) {
-    refit_without(survey, shares, edit kept, batch.filter(at => kept.has_share(at)), tolerance)
+  for batch in batches_to_try(survey, search, shares, tolerance) {
+    refit_without(
+      survey,
+      search,
+      shares,
+      edit kept,
+      batch.filter(at => kept.has_share(at)),
+      tolerance,
+    )
   }
 
   sweep(survey, shares, edit kept, tolerance, max_sweep_work / shares.size())
@@ -38,12 +53,17 @@ internal fn remove(survey: Survey, shares: Shares, tolerance: F64) -> Shares {
 
 // Each fit is tidied by itself. If one were found again from the other, a trace or a rounding at an
 // age that few reach could stop a set of levels from sliding at ages that many do.
-internal fn remove_from_both(survey: Survey, fits: Fits, tolerance: F64) -> Fits {
+fn remove_from_both(survey: Survey, search: Search, fits: Fits, tolerance: F64) -> Fits {
   claim result.earliest.size() == fits.earliest.size()
   claim identical(result, fits) or result.both_pass(survey, tolerance)
 
-  earliest = remove(survey, fits.earliest, tolerance)
-  latest = if fits.are_same() { earliest } else { remove(survey, fits.latest, tolerance) }
+  earliest = remove_from_one(survey, search, fits.earliest, tolerance)
+  latest = if fits.are_same() {
+    earliest
+  } else {
+    remove_from_one(survey, search, fits.latest, tolerance)
+  }
+
   both = fits.tidied(earliest, latest)
   if both.are_optimal(survey, tolerance) { both } else { fits }
 }
@@ -98,13 +118,13 @@ const close_batches = 3
 
 // Groups the traces by how far their gains would rise without them, once the others were fitted
 // again. Those that are surely needed are in no batch.
-fn batches_to_try(survey: Survey, shares: Shares, tolerance: F64) -> List<List<Int>> {
-  slacks = if survey.has_late_entries() {
-    hazard_newton.slacks(survey, shares)
-  } else {
-    share_newton.slacks(survey, shares)
-  }
-
+fn batches_to_try(
+  survey: Survey,
+  search: Search,
+  shares: Shares,
+  tolerance: F64,
+) -> List<List<Int>> {
+  slacks = refits.slacks(survey, search, shares)
   stiffnesses = survey.overlap_stiffnesses(shares)
   traces = traces_in(shares).filter(at => shares.share(at) / slacks[at] <= 4.0 * tolerance)
 
@@ -133,7 +153,14 @@ const max_move = 1e-9
 
 // Empties a batch of overlaps and fits the others again, by Newton's steps. Any that fail the check
 // even then get a share back.
-fn refit_without(survey: Survey, found: Shares, edit shares: Shares, batch: [Int], tolerance: F64) {
+fn refit_without(
+  survey: Survey,
+  search: Search,
+  found: Shares,
+  edit shares: Shares,
+  batch: [Int],
+  tolerance: F64,
+) {
   claim stands_in(survey, shares, old shares, tolerance)
   claim if stays_near(found, old shares) { stays_near(found, shares) }
 
@@ -172,11 +199,7 @@ fn refit_without(survey: Survey, found: Shares, edit shares: Shares, batch: [Int
       for at in needed { held[at] = none }
     }
 
-    weights = if survey.has_late_entries() {
-      hazard_newton.propose_for(survey, next, at => held[at] is none)
-    } else {
-      share_newton.propose_for(survey, next, gains, at => held[at] is none)
-    }
+    weights = refits.propose(survey, search, next, gains, at => held[at] is none)
   }
 }
 

@@ -32,13 +32,13 @@ test "larger shares are held up so that the traces beside them can go" {
   survey = two_chains(2500, 22.0, 1527.0)
   found = searched(survey)
   expect traces_in(found).count(at => found.share(at) > 1e-11) > 10
-  expect traces_in(remove(survey, found, 1e-9)).is_empty()
+  expect traces_in(remove_from_one(survey, Search(survey), found, 1e-9)).is_empty()
 }
 
 test "where they can't all go, no larger share goes and each trace that's left is needed" {
   survey = two_chains(10_000, 13.0, 9606.0)
   found = searched(survey)
-  kept = remove(survey, found, 1e-9)
+  kept = remove_from_one(survey, Search(survey), found, 1e-9)
   expect not traces_in(kept).is_empty()
   expect_each_trace_needed(survey, kept, 1e-9)
   for at in 0..found.size() {
@@ -79,7 +79,9 @@ test "with late entries, a true share goes just when the check can pass without 
 
   survey = Survey.of(early + late.map(bracket => Unit(bracket, -1.0)))
   (tolerance, share) = each((1e-3, 0.0), (1.3e-6, 0.0), (1.2e-6, 1.25e-11))
-  expect remove(survey, searched(survey), tolerance).share(2).is_near(share, 0.01 * share)
+  expect remove_from_one(survey, Search(survey), searched(survey), tolerance)
+    .share(2)
+    .is_near(share, 0.01 * share)
 }
 
 // Each day halves the number that are left, so the last overlaps all have less than 1e-10. Some
@@ -106,5 +108,9 @@ fn random_steep(seed: u32) -> Survey {
 test "where whole brackets are below the limit, each trace that's left is needed" (seed: u32) {
   survey = random_steep(seed)
   tolerance = each(1e-4, 0.3, 0.99)
-  expect_each_trace_needed(survey, remove(survey, searched(survey), tolerance), tolerance)
+  expect_each_trace_needed(
+    survey,
+    remove_from_one(survey, Search(survey), searched(survey), tolerance),
+    tolerance,
+  )
 }

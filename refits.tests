@@ -7,7 +7,7 @@ test "slacks are within a factor of three" {
     List.filled_by(4, at => at).flat_map(at => List.filled(counts[at], Bracket.exactly(F64(at))))
   )
   shares = Shares.of(counts.map(count => F64(count)))
-  for at, slack in slacks(survey, shares) {
+  for at, slack in slacks(survey, Search(survey), shares) {
     expect 1.0 / 3.0 < slack / (shares.share(at) * (1.0 - shares.share(at))) < 3.0
   }
 }
