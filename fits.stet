@@ -7,8 +7,9 @@
 
 import graph
 import ./hazards { Hazards }
+import ./optimality { is_optimal }
 import ./shares { Shares, chance_rises }
-import ./survey { Survey, is_optimal }
+import ./survey { Survey }
 
 internal type Fits {
   internal readonly earliest: Shares,
@@ -82,15 +83,15 @@ fn Fits.extremes_from(self, level: Int) -> Fits? {
 
 internal spec fn Fits.both_pass(self, survey: Survey, tolerance: F64) -> Bool {
   @earliest.size() == survey.overlaps.size
-    and is_optimal(@earliest, survey.gains(@earliest), tolerance)
-    and is_optimal(@latest, survey.gains(@latest), tolerance)
+    and is_optimal(survey, @earliest, tolerance)
+    and is_optimal(survey, @latest, tolerance)
 }
 
 internal fn Fits.are_optimal(self, survey: Survey, tolerance: F64) -> Bool {
   claim result == @both_pass(survey, tolerance)
 
-  is_optimal(@earliest, survey.gains(@earliest), tolerance)
-    and (@are_same() or is_optimal(@latest, survey.gains(@latest), tolerance))
+  is_optimal(survey, @earliest, tolerance)
+    and (@are_same() or is_optimal(survey, @latest, tolerance))
 }
 
 // The set that each level is in. While one set is fixed, the others slide at no cost.

@@ -1,6 +1,7 @@
 import random
 import ./brackets { Bracket }
 import ./late_helpers { random_fleet }
+import ./likelihood
 import ./units { Unit }
 
 // The first bracket's failure can go before or after day 2, when one unit enters as another leaves.
@@ -46,8 +47,9 @@ test "the two extremes fit just as well as any hazards that they're made from" (
   var rng = random.new(seed)
   hazards = Hazards(List.filled_by(survey.overlaps.size - 1, _ => 0.01 + 0.2 * rng.float()))
   fits = Play(survey, hazards).extremes(hazards)
-  likelihood = survey.log_likelihood(hazards.shares())
-  expect survey.log_likelihood(each(fits.earliest, fits.latest)).is_near(likelihood, 1e-10)
+  expected = likelihood.log_likelihood(survey, hazards.shares())
+  expect likelihood.log_likelihood(survey, each(fits.earliest, fits.latest))
+    .is_near(expected, 1e-10)
 }
 
 // Half of the units fail on one side or the other of level 1, and half of the rest on one side or

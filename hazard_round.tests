@@ -1,8 +1,8 @@
 import random
 import ./brackets { Bracket }
 import ./late_helpers { Arrival, random_fleet, watched_units }
+import ./optimality { is_optimal }
 import ./shares { Shares }
-import ./survey { is_optimal }
 import ./units { Unit }
 
 fn expect_best_within(rounds: Int, units: [Unit]) {
@@ -14,7 +14,7 @@ fn expect_best_within(rounds: Int, units: [Unit]) {
     hazards = next
   }
 
-  expect is_optimal(hazards.shares(), survey.gains(hazards.shares()), 1e-11)
+  expect is_optimal(survey, hazards.shares(), 1e-11)
 }
 
 test "small surveys reach a best fit in a few rounds" (arrivals: List<Arrival>) {

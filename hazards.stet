@@ -8,7 +8,8 @@
 // of the last overlap earns ln(1 - exp(-its hazards)).
 
 import ./shares { Shares }
-import ./survey { Group, Sum, Survey }
+import ./sums { Sum }
+import ./survey { Group, Survey }
 
 // Nothing outlasts the last overlap, so it has none. `levels[at]` adds up those before overlap
 // `at`.
@@ -74,7 +75,7 @@ internal fn Hazards.stiffness(self, group: Group) -> F64 {
 // number of units, so with a spring this weak, they either stay or go as far as they can.
 internal const loose_stiffness = 1.0
 
-// How much the log-likelihood rises. Like `Survey.improvement`, it works from the changes.
+// How much the log-likelihood rises. Like `likelihood.improvement`, it works from the changes.
 internal fn Hazards.improvement(self, survey: Survey, to: Hazards) -> F64 {
   changes = Hazards(List.filled_by(@values.size, at => to.values[at] - @values[at]))
   var rise = Sum {}

@@ -1,6 +1,7 @@
 import random
 import ./brackets { Bracket }
 import ./late_helpers { Arrival, units_of }
+import ./likelihood
 import ./units { Unit }
 
 test "shares come back from their hazards" {
@@ -26,7 +27,8 @@ test "slopes and improvements are those of the log-likelihood" (
   var rng = random.new(seed)
   from = Hazards(List.filled_by(survey.overlaps.size - 1, _ => 0.1 + rng.float()))
   to = Hazards(from.values.map(_ => 0.1 + rng.float()))
-  rise = survey.log_likelihood(to.shares()) - survey.log_likelihood(from.shares())
+  rise = likelihood.log_likelihood(survey, to.shares())
+    - likelihood.log_likelihood(survey, from.shares())
   expect from.improvement(survey, to).is_near(rise, 1e-10)
 
   for at, slope in from.slopes(survey) {

@@ -1,7 +1,7 @@
 import random
 import ./brackets { Bracket }
 import ./late_helpers { Arrival, random_regular, random_relay, watched_units }
-import ./survey { is_optimal }
+import ./optimality { is_optimal }
 import ./units { Unit }
 
 fn expect_best_from_anywhere(units: [Unit], seed: u32) {
@@ -9,7 +9,7 @@ fn expect_best_from_anywhere(units: [Unit], seed: u32) {
   var rng = random.new(seed)
   start = Hazards(List.filled_by(survey.overlaps.size - 1, _ => 0.001 + 0.1 * rng.float()))
   best = best_fit(survey, start, 1e-13) else panic("it gave up")
-  expect is_optimal(best.shares(), survey.gains(best.shares()), 1e-11)
+  expect is_optimal(survey, best.shares(), 1e-11)
 }
 
 test "regular surveys and relays reach a best fit with no rounds at all" (seed: u32) {

@@ -1,6 +1,7 @@
 // The iterative convex minorant step (Groeneboom, 1991). Reweighting only ever scales a share, so
 // it can't empty an overlap or refill an empty one. This step does both.
 
+import ./likelihood
 import ./shares { Shares }
 import ./survey { Survey }
 
@@ -57,7 +58,7 @@ internal fn add(edit pools: List<Pool>, take pool: Pool, gap_between: fn(Int, In
 fn stiffnesses_of(survey: Survey, shares: Shares) -> List<F64> {
   var stiffnesses = List.filled(shares.size() + 1, 0.0)
   for group in survey.groups {
-    stiffness = survey.stiffness(group, shares)
+    stiffness = likelihood.stiffness(survey, group, shares)
     stiffnesses[group.first] += stiffness
     stiffnesses[group.end] += stiffness
   }

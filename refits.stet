@@ -5,6 +5,7 @@ import random
 import ./elimination { Elimination }
 import ./hazard_newton
 import ./hazards { Hazards }
+import ./likelihood
 import ./search { Search }
 import ./share_newton
 import ./shares { Shares }
@@ -60,7 +61,7 @@ internal fn slacks(survey: Survey, search: Search, shares: Shares) -> List<F64> 
 fn slacks_in_hazards(survey: Survey, shares: Shares) -> List<F64> {
   (used, springs) = hazard_newton.springs_of(survey, Hazards.of(shares), at => shares.has_share(at))
   given = gives(springs, used.size + 2, used, shares.size())
-  exposures = survey.exposures(shares)
+  exposures = likelihood.exposures(survey, shares)
   List.filled_by(shares.size(), at => {
     given[at] * shares.lasting_to(at + 1).powi(2) * exposures[at] * F64(survey.bracket_count)
   })

@@ -1,6 +1,7 @@
 // Newton's step in shares, for a survey without late entries.
 
 import ./elimination { Elimination }
+import ./likelihood
 import ./newton
 import ./shares { Shares }
 import ./springs { Spring, settle }
@@ -36,7 +37,7 @@ internal fn springs_of(
   springs = survey.groups.map(group => Spring {
     low: numbers[group.first],
     high: numbers[group.end],
-    stiffness: survey.stiffness(group, shares),
+    stiffness: likelihood.stiffness(survey, group, shares),
   })
 
   (used, springs)

@@ -1,6 +1,7 @@
 // A round of the search in shares, for a survey without late entries. Its twin is
 // hazard_round.stet.
 
+import ./likelihood
 import ./pooling
 import ./share_newton
 import ./shares { Shares }
@@ -10,9 +11,14 @@ import ./survey { Survey }
 internal fn improved(survey: Survey, shares: Shares) -> Shares {
   claim result.size() == shares.size()
 
-  voted = reweighted(shares, survey.gains(shares))
-  pooled = moved_toward(survey, voted, pooling.propose(survey, voted, survey.gains(voted)))
-  moved_toward(survey, pooled, share_newton.propose(survey, pooled, survey.gains(pooled)))
+  voted = reweighted(shares, likelihood.gains(survey, shares))
+  pooled =
+    moved_toward(survey, voted, pooling.propose(survey, voted, likelihood.gains(survey, voted)))
+  moved_toward(
+    survey,
+    pooled,
+    share_newton.propose(survey, pooled, likelihood.gains(survey, pooled)),
+  )
 }
 
 // Turnbull's step. Each bracket divides one vote among its overlaps in proportion to their shares,
@@ -39,7 +45,7 @@ fn moved_toward(survey: Survey, shares: Shares, proposed: [F64]) -> Shares {
 
     // An overlap that the move would take below zero is emptied.
     moved = Shares.carrying(mixed, (_, weight) => max(weight, 0.0))
-    if survey.improvement(shares, moved) >= 0.0 { return moved }
+    if likelihood.improvement(survey, shares, moved) >= 0.0 { return moved }
     part /= 2.0
   }
 

@@ -3,7 +3,7 @@
 
 import ./brackets { Bracket }
 import ./innermost
-import ./shares { Shares }
+import ./sums { Sum }
 import ./units { Headcount, Unit, headcounts }
 
 // `count` brackets that each hold just the overlaps in `first..end`.
@@ -246,67 +246,6 @@ fn grouped(runs: [Run]) -> List<Group> {
   groups
 }
 
-internal fn Survey.log_likelihood(self, shares: Shares) -> F64 {
-  var sum = @groups.sum(group => F64(group.count) * shares.within(group.first, group.end).ln())
-  for at in 1..@headcounts.size { sum -= @entering_at(at) * shares.lasting_to(at).ln() }
-  sum
-}
-
-// The number of units for which this is the first overlap after their entry.
-fn Survey.entering_at(self, at: Int) -> F64 {
-  F64(@headcounts[at].entered - if at == 0 { 0 } else { @headcounts[at - 1].entered })
-}
-
-// How much the log-likelihood rises, if no entry is late. Near the best fit, subtracting one
-// log-likelihood from the other would leave only rounding errors, so this works from each group's
-// exact change.
-internal fn Survey.improvement(self, from: Shares, to: Shares) -> F64 {
-  rise = @groups.sum(group => {
-    F64(group.count)
-      * log_ratio(from.units(group.first, group.end), to.units(group.first, group.end))
-  })
-
-  rise - F64(@bracket_count) * log_ratio(from.total(), to.total())
-}
-
-fn log_ratio(from: Int, to: Int) -> F64 { (F64(to - from) / F64(from)).log1p() }
-
-// An overlap's gain is the mean, over all brackets, of 1 / (the bracket's probability) for those
-// that hold it, and 0 for the rest, divided by its exposure. Shifting a little probability to an
-// overlap improves the fit exactly when its gain is above 1.
-internal fn Survey.gains(self, shares: Shares) -> List<F64> {
-  claim result.size == @overlaps.size
-
-  @over_exposures(shares, @sums_by_overlap(group => {
-    F64(group.count) / (F64(@bracket_count) * shares.within(group.first, group.end))
-  }))
-}
-
-fn Survey.over_exposures(self, shares: Shares, take sums: List<F64>) -> List<F64> {
-  claim result.size == (old sums).size
-
-  if @has_late_entries() {
-    for at, exposure in @exposures(shares) { sums[at] /= exposure }
-  }
-
-  sums
-}
-
-// An overlap's exposure is the mean, over all units, of 1 / (the probability of lasting beyond
-// entry) for those that entered before it, and 0 for the rest. Without late entries, it's 1.
-internal fn Survey.exposures(self, shares: Shares) -> List<F64> {
-  @running_means(at => 1.0 / shares.lasting_to(at))
-}
-
-// For each overlap, adds up a part for each unit that entered before it, and divides by all units.
-fn Survey.running_means(self, part_at: fn(Int) -> F64) -> List<F64> {
-  var sum = Sum {}
-  List.filled_by(@headcounts.size, at => {
-    sum.add(@entering_at(at) * part_at(at))
-    sum.value() / F64(@bracket_count)
-  })
-}
-
 // For each overlap, adds up the parts of the groups that hold it.
 internal fn Survey.sums_by_overlap(self, part_of: fn(Group) -> F64) -> List<F64> {
   claim result.size == @overlaps.size
@@ -333,55 +272,4 @@ internal fn Survey.unrounded_sums(self, part_of: fn(Group) -> F64) -> List<Sum> 
   }
 
   changes
-}
-
-// How sharply the mean log-likelihood curves as a group's probability changes.
-internal fn Survey.stiffness(self, group: Group, shares: Shares) -> F64 {
-  held = shares.within(group.first, group.end)
-  F64(group.count) / (F64(@bracket_count) * held * held)
-}
-
-// How fast each overlap's gain falls as its own probability rises.
-internal fn Survey.overlap_stiffnesses(self, shares: Shares) -> List<F64> {
-  @over_exposures(shares, @sums_by_overlap(group => @stiffness(group, shares)))
-}
-
-// How fast each overlap's exposure falls as its own probability rises, as a part of that exposure.
-// That offsets some of its stiffness.
-internal fn Survey.dilutions(self, shares: Shares) -> List<F64> {
-  if not @has_late_entries() { return List.filled(shares.size(), 1.0) }
-  @over_exposures(shares, @running_means(at => shares.lasting_to(at).powi(-2)))
-}
-
-// A sum that keeps what rounding drops, so that its error doesn't grow with the number of brackets.
-internal data Sum { rounded: F64 = 0.0, lost: F64 = 0.0 }
-
-internal fn Sum.value(self) -> F64 { @rounded + @lost }
-
-internal fn Sum.add(edit self, term: F64) {
-  next = @rounded + term
-  kept = next - @rounded
-  @lost += (@rounded - (next - kept)) + (term - kept)
-  @rounded = next
-}
-
-// The optimality check for one overlap. No shift helps if no gain is above 1, and none is below 1
-// where there's probability to take.
-internal fn passes_check(gain: F64, has_share: Bool, tolerance: F64) -> Bool {
-  // Broken arithmetic is never taken for success.
-  claim if gain.is_nan() { not result }
-
-  gain <= 1.0 + tolerance and (gain >= 1.0 - tolerance or not has_share)
-}
-
-internal fn is_optimal(shares: Shares, gains: [F64], tolerance: F64) -> Bool {
-  require gains.size == shares.size()
-
-  claim result == every at, gain in gains { passes_check(gain, shares.has_share(at), tolerance) }
-
-  for at, gain in gains {
-    if not passes_check(gain, shares.has_share(at), tolerance) { return false }
-  }
-
-  true
 }

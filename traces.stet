@@ -3,10 +3,12 @@
 // The shares are only ever replaced by others that pass too.
 
 import ./fits { Fits }
+import ./likelihood
+import ./optimality { is_optimal, passes_check }
 import ./refits
 import ./search { Search }
 import ./shares { Shares, farthest_move }
-import ./survey { Survey, is_optimal, passes_check }
+import ./survey { Survey }
 
 const least_share = 1e-10
 
@@ -72,7 +74,7 @@ fn remove_from_both(survey: Survey, search: Search, fits: Fits, tolerance: F64) 
 internal spec fn stands_in(survey: Survey, next: Shares, shares: Shares, tolerance: F64) -> Bool {
   next.size() == shares.size()
     and (identical(next, shares)
-      or (next.size() == survey.overlaps.size and is_optimal(next, survey.gains(next), tolerance)))
+      or (next.size() == survey.overlaps.size and is_optimal(survey, next, tolerance)))
     and every at in 0..shares.size() {
       if shares.share(at) >= 1e-10 { next.share(at) >= 1e-10 }
     }
@@ -100,7 +102,7 @@ fn can_replace(
     if next.share(at) < least_share <= shares.share(at) { return false }
   }
 
-  is_optimal(next, survey.gains(next), tolerance) and farthest_move(found, next) <= max_drift
+  is_optimal(survey, next, tolerance) and farthest_move(found, next) <= max_drift
 }
 
 fn traces_in(shares: Shares) -> List<Int> {
@@ -125,7 +127,7 @@ fn batches_to_try(
   tolerance: F64,
 ) -> List<List<Int>> {
   slacks = refits.slacks(survey, search, shares)
-  stiffnesses = survey.overlap_stiffnesses(shares)
+  stiffnesses = likelihood.overlap_stiffnesses(survey, shares)
   traces = traces_in(shares).filter(at => shares.share(at) / slacks[at] <= 4.0 * tolerance)
 
   // The easy ones are tried all together. That can fail if a larger share has to be held up, so
@@ -185,7 +187,7 @@ fn refit_without(
     }
 
     // With entries, all of a bracket's probability can be traces, and then it has just lost them.
-    gains = survey.gains(next)
+    gains = likelihood.gains(survey, next)
     if not gains.all(gain => gain.is_finite()) { return }
 
     failing = List
@@ -216,9 +218,9 @@ fn sweep(survey: Survey, found: Shares, edit shares: Shares, tolerance: F64, max
   loop {
     // Emptying an overlap raises its own gain by at least this much, which rules out most of the
     // traces that are needed without trying them.
-    gains = survey.gains(shares)
-    stiffnesses = survey.overlap_stiffnesses(shares)
-    dilutions = survey.dilutions(shares)
+    gains = likelihood.gains(survey, shares)
+    stiffnesses = likelihood.overlap_stiffnesses(survey, shares)
+    dilutions = likelihood.dilutions(survey, shares)
     spare = traces_in(shares).filter(at => {
       gains[at] + (stiffnesses[at] - gains[at] * dilutions[at]) * shares.share(at)
         <= 1.0 + tolerance

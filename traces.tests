@@ -8,7 +8,7 @@ import ./units { Unit }
 fn searched(survey: Survey) -> Shares { solver.solve(survey, 0.0, 20).fits.earliest }
 
 fn expect_each_trace_needed(survey: Survey, shares: Shares, tolerance: F64) {
-  expect is_optimal(shares, survey.gains(shares), tolerance)
+  expect is_optimal(survey, shares, tolerance)
   for trace in traces_in(shares) {
     without = Shares.of(List.filled_by(shares.size(), at => if at == trace {
       0.0
@@ -16,7 +16,7 @@ fn expect_each_trace_needed(survey: Survey, shares: Shares, tolerance: F64) {
       shares.share(at)
     }))
 
-    expect not is_optimal(without, survey.gains(without), tolerance)
+    expect not is_optimal(survey, without, tolerance)
   }
 }
 
@@ -62,7 +62,7 @@ test "a sweep whose tries run out stops early, with shares that still pass the c
   left = [0, 4, 10_000].map(max_tries => {
     var shares = copy found
     sweep(survey, found, edit shares, 1e-9, max_tries)
-    expect is_optimal(shares, survey.gains(shares), 1e-9)
+    expect is_optimal(survey, shares, 1e-9)
     traces_in(shares).size
   })
 

@@ -7,9 +7,11 @@ part proofs/chance, proofs/curve, proofs/percentile
 import ./brackets { Cut }
 import ./fits { Fits, both_chances_rise }
 import ./innermost
+import ./likelihood
+import ./optimality { passes_check }
 import ./shares { Shares, curve_never_falls }
 import ./solver
-import ./survey { Survey, finds_first_gap, is_first_gap, is_gap, passes_check }
+import ./survey { Survey, finds_first_gap, is_first_gap, is_gap }
 import ./units
 
 pub type Bracket = brackets.Bracket
@@ -216,12 +218,12 @@ pub fn Estimate.overlaps(self) -> List<Overlap> {
   // The numbers are the fit's own, and each verdict follows from the numbers beside it.
   claim every at, overlap in result {
     identical(overlap.probability, @fits.earliest.share(at))
-      and identical(overlap.gain, @survey.gains(@fits.earliest)[at])
+      and identical(overlap.gain, likelihood.gains(@survey, @fits.earliest)[at])
   }
 
   claim every at, overlap in result {
     identical(overlap.latest.probability, @fits.latest.share(at))
-      and identical(overlap.latest.gain, @survey.gains(@fits.latest)[at])
+      and identical(overlap.latest.gain, likelihood.gains(@survey, @fits.latest)[at])
   }
 
   claim every overlap in result {
@@ -230,8 +232,8 @@ pub fn Estimate.overlaps(self) -> List<Overlap> {
         == @meets_rule(overlap.latest.probability, overlap.latest.gain)
   }
 
-  gains = @survey.gains(@fits.earliest)
-  latest_gains = @survey.gains(@fits.latest)
+  gains = likelihood.gains(@survey, @fits.earliest)
+  latest_gains = likelihood.gains(@survey, @fits.latest)
   List.filled_by(gains.size, at => Overlap {
     span: @survey.overlaps[at],
     probability: @fits.earliest.share(at),
@@ -277,7 +279,7 @@ spec fn Estimate.settled_and_passes(self) -> Bool {
 
 // The sum of the natural logarithms of the brackets' probabilities, each divided by that of lasting
 // beyond the unit's entry.
-pub fn Estimate.log_likelihood(self) -> F64 { @survey.log_likelihood(@fits.earliest) }
+pub fn Estimate.log_likelihood(self) -> F64 { likelihood.log_likelihood(@survey, @fits.earliest) }
 
 // The lowest and the highest value that a best fit allows. They're equal where the data settles it.
 pub data Bounds { lower: F64, upper: F64 }

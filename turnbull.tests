@@ -341,8 +341,8 @@ test "uneven surveys get the best fit, by the plain model's own check" (seed: u3
   held = batches.map(
     batch => (batch, shares.sum(((time, share)) => if batch.allows(time) { share } else { 0.0 }))
   )
-  likelihood = held.sum(((batch, probability)) => F64(batch.count) * probability.ln())
-  expect estimate.log_likelihood().is_near(likelihood, 1e-9)
+  expected = held.sum(((batch, probability)) => F64(batch.count) * probability.ln())
+  expect estimate.log_likelihood().is_near(expected, 1e-9)
   expect shares.sum(((_, share)) => share).is_near(1.0, 1e-14)
 
   for time in times {
