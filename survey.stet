@@ -20,14 +20,17 @@ internal type Survey {
 
 // Says that each bracket is counted exactly once, in a group with just the overlaps that it holds.
 internal spec fn Survey.counts(self, brackets: [Bracket]) -> Bool {
-  @bracket_count == brackets.size
-    and @groups.sum(group => group.count) == brackets.size
-    and are_different(@groups)
-    and every group in @groups {
-      group.end <= @overlaps.size
+  @bracket_count == brackets.size and are_groups_of(@groups, brackets, @overlaps)
+}
+
+spec fn are_groups_of(groups: [Group], brackets: [Bracket], overlaps: [Bracket]) -> Bool {
+  groups.sum(group => group.count) == brackets.size
+    and are_different(groups)
+    and every group in groups {
+      group.end <= overlaps.size
         and group.count > 0
         and group.count
-          == brackets.count(bracket => holds_just(bracket, @overlaps, group.first, group.end))
+          == brackets.count(bracket => holds_just(bracket, overlaps, group.first, group.end))
     }
 }
 
@@ -47,17 +50,27 @@ internal fn Survey.new(brackets: [Bracket]) -> Survey {
   claim result.overlaps == innermost.find(brackets)
   claim result.counts(brackets) and not result.has_late_entries()
 
-  survey = tallied(brackets, innermost.find(brackets), [])
+  overlaps = innermost.find(brackets)
+  groups = groups_of(brackets, overlaps)
+  counted = headcounts_without_entries(groups, overlaps.size, brackets.size)
+  Survey { overlaps, groups, bracket_count: brackets.size, headcounts: counted }
+}
 
-  // With no entries, a unit is watched through each overlap before its bracket.
-  var watched = List.filled(survey.overlaps.size, 0)
-  for group in survey.groups {
+// With no entries, a unit is watched through each overlap before its bracket.
+fn headcounts_without_entries(
+  groups: [Group],
+  overlap_count: Size,
+  bracket_count: Size,
+) -> List<Headcount> {
+  claim every headcount in result { headcount.entered == bracket_count }
+
+  var watched = List.filled(overlap_count, 0)
+  for group in groups {
     if group.first > 0 { watched[group.first - 1] += group.count }
   }
 
   for at in reverse 1..watched.size { watched[at - 1] += watched[at] }
-  counted = watched.map(count => Headcount { entered: brackets.size, watched: count })
-  Survey { ..survey, headcounts: counted }
+  watched.map(count => Headcount { entered: bracket_count, watched: count })
 }
 
 internal spec fn is_overlap_of(span: Bracket, units: [Unit]) -> Bool {
@@ -82,7 +95,9 @@ internal fn Survey.of(units: [Unit]) -> Survey {
   entries = units.map(unit => unit.entered)
   overlaps = innermost.find(brackets, entries)
   prove every overlap in overlaps { is_overlap_of(overlap, units) }
-  tallied(brackets, overlaps, headcounts(units, overlaps))
+  counted = headcounts(units, overlaps)
+  groups = groups_of(brackets, overlaps)
+  Survey { overlaps, groups, bracket_count: brackets.size, headcounts: counted }
 }
 
 // Says whether some unit entered after the first overlap. If none did, entries make no difference.
@@ -127,15 +142,10 @@ internal fn Survey.first_gap(self) -> Bracket? {
   if at < @overlaps.size - 1 { @overlaps[at] } else { none }
 }
 
-fn tallied(
-  brackets: [Bracket],
-  take overlaps: List<Bracket>,
-  take counted: List<Headcount>,
-) -> Survey {
+fn groups_of(brackets: [Bracket], overlaps: [Bracket]) -> List<Group> {
   proved require innermost.are_in_order(overlaps)
 
-  claim result.overlaps == overlaps and result.headcounts == counted
-  claim result.counts(brackets)
+  claim are_groups_of(result, brackets, overlaps)
 
   runs = brackets.map(bracket => run_held_by(bracket, overlaps))
   spec unsorted = runs
@@ -149,7 +159,7 @@ fn tallied(
     runs_count_brackets(brackets, overlaps, unsorted, (group.first, group.end))
   }
 
-  Survey { overlaps, groups, bracket_count: brackets.size, headcounts: counted }
+  groups
 }
 
 // A run comes up once for each bracket that holds just its overlaps.
