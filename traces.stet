@@ -12,10 +12,15 @@ import ./survey { Survey }
 
 const least_share = 1e-10
 
-// Hundreds of traces can add up to more than the margin for a percentile's tie, so they only go
-// while the curve stays this near to the one that the search found. The latest fit is moved by the
+// How far all the traces that go may move the curve from the one that the search found. Hundreds of
+// them can add up to more than the margin for a percentile's tie. The latest fit is moved by the
 // earliest's traces as well as its own, so this is under half of that margin.
-const max_drift = 4e-9
+const max_total_move = 4e-9
+
+// How far any one refit may move the curve, which is a tenth of that margin. With entries, a trace
+// at an age that few reach can be emptied by sliding a whole set of levels, and the fit is then no
+// longer the earliest or latest.
+const max_refit_move = 1e-9
 
 // `fits` are those of the search, which has to be finished.
 internal fn remove(survey: Survey, search: Search, fits: Fits, tolerance: F64) -> Fits {
@@ -23,34 +28,6 @@ internal fn remove(survey: Survey, search: Search, fits: Fits, tolerance: F64) -
     :plain(_) => Fits.only(remove_from_one(survey, search, fits.earliest, tolerance))
     :late(_) => remove_from_both(survey, search, fits, tolerance)
   }
-}
-
-fn remove_from_one(survey: Survey, search: Search, shares: Shares, tolerance: F64) -> Shares {
-  claim stands_in(survey, result, shares, tolerance) and stays_near(shares, result)
-
-  if traces_in(shares).is_empty() { return shares }
-
-  // Nearly always, they can all be handed on to the next larger share.
-  without_any = Shares.carrying(shares.probabilities(), (at, weight) => {
-    if shares.share(at) < least_share { 0.0 } else { weight }
-  })
-
-  if can_replace(survey, shares, without_any, shares, tolerance) { return without_any }
-
-  var kept = copy shares
-  for batch in batches_to_try(survey, search, shares, tolerance) {
-    refit_without(
-      survey,
-      search,
-      shares,
-      edit kept,
-      batch.filter(at => kept.has_share(at)),
-      tolerance,
-    )
-  }
-
-  sweep(survey, shares, edit kept, tolerance, max_sweep_work / shares.size())
-  kept
 }
 
 // Each fit is tidied by itself. If one were found again from the other, a trace or a rounding at an
@@ -70,49 +47,95 @@ fn remove_from_both(survey: Survey, search: Search, fits: Fits, tolerance: F64) 
   if both.are_optimal(survey, tolerance) { both } else { fits }
 }
 
-// Says that `next` passes the check if `shares` do, and keeps each of their larger shares.
-internal spec fn stands_in(survey: Survey, next: Shares, shares: Shares, tolerance: F64) -> Bool {
-  next.size() == shares.size()
-    and (identical(next, shares)
-      or (next.size() == survey.overlaps.size and is_optimal(survey, next, tolerance)))
-    and every at in 0..shares.size() {
-      if shares.share(at) >= 1e-10 { next.share(at) >= 1e-10 }
-    }
-}
+fn remove_from_one(survey: Survey, search: Search, found: Shares, tolerance: F64) -> Shares {
+  claim stands_in(survey, tolerance, before: found, after: result) and stays_near(found, result)
 
-spec fn stays_near(found: Shares, next: Shares) -> Bool {
-  identical(next, found) or farthest_move(found, next) <= 4e-9
-}
+  if traces_in(found).is_empty() { return found }
+  var tidying = Tidying { survey, search, tolerance, found, kept: copy found }
 
-// Here and below, `found` is the search's own fit.
-fn can_replace(
-  survey: Survey,
-  found: Shares,
-  next: Shares,
-  shares: Shares,
-  tolerance: F64,
-) -> Bool {
-  require next.size() == shares.size()
+  // Nearly always, they can all be handed on to the next larger share.
+  without_any = Shares.carrying(found.probabilities(), (at, weight) => {
+    if found.share(at) < least_share { 0.0 } else { weight }
+  })
 
-  claim if result {
-    stands_in(survey, next, shares, tolerance) and stays_near(found, next)
+  if tidying.accepts(without_any) { return without_any }
+
+  for batch in tidying.batches_to_try() {
+    tidying.refit_without(batch.filter(at => tidying.kept.has_share(at)))
   }
 
-  for at in 0..shares.size() {
-    if next.share(at) < least_share <= shares.share(at) { return false }
-  }
-
-  is_optimal(survey, next, tolerance) and farthest_move(found, next) <= max_drift
+  tidying.sweep(max_sweep_work / found.size())
+  tidying.kept
 }
 
 fn traces_in(shares: Shares) -> List<Int> {
-  var found = List<Int>()
+  var traces = List<Int>()
   for at in 0..shares.size() {
-    if 0.0 < shares.share(at) < least_share { found.push(at) }
+    if 0.0 < shares.share(at) < least_share { traces.push(at) }
   }
 
-  found
+  traces
 }
+
+// One fit, as its traces are taken out.
+type Tidying {
+  survey: read Survey,
+  search: read Search,
+  tolerance: F64,
+  // The search's own shares.
+  found: read Shares,
+  // The last shares that were accepted, or else those.
+  kept: Shares,
+}
+  claim every method {
+    stands_in(@survey, @tolerance, before: old @kept, after: @kept)
+      and if stays_near(@found, old @kept) { stays_near(@found, @kept) }
+  }
+
+// Says that `after` passes the check if `before` does, and keeps each of its larger shares.
+spec fn stands_in(survey: Survey, tolerance: F64, before: Shares, after: Shares) -> Bool {
+  after.size() == before.size()
+    and (identical(after, before)
+      or (after.size() == survey.overlaps.size and is_optimal(survey, after, tolerance)))
+    and every at in 0..before.size() {
+      if before.share(at) >= 1e-10 { after.share(at) >= 1e-10 }
+    }
+}
+
+spec fn stays_near(found: Shares, kept: Shares) -> Bool {
+  identical(kept, found) or farthest_move(found, kept) <= 4e-9
+}
+
+// Says whether these shares may take the place of those that are kept.
+fn Tidying.accepts(self, candidate: Shares) -> Bool {
+  require candidate.size() == @kept.size()
+
+  claim if result {
+    stands_in(@survey, @tolerance, before: @kept, after: candidate)
+      and stays_near(@found, candidate)
+  }
+
+  for at in 0..@kept.size() {
+    if candidate.share(at) < least_share <= @kept.share(at) { return false }
+  }
+
+  is_optimal(@survey, candidate, @tolerance) and farthest_move(@found, candidate) <= max_total_move
+}
+
+// The next three limits only choose what's tried, so they can be rough.
+//
+// A trace is surely needed if, without it, its gain seems to rise by more than this many times the
+// tolerance, since a slack is nearly always right to within a factor of three.
+const needed_rise = 4.0
+
+// It's easy if the rise is this many times less than the tolerance. That leaves room for the same
+// factor of three, and for the rises of ten traces that go together to add up.
+const easy_margin = 30.0
+
+// The easy ones are first tried all together. That can fail if a larger share has to be held up, so
+// smaller batches follow, of those that disturb their neighbors least. These limit how many times
+// the tolerance a gain would rise before any refit, so the last batch hardly needs one.
+const easy_disturbances = [F64.infinity(), 30.0, 2.0]
 
 // A large survey can have thousands of traces that are close calls, so they can't each have a fit
 // of their own. They're dealt into this many batches, which keeps neighbors apart.
@@ -120,24 +143,17 @@ const close_batches = 3
 
 // Groups the traces by how far their gains would rise without them, once the others were fitted
 // again. Those that are surely needed are in no batch.
-fn batches_to_try(
-  survey: Survey,
-  search: Search,
-  shares: Shares,
-  tolerance: F64,
-) -> List<List<Int>> {
-  slacks = refits.slacks(survey, search, shares)
-  stiffnesses = likelihood.overlap_stiffnesses(survey, shares)
-  traces = traces_in(shares).filter(at => shares.share(at) / slacks[at] <= 4.0 * tolerance)
+fn Tidying.batches_to_try(self) -> List<List<Int>> {
+  slacks = refits.slacks(@survey, @search, @found)
+  stiffnesses = likelihood.overlap_stiffnesses(@survey, @found)
+  traces = traces_in(@found).filter(at => @found.share(at) / slacks[at] <= needed_rise * @tolerance)
 
-  // The easy ones are tried all together. That can fail if a larger share has to be held up, so
-  // it's followed by smaller batches, of those that would disturb their neighbors least.
-  easy = traces.filter(at => shares.share(at) / slacks[at] <= tolerance / 30.0)
-  var batches = [F64.infinity(), 30.0, 2.0].map(times => {
-    easy.filter(at => shares.share(at) * stiffnesses[at] / times <= tolerance)
+  easy = traces.filter(at => @found.share(at) / slacks[at] <= @tolerance / easy_margin)
+  var batches = easy_disturbances.map(limit => {
+    easy.filter(at => @found.share(at) * stiffnesses[at] / limit <= @tolerance)
   })
 
-  close = traces.filter(at => shares.share(at) / slacks[at] > tolerance / 30.0)
+  close = traces.filter(at => @found.share(at) / slacks[at] > @tolerance / easy_margin)
   for first in 0..close_batches {
     batches.push(close.chunks(close_batches).filter_map(chunk => chunk.get(first)))
   }
@@ -148,60 +164,45 @@ fn batches_to_try(
 // One or two are nearly always enough.
 const max_steps = 8
 
-// A tenth of the margin for a percentile's tie. With entries, a trace at an age that few reach can
-// be emptied by sliding a whole set of levels, and the fit is then no longer the earliest or
-// latest.
-const max_move = 1e-9
-
 // Empties a batch of overlaps and fits the others again, by Newton's steps. Any that fail the check
 // even then get a share back.
-fn refit_without(
-  survey: Survey,
-  search: Search,
-  found: Shares,
-  edit shares: Shares,
-  batch: [Int],
-  tolerance: F64,
-) {
-  claim stands_in(survey, shares, old shares, tolerance)
-  claim if stays_near(found, old shares) { stays_near(found, shares) }
-
+fn Tidying.refit_without(edit self, batch: [Int]) {
   // The share that each overlap is held to, or none if it's free to change.
-  var weights = shares.probabilities()
+  var weights = @kept.probabilities()
   var held: List<F64?> = weights.map(weight => if weight == 0.0 { 0.0 } else { none })
   for at in batch { held[at] = 0.0 }
 
   for step in 0..=max_steps {
     if batch.all(at => held[at] is none) { return }
-    next = Shares.carrying(weights, (at, weight) => {
+    candidate = Shares.carrying(weights, (at, weight) => {
       // A larger share is held up just above the limit, with room for rounding.
-      least = if shares.share(at) < least_share { 0.0 } else { 1.000001 * least_share }
+      least = if @kept.share(at) < least_share { 0.0 } else { 1.000001 * least_share }
       if held[at] is none and weight < least { held[at] = least }
       held[at] else weight
     })
 
-    if farthest_move(shares, next) > max_move { return }
-    if can_replace(survey, found, next, shares, tolerance) {
-      shares = next
+    if farthest_move(@kept, candidate) > max_refit_move { return }
+    if @accepts(candidate) {
+      @kept = candidate
       return
     }
 
     // With entries, all of a bracket's probability can be traces, and then it has just lost them.
-    gains = likelihood.gains(survey, next)
+    gains = likelihood.gains(@survey, candidate)
     if not gains.all(gain => gain.is_finite()) { return }
 
     failing = List
       .filled_by(gains.size, at => at)
-      .filter(at => not passes_check(gains[at], next.has_share(at), tolerance))
+      .filter(at => not passes_check(gains[at], candidate.has_share(at), @tolerance))
 
     // Until the free overlaps have been fitted, a gain doesn't show what's needed.
     if step > 0 and failing.all(at => held[at] is not none) {
-      needed = failing.filter(at => shares.has_share(at) and not next.has_share(at))
+      needed = failing.filter(at => @kept.has_share(at) and not candidate.has_share(at))
       if needed.is_empty() { return }
       for at in needed { held[at] = none }
     }
 
-    weights = refits.propose(survey, search, next, gains, at => held[at] is none)
+    weights = refits.propose(@survey, @search, candidate, gains, at => held[at] is none)
   }
 }
 
@@ -210,51 +211,39 @@ fn refit_without(
 const max_sweep_work = 200_000_000
 
 // Leaves only the traces that can't simply be set to zero, unless the tries run out.
-fn sweep(survey: Survey, found: Shares, edit shares: Shares, tolerance: F64, max_tries: Int) {
-  claim stands_in(survey, shares, old shares, tolerance)
-  claim if stays_near(found, old shares) { stays_near(found, shares) }
-
+fn Tidying.sweep(edit self, max_tries: Int) {
   var tries_left = max_tries
   loop {
     // Emptying an overlap raises its own gain by at least this much, which rules out most of the
     // traces that are needed without trying them.
-    gains = likelihood.gains(survey, shares)
-    stiffnesses = likelihood.overlap_stiffnesses(survey, shares)
-    dilutions = likelihood.dilutions(survey, shares)
-    spare = traces_in(shares).filter(at => {
-      gains[at] + (stiffnesses[at] - gains[at] * dilutions[at]) * shares.share(at)
-        <= 1.0 + tolerance
+    gains = likelihood.gains(@survey, @kept)
+    stiffnesses = likelihood.overlap_stiffnesses(@survey, @kept)
+    dilutions = likelihood.dilutions(@survey, @kept)
+    spare = traces_in(@kept).filter(at => {
+      gains[at] + (stiffnesses[at] - gains[at] * dilutions[at]) * @kept.share(at)
+        <= 1.0 + @tolerance
     })
 
-    zero(survey, found, edit shares, spare, tolerance, edit tries_left)
-    if spare.all(at => shares.has_share(at)) { return }
+    @zero(spare, edit tries_left)
+    if spare.all(at => @kept.has_share(at)) { return }
   }
 }
 
 // Sets the whole batch to zero if the check allows that, or else what it can of each half.
-fn zero(
-  survey: Survey,
-  found: Shares,
-  edit shares: Shares,
-  batch: [Int],
-  tolerance: F64,
-  edit tries_left: Int,
-) {
-  claim stands_in(survey, shares, old shares, tolerance)
-  claim if stays_near(found, old shares) { stays_near(found, shares) }
+fn Tidying.zero(edit self, batch: [Int], edit tries_left: Int) {
   claim terminates
 
   if batch.is_empty() or tries_left <= 0 { return }
   tries_left -= 1
 
-  var weights = shares.probabilities()
+  var weights = @kept.probabilities()
   for at in batch { weights[at] = 0.0 }
-  without = Shares.of(weights)
-  if can_replace(survey, found, without, shares, tolerance) {
-    shares = without
+  candidate = Shares.of(weights)
+  if @accepts(candidate) {
+    @kept = candidate
   } else if batch.size > 1 {
     // allow(deep-input): each call has half as many.
-    zero(survey, found, edit shares, batch[..batch.size / 2], tolerance, edit tries_left)
-    zero(survey, found, edit shares, batch[batch.size / 2..], tolerance, edit tries_left)
+    @zero(batch[..batch.size / 2], edit tries_left)
+    @zero(batch[batch.size / 2..], edit tries_left)
   }
 }

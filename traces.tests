@@ -7,6 +7,17 @@ import ./units { Unit }
 // A tolerance of 0 is out of reach, so the search's own shares come back, traces and all.
 fn searched(survey: Survey) -> Shares { solver.solve(survey, 0.0, 20).fits.earliest }
 
+fn tidied(survey: Survey, found: Shares, tolerance: F64) -> Shares {
+  remove_from_one(survey, Search(survey), found, tolerance)
+}
+
+fn swept(survey: Survey, found: Shares, tolerance: F64, max_tries: Int) -> Shares {
+  search = Search(survey)
+  var tidying = Tidying { survey, search, tolerance, found, kept: copy found }
+  tidying.sweep(max_tries)
+  tidying.kept
+}
+
 fn expect_each_trace_needed(survey: Survey, shares: Shares, tolerance: F64) {
   expect is_optimal(survey, shares, tolerance)
   for trace in traces_in(shares) {
@@ -32,13 +43,13 @@ test "larger shares are held up so that the traces beside them can go" {
   survey = two_chains(2500, 22.0, 1527.0)
   found = searched(survey)
   expect traces_in(found).count(at => found.share(at) > 1e-11) > 10
-  expect traces_in(remove_from_one(survey, Search(survey), found, 1e-9)).is_empty()
+  expect traces_in(tidied(survey, found, 1e-9)).is_empty()
 }
 
 test "where they can't all go, no larger share goes and each trace that's left is needed" {
   survey = two_chains(10_000, 13.0, 9606.0)
   found = searched(survey)
-  kept = remove_from_one(survey, Search(survey), found, 1e-9)
+  kept = tidied(survey, found, 1e-9)
   expect not traces_in(kept).is_empty()
   expect_each_trace_needed(survey, kept, 1e-9)
   for at in 0..found.size() {
@@ -50,9 +61,7 @@ test "where they can't all go, no larger share goes and each trace that's left i
 test "a sweep alone leaves no trace that can simply be set to zero" (seed: u32) {
   survey = Survey(random_fading(seed))
   tolerance = each(1e-11, 1e-9)
-  found = searched(survey)
-  var shares = copy found
-  sweep(survey, found, edit shares, tolerance, 1000)
+  shares = swept(survey, searched(survey), tolerance, max_tries: 1000)
   expect_each_trace_needed(survey, shares, tolerance)
 }
 
@@ -60,8 +69,7 @@ test "a sweep whose tries run out stops early, with shares that still pass the c
   survey = two_chains(2500, 22.0, 1527.0)
   found = searched(survey)
   left = [0, 4, 10_000].map(max_tries => {
-    var shares = copy found
-    sweep(survey, found, edit shares, 1e-9, max_tries)
+    shares = swept(survey, found, 1e-9, max_tries)
     expect is_optimal(survey, shares, 1e-9)
     traces_in(shares).size
   })
@@ -79,9 +87,7 @@ test "with late entries, a true share goes just when the check can pass without 
 
   survey = Survey.of(early + late.map(bracket => Unit(bracket, -1.0)))
   (tolerance, share) = each((1e-3, 0.0), (1.3e-6, 0.0), (1.2e-6, 1.25e-11))
-  expect remove_from_one(survey, Search(survey), searched(survey), tolerance)
-    .share(2)
-    .is_near(share, 0.01 * share)
+  expect tidied(survey, searched(survey), tolerance).share(2).is_near(share, 0.01 * share)
 }
 
 // Each day halves the number that are left, so the last overlaps all have less than 1e-10. Some
@@ -108,9 +114,5 @@ fn random_steep(seed: u32) -> Survey {
 test "where whole brackets are below the limit, each trace that's left is needed" (seed: u32) {
   survey = random_steep(seed)
   tolerance = each(1e-4, 0.3, 0.99)
-  expect_each_trace_needed(
-    survey,
-    remove_from_one(survey, Search(survey), searched(survey), tolerance),
-    tolerance,
-  )
+  expect_each_trace_needed(survey, tidied(survey, searched(survey), tolerance), tolerance)
 }
