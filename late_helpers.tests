@@ -3,6 +3,7 @@
 import random
 import ./brackets { Bracket }
 import ./helpers { Day, Placed, Sighting, brackets_of, probes }
+import ./samples/regular { DailyEntries }
 import ./units { Unit }
 
 pub fn entered(entry: F64, observed: [Bracket]) -> List<Unit> {
@@ -209,29 +210,6 @@ pub fn random_relay(seed: u32, stages: Int) -> List<Unit> {
   units
 }
 
-// Each day, `copies` units enter and are intact `watch` days later. Every `step` days, one that
-// entered `lead` days before fails within `width` days. `last` units outlast them all. So many
-// units are alike that the best fit only just leaves many overlaps empty.
-pub fn regular(
-  days: Int,
-  width: Int,
-  step: Int,
-  lead: Int,
-  watch: Int,
-  copies: Size,
-  last: Size,
-) -> List<Unit> {
-  var units = List.filled(last, Unit(Bracket.after(F64(days + 40)), 0.0))
-  for day in 0..days {
-    units.grow_by(copies, Unit(Bracket.after(F64(day + watch)), F64(day)))
-    if day % step == 0 {
-      units.push(Unit(Bracket.between(F64(day), F64(day + width)), F64(max(0, day - lead))))
-    }
-  }
-
-  units
-}
-
 // It's short enough that at least about one in a thousand lasts to the end. Some have a few units
 // missing, and some have no entries.
 pub fn random_regular(seed: u32) -> List<Unit> {
@@ -240,7 +218,17 @@ pub fn random_regular(seed: u32) -> List<Unit> {
   (copies, last) = (rng.between(1, 3), rng.between(1, 10))
   width = if rng.chance(0.5) { step * rng.between(1, 3) } else { rng.between(1, 15) }
   days = rng.between(1, min(120, 5 * step * (watch * copies + last)))
-  units = regular(days, width, step, [0, 1, 5, 30, days][rng.below(5)], watch, copies, last)
+  shape = DailyEntries {
+    days,
+    entering_daily: copies,
+    watched_for: watch,
+    failure_every: step,
+    failure_width: width,
+    failure_lead: [0, 1, 5, 30, days][rng.below(5)],
+    survivors: last,
+  }
+
+  units = shape.units()
   match rng.below(6) {
     0 => units[..1] + units[1..].filter(_ => not rng.chance(0.02))
     1 => units.map(unit => Unit(unit.bracket))

@@ -1,6 +1,7 @@
 import random
 import ./brackets { Bracket }
 import ./helpers { random_fading }
+import ./samples/regular { chain }
 import ./solver
 import ./units { Unit }
 
@@ -33,21 +34,19 @@ fn expect_each_trace_needed(survey: Survey, shares: Shares, tolerance: F64) {
 
 // A short and a long bracket start on each day. The true shares then come in every size, with many
 // just above the limit, and emptying a smaller one pulls those down.
-fn two_chains(days: Size, short: F64, long: F64) -> Survey {
-  Survey([short, long].flat_map(width => {
-    List.filled_by(days, day => Bracket.between(F64(day), F64(day) + width))
-  }))
+fn two_chains(days: Size, short: Int, long: Int) -> Survey {
+  Survey(chain(days, short) + chain(days, long))
 }
 
 test "larger shares are held up so that the traces beside them can go" {
-  survey = two_chains(2500, 22.0, 1527.0)
+  survey = two_chains(days: 2500, short: 22, long: 1527)
   found = searched(survey)
   expect traces_in(found).count(at => found.share(at) > 1e-11) > 10
   expect traces_in(tidied(survey, found, 1e-9)).is_empty()
 }
 
 test "where they can't all go, no larger share goes and each trace that's left is needed" {
-  survey = two_chains(10_000, 13.0, 9606.0)
+  survey = two_chains(days: 10_000, short: 13, long: 9606)
   found = searched(survey)
   kept = tidied(survey, found, 1e-9)
   expect not traces_in(kept).is_empty()
@@ -66,7 +65,7 @@ test "a sweep alone leaves no trace that can simply be set to zero" (seed: u32) 
 }
 
 test "a sweep whose tries run out stops early, with shares that still pass the check" {
-  survey = two_chains(2500, 22.0, 1527.0)
+  survey = two_chains(days: 2500, short: 22, long: 1527)
   found = searched(survey)
   left = [0, 4, 10_000].map(max_tries => {
     shares = swept(survey, found, 1e-9, max_tries)

@@ -4,6 +4,7 @@ import ./helpers {
   Sighting, Twelfths, probability_by, brackets_of, model_gain, model_log_likelihood, model_overlaps,
   model_passes, probes, probes_in, random_batches, random_fading, random_quarterly, random_solved,
 }
+import ./samples/regular { chain }
 
 fn has_probabilities(estimate: Estimate, expected: [F64]) -> Bool {
   var left = copy expected
@@ -515,12 +516,6 @@ test "a tie is seen even when nearly all the brackets say nothing about it" {
   estimate = fit(seen + List.filled(each(1000, 10_000, 100_000), Bracket.after(0.0)))
   expect estimate.cumulative(2.0).lower.is_near(0.5, 1e-9)
   expect "{estimate.percentile(50.0)}" == "[2, 5]"
-}
-
-// One bracket starts on each day. If `days` is a multiple of `width`, the best fit has equal shares
-// on just the days before each multiple, such as (3, 4] and (7, 8] for a width of 4.
-fn chain(days: Size, width: Int) -> List<Bracket> {
-  List.filled_by(days, day => Bracket.between(F64(day), F64(day + width)))
 }
 
 test "brackets that say nothing don't narrow a chain's percentiles" {

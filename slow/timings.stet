@@ -3,11 +3,7 @@
 
 import random
 import turnbull { Bracket, Estimate, Unit }
-
-// Each bracket starts a day after the one before it, so they form one long chain.
-fn chain(size: Size, width: Int) -> List<Bracket> {
-  List.filled_by(size, day => Bracket.between(F64(day), F64(day + width)))
-}
+import ../samples/regular { DailyEntries, TwoSchedules, chain }
 
 // Starts are spread evenly from 0 to 1000, and widths logarithmically from 0.001 to 1000.
 fn mixed_widths(size: Size) -> List<Bracket> {
@@ -26,25 +22,6 @@ fn many_small_shares(size: Size) -> List<Bracket> {
     day = F64(at / 3)
     Bracket.between(day, day + [103_144.0, F64.infinity(), 71.0][at % 3])
   })
-}
-
-// A bracket of three days starts on each day, and one of fourteen on every third.
-fn two_schedules(size: Size) -> List<Bracket> {
-  chain(size * 3 / 4, 3)
-    + List.filled_by(size / 4, at => Bracket.between(F64(3 * at), F64(3 * at + 14)))
-}
-
-// One unit enters each day and is intact thirty days later. Every thirty days, one that was watched
-// from new fails within 140. The rounds creep here, and the brackets are too long for a band.
-fn daily_entries(days: Size) -> List<Unit> {
-  var units = List.filled(10, Unit(Bracket.after(F64(days + 40))))
-  for day in 0..days {
-    start = F64(day)
-    units.push(Unit(Bracket.after(start + 30.0), start))
-    if day % 30 == 0 { units.push(Unit(Bracket.between(start, start + 140.0))) }
-  }
-
-  units
 }
 
 // One unit in a hundred enters late, which leaves it a close call whether each overlap is empty.
@@ -76,12 +53,24 @@ fn main() {
   for size in [100_000, 1_000_000] {
     report("(i, i + 2]", chain(size, 2))
     report("(i, i + 10]", chain(size, 10))
-    report("two schedules", two_schedules(size))
+    shape = TwoSchedules { days: size * 3 / 4, short_width: 3.0, long_width: 14.0, long_every: 3 }
+    report("two schedules", shape.brackets())
     report("mixed widths", mixed_widths(size))
     report("small shares", many_small_shares(size))
   }
 
   report_late("late, 10 days", late_chain(100_000, 10))
   report_late("late, 100", late_chain(100_000, 100))
-  report_late("daily entries", daily_entries(97_000))
+
+  // The rounds creep here, and the brackets are too long for a band.
+  daily = DailyEntries {
+    days: 97_000,
+    watched_for: 30,
+    failure_every: 30,
+    failure_width: 140,
+    failure_lead: 97_000,
+    survivors: 10,
+  }
+
+  report_late("daily entries", daily.units())
 }

@@ -3,38 +3,24 @@
 
 import random
 import turnbull { Bracket, Estimate, Unit }
+import ../samples/regular { DailyEntries, TwoSchedules }
 
-// Each day has `copies` short brackets that start `offset` into it, and every `step` days there's a
-// long one.
-fn two_schedules(
-  days: Int,
-  short: F64,
-  copies: Size,
-  offset: F64,
-  long: F64,
-  step: Int,
-) -> List<Unit> {
-  var observed = List<Bracket>()
-  for day in 0..days {
-    start = F64(day)
-    observed.grow_by(copies, Bracket.between(start + offset, start + offset + short))
-    if day % step == 0 { observed.push(Bracket.between(start, start + long)) }
-  }
-
-  observed.map(bracket => Unit(bracket))
+fn without_entries(shape: TwoSchedules) -> List<Unit> {
+  shape.brackets().map(bracket => Unit(bracket))
 }
 
-// One unit enters each day and is intact `step` days later. Every `step` days, one that was watched
-// from new fails within `width` days.
-fn daily_entries(days: Int, width: F64, step: Int) -> List<Unit> {
-  var units = List.filled(10, Unit(Bracket.after(F64(days + 40)), 0.0))
-  for day in 0..days {
-    start = F64(day)
-    units.push(Unit(Bracket.after(F64(day + step)), start))
-    if day % step == 0 { units.push(Unit(Bracket.between(start, start + width), 0.0)) }
+// The units that fail were watched from new, and each of the others for one period.
+fn failures_from_new(days: Int, width: Int, period: Int) -> List<Unit> {
+  shape = DailyEntries {
+    days,
+    watched_for: period,
+    failure_every: period,
+    failure_width: width,
+    failure_lead: days,
+    survivors: 10,
   }
 
-  units
+  shape.units()
 }
 
 // Each day, one unit ends a watch of two days, and one with no entry fails within three.
@@ -80,16 +66,27 @@ fn main() {
   var rng = random.new(1)
   for _ in 0..20 {
     (short, long, step) = (F64(rng.between(2, 10)), F64(rng.between(10, 40)), rng.between(1, 7))
-    _ = timed("{short}, {long} and {step}", two_schedules(10_000, short, 1, 0.0, long, step))
+    shape = TwoSchedules { days: 10_000, short_width: short, long_width: long, long_every: step }
+    _ = timed("{short}, {long} and {step}", without_entries(shape))
   }
 
-  _ = timed("two schedules", two_schedules(100_000, 3.0, 1, 0.0, 14.0, 3))
-  _ = timed("daily entries", daily_entries(75_000, 5.0, 3))
-  _ = timed("long brackets", daily_entries(100_000, 50.0, 30))
+  fortnights = TwoSchedules { days: 100_000, short_width: 3.0, long_width: 14.0, long_every: 3 }
+  _ = timed("two schedules", without_entries(fortnights))
+  _ = timed("daily entries", failures_from_new(days: 75_000, width: 5, period: 3))
+  _ = timed("long brackets", failures_from_new(days: 100_000, width: 50, period: 30))
   _ = timed("short watches", short_watches(50_000))
 
   // The best fit has probability on 7,999 overlaps, and only just leaves the other 72,000 empty.
-  halves = timed("half days", two_schedules(40_000, 10.0, 3, 0.5, 20.0, 1))
+  half_days = TwoSchedules {
+    days: 40_000,
+    short_width: 10.0,
+    short_copies: 3,
+    short_offset: 0.5,
+    long_width: 20.0,
+    long_every: 1,
+  }
+
+  halves = timed("half days", without_entries(half_days))
   middle = halves.cumulative(20_009.75)
   if halves.curve().size != 15_999 or middle.lower != middle.upper {
     fail Fault { message: "it shows doubt where there's none" }

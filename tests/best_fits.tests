@@ -6,10 +6,11 @@ import ../helpers {
   Placed, Twelfths, probability_by, probes, probes_in, random_batches, random_fading,
 }
 import ../late_helpers {
-  Arrival, halvings, regular, model_best_fits, model_chance, model_late_gain, model_late_gains,
+  Arrival, halvings, model_best_fits, model_chance, model_late_gain, model_late_gains,
   model_late_log_likelihood, random_fleet, random_regular, random_relay, two_day_failures,
   watched_units,
 }
+import ../samples/regular { DailyEntries }
 
 // Ends are at least half a day apart, so a quarter of a day from an open end is as near as matters.
 fn first_time(span: Bracket) -> F64 {
@@ -413,6 +414,15 @@ test "dropping the smallest shares leaves both curves where they were" (seed: u3
 test "however many shares are dropped, the curves stay within a percentile's margin" (seed: u32) {
   var rng = random.new(seed)
   (days, width, last) = (rng.between(300, 600), rng.between(2, 5), rng.between(200, 400))
-  units = halvings(rng.between(24, 26)) + regular(days, width, 1, 5, 3, 1, last)
+  shape = DailyEntries {
+    days,
+    watched_for: 3,
+    failure_every: 1,
+    failure_width: width,
+    failure_lead: 5,
+    survivors: last,
+  }
+
+  units = halvings(rng.between(24, 26)) + shape.units()
   expect_curves_kept(units, 0.9, 0.9e-8)
 }

@@ -1,8 +1,22 @@
 // Very regular surveys, in which it's a close call whether each overlap is empty.
 
-import turnbull { Estimate, Options, fit_units }
+import turnbull { Estimate, Options, Unit, fit_units }
 import ../expectations { expect_bounds }
-import ../late_helpers { halvings, regular, two_day_failures }
+import ../late_helpers { halvings, two_day_failures }
+import ../samples/regular { DailyEntries }
+
+// The curve is flat at exactly 10%, and again at exactly 19%.
+fn with_flat_parts(days: Int) -> List<Unit> {
+  shape = DailyEntries {
+    days,
+    watched_for: 2,
+    failure_every: 2,
+    failure_width: 4,
+    failure_lead: 30,
+  }
+
+  shape.units()
+}
 
 fn expect_flat_at_19_percent(estimate: Estimate) {
   expect "{estimate.percentile(10.0)}" == "(2, 8]"
@@ -13,11 +27,11 @@ fn expect_flat_at_19_percent(estimate: Estimate) {
 
 test "a looser tolerance doesn't narrow a percentile where the curve is flat" {
   options = Options { tolerance: 1e-6, max_rounds: 20_000 }
-  expect_flat_at_19_percent(fit_units(regular(400, 4, 2, 30, 2, 1, 1), options))
+  expect_flat_at_19_percent(fit_units(with_flat_parts(days: 400), options))
 }
 
 test "there's no doubt where all the best fits agree" {
-  estimate = fit_units(regular(100, 4, 2, 30, 2, 1, 1))
+  estimate = fit_units(with_flat_parts(days: 100))
   expect_bounds(estimate.cumulative(3.0), 0.0, 0.1)
   expect_bounds(estimate.cumulative(5.0), 0.1, 0.1)
   expect_bounds(estimate.chance_of_failing(4.0, 6.0), 0.0, 0.0)
@@ -26,7 +40,7 @@ test "there's no doubt where all the best fits agree" {
 
 // If a loose tolerance loosened the finish, all three percentiles would be wrong.
 test "a very loose tolerance changes no digit, and saves no round" {
-  units = regular(100, 4, 2, 30, 2, 1, 1)
+  units = with_flat_parts(days: 100)
   (loose, usual) = (fit_units(units, Options { tolerance: 0.5 }), fit_units(units))
   expect "{loose.percentile(10.0)}" == "(2, 8]"
   expect "{loose.percentile(25.0)}" == "(10, 12]"
@@ -37,7 +51,15 @@ test "a very loose tolerance changes no digit, and saves no round" {
 }
 
 test "overlaps that every best fit leaves empty get exactly none" {
-  estimate = fit_units(regular(30, 4, 2, 0, 7, 1, 1))
+  shape = DailyEntries {
+    days: 30,
+    watched_for: 7,
+    failure_every: 2,
+    failure_width: 4,
+    failure_lead: 0,
+  }
+
+  estimate = fit_units(shape.units())
   empty = estimate.overlaps().filter(o => o.probability == 0.0 and o.latest.probability == 0.0)
   expect empty.map(overlap => "{overlap.span}").has(each("(6, 7]", "(7, 8]"))
   expect_bounds(estimate.cumulative(7.0), 7.0 / 15.0, 7.0 / 15.0)
@@ -45,18 +67,36 @@ test "overlaps that every best fit leaves empty get exactly none" {
 }
 
 test "a survey that's flat at 19% converges with the default options" {
-  expect_flat_at_19_percent(fit_units(regular(400, 4, 2, 30, 2, 1, 1)))
+  expect_flat_at_19_percent(fit_units(with_flat_parts(days: 400)))
 }
 
 test "weekly failures among daily entries converge" {
-  estimate = fit_units(regular(200, 14, 7, 5, 7, 1, 1))
+  shape = DailyEntries {
+    days: 200,
+    watched_for: 7,
+    failure_every: 7,
+    failure_width: 14,
+    failure_lead: 5,
+  }
+
+  estimate = fit_units(shape.units())
   expect_bounds(estimate.cumulative(14.0), 1.0 / 3.0, 1.0 / 3.0)
   expect_bounds(estimate.cumulative(21.0), 7.0 / 15.0, 7.0 / 15.0)
   expect "{estimate.percentile(50.0)}" == "(28, 30]" and estimate.curve().size == 34
 }
 
 test "a year of daily entries converges" {
-  estimate = fit_units(regular(365, 5, 3, 0, 2, 5, 10))
+  shape = DailyEntries {
+    days: 365,
+    entering_daily: 5,
+    watched_for: 2,
+    failure_every: 3,
+    failure_width: 5,
+    failure_lead: 0,
+    survivors: 10,
+  }
+
+  estimate = fit_units(shape.units())
   expect_bounds(estimate.cumulative(4.0), 0.0, 1.0 / 11.0)
   expect_bounds(estimate.cumulative(6.0), 1.0 / 11.0, 1.0 / 11.0)
   expect "{estimate.percentile(50.0)}" == "(45, 47]" and estimate.curve().size == 124
@@ -72,6 +112,15 @@ test "the smallest shares at great ages don't change the answers at young ones" 
 }
 
 test "hundreds of small shares at great ages don't narrow a percentile at young ones" {
-  estimate = fit_units(halvings(24) + regular(1000, 3, 1, 5, 3, 1, 300), Options { tolerance: 0.5 })
+  shape = DailyEntries {
+    days: 1000,
+    watched_for: 3,
+    failure_every: 1,
+    failure_width: 3,
+    failure_lead: 5,
+    survivors: 300,
+  }
+
+  estimate = fit_units(halvings(24) + shape.units(), Options { tolerance: 0.5 })
   expect "{estimate.percentile(87.5)}" == "(-22, -20]"
 }
