@@ -5,7 +5,7 @@ import ./likelihood
 import ./units { Unit }
 
 // The first bracket's failure can go before or after day 2, when one unit enters as another leaves.
-fn relay(entering: Size, leaving: Size) -> Survey {
+fn change_of_watch(entering: Size, leaving: Size) -> Survey {
   Survey.of(
     [Unit(Bracket.between(1.0, 4.0)), Unit(Bracket.after(10.0))]
       + List.filled(leaving, Unit(Bracket.after(3.0)))
@@ -15,7 +15,7 @@ fn relay(entering: Size, leaving: Size) -> Survey {
 
 test "a level slides across both its overlaps if as many were watched through each" {
   hazards = Hazards(each([0.1, 0.3], [0.0, 0.4]))
-  survey = relay(1, 1)
+  survey = change_of_watch(entering: 1, leaving: 1)
   fits = Play(survey, Hazards([0.1, (1.5).ln() - 0.1])).extremes(hazards)
   expect fits.earliest.share(1) == 0.0 and fits.latest.share(0) == 0.0
   expect fits.earliest.share(0).is_near(1.0 - (-0.4).exp(), 1e-15)
@@ -24,8 +24,10 @@ test "a level slides across both its overlaps if as many were watched through ea
 
 test "one unit in 100,000 breaks a tie" {
   hazards = Hazards([0.0, (1.0 / 100_000.0).log1p()])
-  expect Play(relay(99_999, 100_000), hazards).extremes(hazards).are_same()
-  expect not Play(relay(99_999, 99_999), hazards).extremes(hazards).are_same()
+  uneven = change_of_watch(entering: 99_999, leaving: 100_000)
+  even = change_of_watch(entering: 99_999, leaving: 99_999)
+  expect Play(uneven, hazards).extremes(hazards).are_same()
+  expect not Play(even, hazards).extremes(hazards).are_same()
 }
 
 test "a set that only rounding would let slide stays where it is" {
@@ -54,12 +56,12 @@ test "the two extremes fit just as well as any hazards that they're made from" (
 
 // Half of the units fail on one side or the other of level 1, and half of the rest on one side or
 // the other of level 3.
-fn two_relays() -> Fits {
+fn two_sliding_levels() -> Fits {
   Play { sets: [0, 1, 0, 2, 0] }.extremes(Hazards([0.0, (2.0).ln(), 0.0, (2.0).ln()]))
 }
 
 test "the chances between levels that slide apart reach beyond those of the two extremes" {
-  fits = two_relays()
+  fits = two_sliding_levels()
   expect each(fits.earliest, fits.latest).chance(1, 3).is_near(0.5, 1e-15)
   expect fits.lowest_chance(1, 3) == 0.0 and fits.highest_chance(1, 3).is_near(0.75, 1e-15)
 }
@@ -71,6 +73,6 @@ test "the chances between levels that slide as one are exactly equal" {
 }
 
 test "the chances from a level that can't slide are those of the two extremes" {
-  fits = two_relays()
+  fits = two_sliding_levels()
   expect fits.lowest_chance(2, 3) == 0.0 and fits.highest_chance(2, 3).is_near(0.5, 1e-15)
 }

@@ -249,9 +249,16 @@ pub fn two_day_failures(failures: [Size]) -> List<Unit> {
   units
 }
 
-// Half of the units fail on each of this many days before day 0.
-pub fn halvings(days: Size) -> List<Unit> {
-  List.filled_by(days, day => F64(day - days)).flat_map(day => {
-    [Unit(Bracket.between(day, day + 1.0), day), Unit(Bracket.after(day + 1.0), day)]
+// On each day between the two, one unit enters and fails, and `lasting` others enter and outlast
+// the day. So if one does, each day halves the probability that's left.
+pub fn daily_failures(from: Int, to: Int, lasting: Size) -> List<Unit> {
+  List.filled_by(to - from, at => F64(from + at)).flat_map(day => {
+    entered(day, [Bracket.between(day, day + 1.0)] + List.filled(lasting, Bracket.after(day + 1.0)))
   })
+}
+
+// Half of the units that reach `day` fail one to two days later, or else three to four.
+pub fn sliding_failure(day: F64) -> List<Unit> {
+  entered(day, [Bracket.between(day + 1.0, day + 4.0), Bracket.after(day + 3.0)])
+    + entered(day + 2.0, [Bracket.after(day + 10.0)])
 }

@@ -698,15 +698,11 @@ test "a bracket that says nothing leaves everything open" {
 
 // Half fail in the first overlap or the second, and half in the third.
 fn with_two_fits() -> Estimate {
-  found = fit(brackets_between([(1, 2), (3, 4), (10, 11)]))
-  relay = [
+  fit_units([
     Unit(Bracket.between(1.0, 4.0)),
     Unit(Bracket.after(3.0)),
-    Unit(Bracket.after(10.0), 2.0),
-  ]
-
-  both = fit_units(relay).fits.tidied(Shares.of([1.0, 0.0, 1.0]), Shares.of([0.0, 1.0, 1.0]))
-  Estimate { ..found, fits: both }
+    Unit(Bracket.between(10.0, 11.0), 2.0),
+  ])
 }
 
 test "the lower answer is the latest fit's, and the upper is the earliest's" {

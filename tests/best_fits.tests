@@ -6,7 +6,7 @@ import ../helpers {
   Placed, Twelfths, probability_by, probes, probes_in, random_batches, random_fading,
 }
 import ../late_helpers {
-  Arrival, halvings, model_best_fits, model_chance, model_late_gain, model_late_gains,
+  Arrival, daily_failures, model_best_fits, model_chance, model_late_gain, model_late_gains,
   model_late_log_likelihood, random_fleet, random_regular, random_relay, two_day_failures,
   watched_units,
 }
@@ -323,7 +323,8 @@ test "the chances climb from 0 to 1 in order, even if the fit is unconfirmed" (s
 test "what befell other units before all of these entered changes no chance" (seed: u32) {
   units = each(random_fleet(seed, 13), random_relay(seed, 3))
   alone = fit_units(units)
-  together = fit_units(halvings(20) + units, Options { tolerance: 1e-10 })
+  earlier = daily_failures(from: -20, to: 0, lasting: 1)
+  together = fit_units(earlier + units, Options { tolerance: 1e-10 })
 
   // The check can need a trace in an overlap that's truly empty, which then parts the two values.
   has_traces = (earliest(together) + latest(together)).any(((_, share)) => 0.0 < share < 1e-13)
@@ -423,6 +424,6 @@ test "however many shares are dropped, the curves stay within a percentile's mar
     survivors: last,
   }
 
-  units = halvings(rng.between(24, 26)) + shape.units()
+  units = daily_failures(from: -rng.between(24, 26), to: 0, lasting: 1) + shape.units()
   expect_curves_kept(units, 0.9, 0.9e-8)
 }

@@ -4,7 +4,7 @@ import sim
 import tasks
 import turnbull { BadStart, Bounds, Bracket, Estimate, Unit, fit, fit_units }
 import ../expectations { expect_bounds }
-import ../late_helpers { entered }
+import ../late_helpers { entered, sliding_failure }
 
 const forever = F64.infinity()
 
@@ -96,14 +96,8 @@ test "a NaN, or a second time before the first, panics" {
   expect tasks.isolated(() => estimate.chance_of_failing(from, to)) fails tasks.StopReport { .. }
 }
 
-// Half of the units that reach `day` fail one to two days later, or else three to four.
-fn relay(day: F64) -> List<Unit> {
-  entered(day, [Bracket.between(day + 1.0, day + 4.0), Bracket.after(day + 3.0)])
-    + entered(day + 2.0, [Bracket.after(day + 10.0)])
-}
-
 test "the chance takes in best fits that are neither the earliest nor the latest" {
-  estimate = fit_units(relay(0.0) + relay(10.0))
+  estimate = fit_units(sliding_failure(0.0) + sliding_failure(10.0))
 
   // The earliest and the latest fit both have one of the two failures in this stretch.
   expect_bounds(estimate.chance_of_failing(2.0, 12.0), 0.0, 0.75)

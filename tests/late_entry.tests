@@ -1,8 +1,8 @@
 // Surveys with entries whose answers are known, seen as a caller sees them.
 
 import turnbull { Bracket, FitError, Options, Unit, WatchGap, fit_units, fit_units_unconfirmed }
-import ../expectations { expect_bounds, expect_fits, expect_gains, spans }
-import ../late_helpers { entered }
+import ../expectations { expect_bounds, expect_curve, expect_fits, expect_gains, spans }
+import ../late_helpers { daily_failures, entered, sliding_failure }
 
 test "a unit doesn't count toward a failure at or before its entry" {
   estimate = fit_units(
@@ -59,29 +59,23 @@ test "if no unit has failed, all the probability is beyond the last inspection" 
   expect_bounds(estimate.chance_of_failing(8.0, 9.0), 0.0, 1.0)
 }
 
-fn relay() -> List<Unit> {
-  entered(0.0, [Bracket.between(1.0, 4.0), Bracket.after(3.0)])
-    + entered(2.0, [Bracket.after(10.0)])
-}
-
 test "the answers take in several best fits" {
-  estimate = fit_units(relay())
+  estimate = fit_units(sliding_failure(0.0))
   expect spans(estimate) == "(1, 2] (3, 4] (10, Infinity)"
   expect_fits(estimate, [0.5, 0.0, 0.5], [0.0, 0.5, 0.5])
   expect "{estimate.percentile(25.0)}" == "(1, 4]"
-
-  curve = estimate.curve()
-  expect curve.map(stretch => "{stretch.span}").join(" ")
-    == "(-Infinity, 1] (1, 4) [4, 10] (10, Infinity)"
-  for at, (lower, upper) in [(0.0, 0.0), (0.0, 0.5), (0.5, 0.5), (0.5, 1.0)] {
-    expect_bounds(curve[at].cumulative, lower, upper)
-  }
+  expect_curve(estimate, [
+    ("(-Infinity, 1]", 0.0, 0.0),
+    ("(1, 4)", 0.0, 0.5),
+    ("[4, 10]", 0.5, 0.5),
+    ("(10, Infinity)", 0.5, 1.0),
+  ])
 }
 
 test "a unit whose bracket is just after its entry changes nothing" {
   entry = each(20.0, -1.0, 2.5)
-  without = fit_units(relay())
-  estimate = fit_units(relay() + [Unit(Bracket.after(entry), entry)])
+  without = fit_units(sliding_failure(0.0))
+  estimate = fit_units(sliding_failure(0.0) + [Unit(Bracket.after(entry), entry)])
   expect estimate.overlaps() == without.overlaps() and estimate.curve() == without.curve()
   expect estimate.log_likelihood() == without.log_likelihood() and estimate.earliest_entry == 0.0
 }
@@ -103,7 +97,7 @@ test "best fits that differ on both sides of a time are exactly equal at it" {
 }
 
 test "percentile 0 runs through the first overlap that has probability in the latest fit" {
-  expect "{fit_units(relay()).percentile(0.0)}" == "(1, 4]"
+  expect "{fit_units(sliding_failure(0.0)).percentile(0.0)}" == "(1, 4]"
 }
 
 test "a survey with a gap in its watch is refused" {
@@ -135,15 +129,8 @@ test "there has to be a unit that says something" {
   expect fit_units_unconfirmed(observed) fails FitError.no_brackets
 }
 
-// Each day, one unit enters and fails, and `lasting` others enter and outlast the day.
-fn daily(days: Size, lasting: Size) -> List<Unit> {
-  List.filled_by(days, day => F64(day)).flat_map(day => {
-    entered(day, [Bracket.between(day, day + 1.0)] + List.filled(lasting, Bracket.after(day + 1.0)))
-  })
-}
-
 test "a thousand days' units are chained together" {
-  estimate = fit_units(daily(1000, 99))
+  estimate = fit_units(daily_failures(from: 0, to: 1000, lasting: 99))
   for day in 0..=1000 {
     failed = 1.0 - (0.99).powi(day)
     expect_bounds(estimate.cumulative(F64(day)), failed, failed)
@@ -153,7 +140,7 @@ test "a thousand days' units are chained together" {
 }
 
 test "a fit isn't converged if too few would last to an entry" {
-  observed = daily(each(200, 1200), 1)
+  observed = daily_failures(from: 0, to: each(200, 1200), lasting: 1)
   expect fit_units(observed) fails FitError.not_converged(_)
 
   estimate = fit_units_unconfirmed(observed)
@@ -163,7 +150,7 @@ test "a fit isn't converged if too few would last to an entry" {
 // README.md gives this limit. The last day's first bracket has a probability of just over it.
 test "a fit converges while every bracket's probability is at least 1e-18 over the tolerance" {
   (days, lasting, tolerance) = each((29, 1, 1e-9), (49, 2, 1e-9), (175, 9, 1e-9), (768, 24, 1e-3))
-  expect fit_units(daily(days, lasting), Options { tolerance }) succeeds
+  expect fit_units(daily_failures(0, days, lasting), Options { tolerance }) succeeds
 }
 
 test "a survey in which nearly all fail by the first visit is fitted" {

@@ -2,7 +2,7 @@
 
 import turnbull { Estimate, Options, Unit, fit_units }
 import ../expectations { expect_bounds }
-import ../late_helpers { halvings, two_day_failures }
+import ../late_helpers { daily_failures, two_day_failures }
 import ../samples/regular { DailyEntries }
 
 // The curve is flat at exactly 10%, and again at exactly 19%.
@@ -121,6 +121,7 @@ test "hundreds of small shares at great ages don't narrow a percentile at young 
     survivors: 300,
   }
 
-  estimate = fit_units(halvings(24) + shape.units(), Options { tolerance: 0.5 })
+  units = daily_failures(from: -24, to: 0, lasting: 1) + shape.units()
+  estimate = fit_units(units, Options { tolerance: 0.5 })
   expect "{estimate.percentile(87.5)}" == "(-22, -20]"
 }
