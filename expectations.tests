@@ -1,8 +1,58 @@
 // Ways to read an estimate, and to compare it with answers that are known.
 
-import ./turnbull { Bounds, Estimate }
+import ./helpers { Placed }
+import ./turnbull { Bounds, Bracket, Estimate }
 
 pub fn spans(estimate: Estimate) -> Text { estimate.overlaps().map(o => "{o.span}").join(" ") }
+
+pub fn shown(bounds: Bounds) -> Text { "{bounds.lower.round_to(8)} to {bounds.upper.round_to(8)}" }
+
+// Ends are at least half a day apart, so a quarter of a day from an open end is as near as matters.
+fn first_time(span: Bracket) -> F64 {
+  match span.lower() {
+    :closed(time) => time
+    :open(time) => time + 0.25
+    :unbounded => -1.0
+  }
+}
+
+// Stands for the end of time, so it's never asked about.
+pub const never_seen = 1e9
+
+fn last_time(span: Bracket) -> F64 {
+  match span.upper() {
+    :closed(time) => time
+    :open(time) => time - 0.25
+    :unbounded => never_seen
+  }
+}
+
+// Two of the distributions that fit equally well. Each overlap's probability comes as early as it
+// can in the earliest fit, and as late as it can in the latest.
+pub fn earliest(estimate: Estimate) -> Placed {
+  estimate.overlaps().map(overlap => (first_time(overlap.span), overlap.probability))
+}
+
+pub fn latest(estimate: Estimate) -> Placed {
+  estimate.overlaps().map(overlap => (last_time(overlap.span), overlap.latest.probability))
+}
+
+// Each overlap's ends and a time inside it. With whole days for ends, those are all that differ.
+pub fn times_to_ask(estimate: Estimate) -> List<F64> {
+  days = (earliest(estimate) + latest(estimate)).map(((time, _)) => time.round())
+  var times = days.filter(day => day < never_seen).flat_map(day => [day, day + 0.5]).sorted()
+  times.dedup()
+  [-F64.infinity()] + times + [F64.infinity()]
+}
+
+pub fn has_probabilities(estimate: Estimate, expected: [F64]) -> Bool {
+  var left = copy expected
+  for overlap in reverse estimate.overlaps() {
+    if not overlap.probability.is_near(left.pop() else F64.nan(), 1e-8) { return false }
+  }
+
+  left.is_empty()
+}
 
 // An expected 0 has to be exact.
 fn expect_near(found: [F64], expected: [F64]) {

@@ -86,7 +86,7 @@ pub fn model_late_gain(units: [Unit], shares: Placed, time: F64) -> F64 {
   gains_at(units, shares, [time])[0]
 }
 
-pub fn model_late_gains(units: [Unit], shares: Placed) -> List<F64> {
+fn model_late_gains(units: [Unit], shares: Placed) -> List<F64> {
   gains_at(units, shares, shares.map(((time, _)) => time))
 }
 
@@ -97,6 +97,17 @@ fn gains_at(units: [Unit], shares: Placed, times: [F64]) -> List<F64> {
     holding.sum(((bracket, part)) => if bracket.contains(time) { part } else { 0.0 })
       / entered.sum(((entry, part)) => if entry < time { part } else { 0.0 })
   })
+}
+
+pub fn model_late_passes(units: [Unit], shares: Placed, tolerance: F64) -> Bool {
+  gains = model_late_gains(units, shares)
+  for at, (_, share) in shares {
+    if not (gains[at] <= 1.0 + tolerance and (share == 0.0 or gains[at] >= 1.0 - tolerance)) {
+      return false
+    }
+  }
+
+  true
 }
 
 // Lowers the probability of reaching each chosen overlap, all in proportion, until one is emptied.

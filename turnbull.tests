@@ -1,32 +1,19 @@
 import random
-import ./expectations { expect_bounds, expect_curve, expect_fits, spans }
+import ./expectations {
+  earliest, expect_bounds, expect_curve, expect_fits, has_probabilities, latest, shown, spans,
+}
 import ./helpers {
-  Sighting, Twelfths, probability_by, brackets_of, model_gain, model_log_likelihood, model_overlaps,
-  model_passes, probes, probes_in, random_batches, random_fading, random_quarterly, random_solved,
+  Sighting, Twelfths, brackets_of, model_gain, model_log_likelihood, model_overlaps, model_passes,
+  probability_by, probes, probes_in, random_batches, random_fading, random_quarterly, random_solved,
 }
 import ./samples/regular { chain }
-
-fn has_probabilities(estimate: Estimate, expected: [F64]) -> Bool {
-  var left = copy expected
-  for overlap in reverse estimate.overlaps() {
-    if not overlap.probability.is_near(left.pop() else F64.nan(), 1e-8) { return false }
-  }
-
-  left.is_empty()
-}
+import ./samples/small { brackets_between, pooled, quarters, remissions }
 
 test "exact times get their own frequencies" {
   estimate = fit([3.0, 1.0, 3.0, 2.0].map(time => Bracket.exactly(time)))
   expect spans(estimate) == "[1, 1] [2, 2] [3, 3]"
   expect has_probabilities(estimate, [0.25, 0.25, 0.5])
   expect estimate.log_likelihood().is_near((0.25 * 0.25 * 0.5 * 0.5).ln(), 1e-12)
-}
-
-// The treated group of Freireich's leukemia trial (1963), in weeks of remission.
-fn remissions() -> List<Bracket> {
-  ended = [6, 6, 6, 7, 10, 13, 16, 22, 23].map(week => Bracket.exactly(F64(week)))
-  unfinished = [6, 9, 10, 11, 17, 19, 20, 25, 32, 32, 34, 35].map(week => Bracket.after(F64(week)))
-  ended + unfinished
 }
 
 test "exact and unfinished cases give the published Kaplan-Meier estimate" {
@@ -108,10 +95,6 @@ test "a fit that passes the check isn't converged until a round has left it wher
 
   settled = fit(observed, Options { max_rounds: 1 })
   expect settled.is_converged() and settled.rounds == 1
-}
-
-fn brackets_between(ends: [(Int, Int)]) -> List<Bracket> {
-  ends.map(((from, to)) => Bracket.between(F64(from), F64(to)))
 }
 
 test "a fit whose rounds run out is refused, or has the right median" {
@@ -211,14 +194,6 @@ test "a loose fit's likelihood is as near to the best as its tolerance promises"
   shortfall = fit(observed).log_likelihood() - loose.log_likelihood()
   expect shortfall <= tolerance * F64(observed.size)
     or loose.overlaps().any(overlap => not overlap.passes_check)
-}
-
-// With one visit each, the best curve is the share found failed, pooled where that would fall.
-// That's 1/2 at day 1 and 2/7 at day 3, which pool to 1/3.
-fn pooled() -> Estimate {
-  failed = [1.0, 3.0, 3.0].map(time => Bracket.by(time))
-  intact = [1.0, 3.0, 3.0, 3.0, 3.0, 3.0].map(time => Bracket.after(time))
-  fit(failed + intact)
 }
 
 test "an overlap that shouldn't have any probability gets exactly none" {
@@ -369,14 +344,6 @@ test "shuffling the brackets changes no digit of the answer" (seed: u32) {
   expect shuffled.log_likelihood() == estimate.log_likelihood()
 }
 
-// A quarter fail on day 1 exactly, half between days 3 and 6, and a quarter outlast day 9.
-fn quarters() -> Estimate {
-  leak = Bracket.between(3.0, 6.0)
-  fit([Bracket.exactly(1.0), leak, leak, Bracket.after(9.0)])
-}
-
-fn shown(bounds: Bounds) -> Text { "{bounds.lower.round_to(8)} to {bounds.upper.round_to(8)}" }
-
 fn cumulative_of_quarters(time: Time) -> Text { shown(quarters().cumulative(time)) }
 
 test cumulative_of_quarters {
@@ -409,31 +376,17 @@ test "an overlap with no probability makes no stretch" {
   ]
 }
 
-// Two of the distributions that fit equally well: each overlap's probability comes as early as it
-// can, or as late. A probe between two days stands for a whole open stretch, so it can go further.
-fn earliest_and_latest(estimate: Estimate) -> (List<(F64, F64)>, List<(F64, F64)>) {
-  var earliest = List<(F64, F64)>(), latest = List<(F64, F64)>()
-  for overlap in estimate.overlaps() {
-    times = probes_in(overlap.span)
-    (first, last) = (times[0], times[times.size - 1])
-    earliest.push((if first == first.floor() { first } else { first - 0.25 }, overlap.probability))
-    latest.push((if last == last.floor() { last } else { last + 0.25 }, overlap.probability))
-  }
-
-  (earliest, latest)
-}
-
 test "the bounds are those of the earliest and the latest best fit" (
   first: Sighting,
   rest: List<Sighting>,
 ) {
   estimate = fit(brackets_of(rest + [first]))
-  (earliest, latest) = earliest_and_latest(estimate)
+  (early, late) = (earliest(estimate), latest(estimate))
   for time in probes() {
     bounds = estimate.cumulative(time)
     expect 0.0 <= bounds.lower <= bounds.upper <= 1.0
-    expect bounds.lower.is_near(probability_by(latest, time), 1e-14)
-    expect bounds.upper.is_near(probability_by(earliest, time), 1e-14)
+    expect bounds.lower.is_near(probability_by(late, time), 1e-14)
+    expect bounds.upper.is_near(probability_by(early, time), 1e-14)
   }
 }
 
@@ -499,11 +452,11 @@ test "a percentile's range is the times that some best fit allows" (
   twelfths: Twelfths,
 ) {
   estimate = fit(brackets_of(rest + [first]))
-  (earliest, latest) = earliest_and_latest(estimate)
+  (early, late) = (earliest(estimate), latest(estimate))
   wanted = F64(twelfths) / 12.0
   allowed = probes().filter(time => {
-    probability_by(earliest, time) >= wanted - 1e-8
-      and probability_by(latest, time - 0.125) <= wanted + 1e-8
+    probability_by(early, time) >= wanted - 1e-8
+      and probability_by(late, time - 0.125) <= wanted + 1e-8
   })
 
   expect probes_in(estimate.percentile(100.0 * wanted)) == allowed

@@ -2,43 +2,16 @@
 
 import random
 import turnbull { Bounds, Bracket, Estimate, Options, Unit, fit, fit_units, fit_units_unconfirmed }
+import ../expectations { earliest, latest, never_seen, times_to_ask }
 import ../helpers {
   Placed, Twelfths, probability_by, probes, probes_in, random_batches, random_fading,
 }
 import ../late_helpers {
-  Arrival, daily_failures, model_best_fits, model_chance, model_late_gain, model_late_gains,
-  model_late_log_likelihood, random_fleet, random_regular, random_relay, two_day_failures,
-  watched_units,
+  Arrival, daily_failures, model_best_fits, model_chance, model_late_gain,
+  model_late_log_likelihood, model_late_passes, random_fleet, random_regular, random_relay,
+  two_day_failures, watched_units,
 }
 import ../samples/regular { DailyEntries }
-
-// Ends are at least half a day apart, so a quarter of a day from an open end is as near as matters.
-fn first_time(span: Bracket) -> F64 {
-  match span.lower() {
-    :closed(time) => time
-    :open(time) => time + 0.25
-    :unbounded => -1.0
-  }
-}
-
-// Stands for the end of time, so it's never asked about.
-const never_seen = 1e9
-
-fn last_time(span: Bracket) -> F64 {
-  match span.upper() {
-    :closed(time) => time
-    :open(time) => time - 0.25
-    :unbounded => never_seen
-  }
-}
-
-fn earliest(estimate: Estimate) -> Placed {
-  estimate.overlaps().map(overlap => (first_time(overlap.span), overlap.probability))
-}
-
-fn latest(estimate: Estimate) -> Placed {
-  estimate.overlaps().map(overlap => (last_time(overlap.span), overlap.latest.probability))
-}
 
 test "in either fit, no time at all deserves more probability" (arrivals: List<Arrival>) {
   units = watched_units(arrivals)
@@ -174,28 +147,17 @@ test "units with no entry, or one before all the brackets, get every digit that 
   expect estimate.log_likelihood() == plain.log_likelihood() and plain.earliest_entry is none
 }
 
-fn model_passes(units: [Unit], shares: Placed, tolerance: F64) -> Bool {
-  gains = model_late_gains(units, shares)
-  for at, (_, share) in shares {
-    if not (gains[at] <= 1.0 + tolerance and (share == 0.0 or gains[at] >= 1.0 - tolerance)) {
-      return false
-    }
-  }
-
-  true
-}
-
 // Each fit has to pass the plain model's check, and fail it without any one share below 1e-10.
 // Where the two agree, they have to be exactly equal.
 fn expect_only_needed_traces(units: [Unit], tolerance: F64) {
   estimate = fit_units(units, Options { tolerance })
   for shares in [earliest(estimate), latest(estimate)] {
-    expect model_passes(units, shares, tolerance + 1e-13)
+    expect model_late_passes(units, shares, tolerance + 1e-13)
     for at, (_, share) in shares {
       if not (0.0 < share < 1e-10) { continue }
       var without = copy shares
       without[at].1 = 0.0
-      expect not model_passes(units, without, tolerance - 1e-13)
+      expect not model_late_passes(units, without, tolerance - 1e-13)
     }
   }
 
@@ -220,14 +182,6 @@ test "shares that die away are kept just where they're needed, in both fits" (se
 
 test "where few last, both fits keep just the small shares that they need" (seed: u32) {
   expect_only_needed_traces(random_relay(seed, 30), each(1e-2, 0.5))
-}
-
-// Each overlap's ends and a time inside it. With whole days for ends, those are all that differ.
-fn times_to_ask(estimate: Estimate) -> List<F64> {
-  days = (earliest(estimate) + latest(estimate)).map(((time, _)) => time.round())
-  var times = days.filter(day => day < never_seen).flat_map(day => [day, day + 0.5]).sorted()
-  times.dedup()
-  [-F64.infinity()] + times + [F64.infinity()]
 }
 
 fn can_start_at(estimate: Estimate, time: F64) -> Bool {
@@ -358,7 +312,8 @@ test "a crowd of like units doesn't slow a fit, or leave a bracket with no proba
 test "whatever the tolerance, a regular survey gets the answers of its best fits" (seed: u32) {
   units = random_regular(seed)
   best = fit_units(units, Options { tolerance: 1e-12, max_rounds: 20_000 })
-  expect model_passes(units, earliest(best), 2e-12) and model_passes(units, latest(best), 2e-12)
+  expect model_late_passes(units, earliest(best), 2e-12)
+    and model_late_passes(units, latest(best), 2e-12)
 
   for tolerance in [1e-9, 1e-6, 0.5] {
     estimate = fit_units(units, Options { tolerance, max_rounds: 20_000 })
