@@ -19,7 +19,7 @@ fn first_time(span: Bracket) -> F64 {
 // Stands for the end of time, so it's never asked about.
 pub const never_seen = 1e9
 
-fn last_time(span: Bracket) -> F64 {
+pub fn last_time(span: Bracket) -> F64 {
   match span.upper() {
     :closed(time) => time
     :open(time) => time - 0.25

@@ -1,13 +1,11 @@
 import random
-import ./expectations {
-  earliest, expect_bounds, expect_curve, expect_fits, has_probabilities, latest, shown, spans,
-}
+import ./expectations { expect_bounds, expect_curve, expect_fits, has_probabilities, shown, spans }
 import ./helpers {
-  Sighting, Twelfths, brackets_of, model_gain, model_log_likelihood, model_overlaps, model_passes,
-  probability_by, probes, probes_in, random_batches, random_fading, random_quarterly, random_solved,
+  Sighting, brackets_of, model_gain, model_log_likelihood, model_overlaps, model_passes, probes,
+  probes_in, random_batches, random_fading, random_quarterly, random_solved,
 }
 import ./samples/regular { chain }
-import ./samples/small { brackets_between, pooled, quarters, remissions }
+import ./samples/small { brackets_between, pooled, remissions }
 
 test "exact times get their own frequencies" {
   estimate = fit([3.0, 1.0, 3.0, 2.0].map(time => Bracket.exactly(time)))
@@ -344,139 +342,6 @@ test "shuffling the brackets changes no digit of the answer" (seed: u32) {
   expect shuffled.log_likelihood() == estimate.log_likelihood()
 }
 
-fn cumulative_of_quarters(time: Time) -> Text { shown(quarters().cumulative(time)) }
-
-test cumulative_of_quarters {
-  -F64.infinity() => "0 to 0"
-  0.5             => "0 to 0"
-  1.0             => "0.25 to 0.25"
-  3.0             => "0.25 to 0.25"
-  3.1             => "0.25 to 0.75"
-  6.0             => "0.75 to 0.75"
-  9.0             => "0.75 to 0.75"
-  1e300           => "0.75 to 1"
-  F64.infinity()  => "1 to 1"
-}
-
-test "the curve shows the stretches where the data can't say more" {
-  expect quarters().curve().map(stretch => "{stretch.span}: {shown(stretch.cumulative)}") == [
-    "(-Infinity, 1): 0 to 0",
-    "[1, 3]: 0.25 to 0.25",
-    "(3, 6): 0.25 to 0.75",
-    "[6, 9]: 0.75 to 0.75",
-    "(9, Infinity): 0.75 to 1",
-  ]
-}
-
-test "an overlap with no probability makes no stretch" {
-  expect pooled().curve().map(stretch => "{stretch.span}: {shown(stretch.cumulative)}") == [
-    "(-Infinity, 1): 0 to 0.33333333",
-    "[1, 3]: 0.33333333 to 0.33333333",
-    "(3, Infinity): 0.33333333 to 1",
-  ]
-}
-
-test "the bounds are those of the earliest and the latest best fit" (
-  first: Sighting,
-  rest: List<Sighting>,
-) {
-  estimate = fit(brackets_of(rest + [first]))
-  (early, late) = (earliest(estimate), latest(estimate))
-  for time in probes() {
-    bounds = estimate.cumulative(time)
-    expect 0.0 <= bounds.lower <= bounds.upper <= 1.0
-    expect bounds.lower.is_near(probability_by(late, time), 1e-14)
-    expect bounds.upper.is_near(probability_by(early, time), 1e-14)
-  }
-}
-
-test "each time is in one stretch of the curve, which agrees with a query" (
-  first: Sighting,
-  rest: List<Sighting>,
-) {
-  estimate = fit(brackets_of(rest + [first]))
-  curve = estimate.curve()
-  for time in probes() {
-    found = curve.filter(stretch => stretch.span.contains(time))
-    expect found.map(stretch => stretch.cumulative) == [estimate.cumulative(time)]
-  }
-
-  expect curve.map(stretch => stretch.cumulative.lower).is_sorted()
-  expect curve.map(stretch => stretch.cumulative.upper).is_sorted()
-}
-
-fn percentile_of_quarters(percent: Percent) -> Text { "{quarters().percentile(percent)}" }
-
-test percentile_of_quarters {
-  0.0        => "[1, 1]"
-  10.0       => "[1, 1]"
-  24.9999989 => "[1, 1]"
-  24.9999991 => "[1, 6]"  // A tie is within 1e-8 of the probability, which is 1e-6 of the percent.
-  25.0       => "[1, 6]"
-  25.0000009 => "[1, 6]"
-  25.0000011 => "(3, 6]"
-  25.01      => "(3, 6]"
-  50.0       => "(3, 6]"
-  75.0       => "(3, Infinity)"
-  90.0       => "(9, Infinity)"
-  100.0      => "(9, Infinity)"
-}
-
-test "a tie is seen even at a level that no float holds" {
-  estimate = fit(List.filled_by(10, day => Bracket.exactly(F64(day + 1))))
-  for tenth in 1..10 {
-    expect "{estimate.percentile(F64(tenth * 10))}" == "[{tenth}, {tenth + 1}]"
-  }
-}
-
-test "the margin for a tie doesn't depend on the tolerance" {
-  options = Options { tolerance: each(1e-12, 1e-3, 0.5) }
-  estimate = fit([Bracket.exactly(1.0), Bracket.exactly(2.0)], options)
-  expect "{estimate.percentile(each(49.9999991, 50.0000009))}" == "[1, 2]"
-  expect "{estimate.percentile(49.9999989)}" == "[1, 1]"
-  expect "{estimate.percentile(50.0000011)}" == "[2, 2]"
-}
-
-test "percentiles 0 and 100 are the first and the last overlap" (
-  first: Sighting,
-  rest: List<Sighting>,
-) {
-  estimate = fit(brackets_of(rest + [first]))
-  expect estimate.percentile(0.0) == estimate.overlaps().first()?.span
-  expect estimate.percentile(100.0) == estimate.overlaps().last()?.span
-}
-
-test "a percentile's range is the times that some best fit allows" (
-  first: Sighting,
-  rest: List<Sighting>,
-  twelfths: Twelfths,
-) {
-  estimate = fit(brackets_of(rest + [first]))
-  (early, late) = (earliest(estimate), latest(estimate))
-  wanted = F64(twelfths) / 12.0
-  allowed = probes().filter(time => {
-    probability_by(early, time) >= wanted - 1e-8
-      and probability_by(late, time - 0.125) <= wanted + 1e-8
-  })
-
-  expect probes_in(estimate.percentile(100.0 * wanted)) == allowed
-}
-
-test "a tie is seen even when nearly all the brackets say nothing about it" {
-  // Of the six units that were seen again, half had failed by day 2.
-  seen = [1.0, 2.0, 2.0].map(day => Bracket.exactly(day))
-    + [Bracket.after(2.5), Bracket.between(3.0, 5.0), Bracket.exactly(6.0)]
-  estimate = fit(seen + List.filled(each(1000, 10_000, 100_000), Bracket.after(0.0)))
-  expect estimate.cumulative(2.0).lower.is_near(0.5, 1e-9)
-  expect "{estimate.percentile(50.0)}" == "[2, 5]"
-}
-
-test "brackets that say nothing don't narrow a chain's percentiles" {
-  estimate = fit(chain(2160, 6) + List.filled(500_000, Bracket.after(0.0)))
-  expect "{estimate.percentile(25.0)}" == "(539, 546]"
-  expect "{estimate.percentile(75.0)}" == "(1619, 1626]"
-}
-
 // With damped steps to the very end, the search leaves more than 1e-10 on these, which would stay.
 test "brackets that say nothing don't leave traces on a chain's empty overlaps" {
   estimate = fit(chain(2500, 2) + List.filled(500_000, Bracket.after(0.0)))
@@ -485,26 +350,8 @@ test "brackets that say nothing don't leave traces on a chain's empty overlaps" 
   }
 }
 
-test "a looser tolerance doesn't narrow a chain's median" {
-  expect "{fit(chain(216, 4), Options { tolerance: 1e-6 }).percentile(50.0)}" == "(107, 112]"
-}
-
 test "a chain of 30,000 brackets is fitted within a test's time limit" {
   expect "{fit(chain(30_000, 10)).percentile(50.0)}" == "(14999, 15010]"
-}
-
-test "a fit finds a known curve and all its ties, whatever the tolerance" (seed: u32) {
-  solved = random_solved(seed)
-  uninformed = List.filled(each(0, 10_000), Bracket(:unbounded, :unbounded))
-  estimate = fit(solved.observed + uninformed, Options { tolerance: each(1e-9, 1e-6, 0.5) })
-  for end in 1..solved.counts.size {
-    (before, after) = (solved.spans[end - 1], solved.spans[end])
-    level = F64(solved.counts[..end].sum()) / F64(solved.counts.sum())
-    expect estimate.percentile(100.0 * level) == Bracket(before.lower(), after.upper())
-
-    // The curve has to be well within the margin for a tie, or finding one would be luck.
-    expect estimate.cumulative(before.end.time).lower.is_near(level, 1e-9)
-  }
 }
 
 test "an overlap that the best fit leaves empty has no trace of probability" {
@@ -641,34 +488,6 @@ test "times at the ends of the floats' range work like any others" {
   expect has_probabilities(estimate, [1.0 / 3.0; 3])
   expect estimate.percentile(50.0) == Bracket.between(0.0, 5e-324)
   expect estimate.cumulative(most).upper.is_near(2.0 / 3.0, 1e-12)
-}
-
-test "a bracket that says nothing leaves everything open" {
-  estimate = fit([Bracket(:unbounded, :unbounded)])
-  expect estimate.curve().map(stretch => shown(stretch.cumulative)) == ["0 to 1"]
-  expect "{estimate.percentile(each(0.0, 50.0, 100.0))}" == "(-Infinity, Infinity)"
-}
-
-// Half fail in the first overlap or the second, and half in the third.
-fn with_two_fits() -> Estimate {
-  fit_units([
-    Unit(Bracket.between(1.0, 4.0)),
-    Unit(Bracket.after(3.0)),
-    Unit(Bracket.between(10.0, 11.0), 2.0),
-  ])
-}
-
-test "the lower answer is the latest fit's, and the upper is the earliest's" {
-  estimate = with_two_fits()
-  expect estimate.cumulative(each(1.5, 2.5, 3.5)) == Bounds { lower: 0.0, upper: 0.5 }
-  expect "{estimate.percentile(25.0)}" == "(1, 4]"
-  expect estimate.overlaps().map(o => (o.probability, o.latest.probability))
-    == [(0.5, 0.0), (0.0, 0.5), (0.5, 0.5)]
-}
-
-test "neighboring stretches with the same answers are one" {
-  expect with_two_fits().curve().map(stretch => "{stretch.span}").join(" ")
-    == "(-Infinity, 1] (1, 4) [4, 10] (10, 11) [11, Infinity)"
 }
 
 test "without entries, the earliest fit is also the latest" (

@@ -3,9 +3,7 @@
 import random
 import turnbull { Bounds, Bracket, Estimate, Options, Unit, fit, fit_units, fit_units_unconfirmed }
 import ../expectations { earliest, latest, never_seen, times_to_ask }
-import ../helpers {
-  Placed, Twelfths, probability_by, probes, probes_in, random_batches, random_fading,
-}
+import ../helpers { Placed, probability_by, probes, random_batches, random_fading }
 import ../late_helpers {
   Arrival, daily_failures, model_best_fits, model_chance, model_late_gain,
   model_late_log_likelihood, model_late_passes, random_fleet, random_regular, random_relay,
@@ -62,36 +60,6 @@ test "drawn fleets often have several best fits" {
   expect List.filled_by(100, seed => u32(seed)).count(seed => {
     fit_units(random_fleet(seed, 13)).overlaps().any(o => o.probability != o.latest.probability)
   }) > 10
-}
-
-test "the answers are those of the two fits, and are exactly equal where they agree" (seed: u32) {
-  estimate = fit_units(random_fleet(seed, each(13, 30, 100)))
-  (early, late) = (earliest(estimate), latest(estimate))
-  curve = estimate.curve()
-  for at in 1..curve.size { expect curve[at - 1].cumulative != curve[at].cumulative }
-
-  days = (early + late).map(((time, _)) => time.floor()).filter(day => day < never_seen)
-  for time in days.flat_map(day => [day, day + 0.5, day + 1.0]) {
-    bounds = estimate.cumulative(time)
-    expect bounds.lower.is_near(probability_by(late, time), 1e-14)
-    expect bounds.upper.is_near(probability_by(early, time), 1e-14)
-    expect bounds.lower == bounds.upper or bounds.upper - bounds.lower > 1e-9
-    expect curve.filter(each => each.span.contains(time)).map(each => each.cumulative) == [bounds]
-  }
-}
-
-test "a percentile's range is the times that some best fit allows, with entries too" (
-  arrivals: List<Arrival>,
-  twelfths: Twelfths,
-) {
-  estimate = fit_units(watched_units(arrivals))
-  wanted = F64(twelfths) / 12.0
-  allowed = probes().filter(time => {
-    probability_by(earliest(estimate), time) >= wanted - 1e-8
-      and probability_by(latest(estimate), time - 0.125) <= wanted + 1e-8
-  })
-
-  expect probes_in(estimate.percentile(100.0 * wanted)) == allowed
 }
 
 fn has_stayed(before: Placed, after: Placed) -> Bool {

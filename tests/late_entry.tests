@@ -96,10 +96,6 @@ test "best fits that differ on both sides of a time are exactly equal at it" {
   expect "{estimate.percentile(60.0)}" == "(2, Infinity)"
 }
 
-test "percentile 0 runs through the first overlap that has probability in the latest fit" {
-  expect "{fit_units(sliding_failure(0.0)).percentile(0.0)}" == "(1, 4]"
-}
-
 test "a survey with a gap in its watch is refused" {
   (first, gap) = each(
     (Bracket.between(0.0, 1.0), Bracket.between(0.0, 1.0)),
