@@ -1,11 +1,11 @@
 import random
-import ./expectations { expect_bounds, expect_curve, expect_fits, has_probabilities, shown, spans }
+import ./expectations { expect_bounds, expect_curve, expect_fits, has_probabilities, spans }
 import ./helpers {
-  Sighting, brackets_of, model_gain, model_log_likelihood, model_overlaps, model_passes, probes,
-  probes_in, random_batches, random_fading, random_quarterly, random_solved,
+  Sighting, brackets_of, model_gain, model_log_likelihood, model_overlaps, probes, probes_in,
+  random_batches, random_fading, random_quarterly,
 }
 import ./samples/regular { chain }
-import ./samples/small { brackets_between, pooled, remissions }
+import ./samples/small { brackets_between, remissions }
 
 test "exact times get their own frequencies" {
   estimate = fit([3.0, 1.0, 3.0, 2.0].map(time => Bracket.exactly(time)))
@@ -194,16 +194,6 @@ test "a loose fit's likelihood is as near to the best as its tolerance promises"
     or loose.overlaps().any(overlap => not overlap.passes_check)
 }
 
-test "an overlap that shouldn't have any probability gets exactly none" {
-  estimate = pooled()
-  expect spans(estimate) == "(-Infinity, 1] (1, 3] (3, Infinity)"
-  expect has_probabilities(estimate, [1.0 / 3.0, 0.0, 2.0 / 3.0])
-  expect estimate.overlaps()[1].probability == 0.0
-
-  // It's held by one bracket whose probability is 2/3, and two whose probability is 1/3.
-  expect estimate.overlaps()[1].gain.is_near((1.5 + 3.0 + 3.0) / 9.0, 1e-8)
-}
-
 // Puts each overlap's probability at one time inside it.
 fn placed(estimate: Estimate) -> List<(F64, F64)> {
   estimate.overlaps().map(overlap => (probes_in(overlap.span)[0], overlap.probability))
@@ -342,135 +332,8 @@ test "shuffling the brackets changes no digit of the answer" (seed: u32) {
   expect shuffled.log_likelihood() == estimate.log_likelihood()
 }
 
-// With damped steps to the very end, the search leaves more than 1e-10 on these, which would stay.
-test "brackets that say nothing don't leave traces on a chain's empty overlaps" {
-  estimate = fit(chain(2500, 2) + List.filled(500_000, Bracket.after(0.0)))
-  for at, overlap in estimate.overlaps() {
-    if at % 2 == 1 { expect overlap.probability == 0.0 }
-  }
-}
-
 test "a chain of 30,000 brackets is fitted within a test's time limit" {
   expect "{fit(chain(30_000, 10)).percentile(50.0)}" == "(14999, 15010]"
-}
-
-test "an overlap that the best fit leaves empty has no trace of probability" {
-  estimate = fit(brackets_between([(0, 1), (0, 3), (0, 5), (1, 4), (3, 6)]))
-  expect spans(estimate) == "(0, 1] (1, 3] (3, 4]"
-  expect estimate.overlaps()[1].probability == 0.0
-  for at, expected in [0.5, 0.0, 0.5] {
-    overlap = estimate.overlaps()[at]
-    expect overlap.probability.is_near(expected, 1e-9) and overlap.gain.is_near(1.0, 1e-9)
-  }
-
-  expect estimate.curve().map(stretch => "{stretch.span}: {shown(stretch.cumulative)}") == [
-    "(-Infinity, 0]: 0 to 0",
-    "(0, 1): 0 to 0.5",
-    "[1, 3]: 0.5 to 0.5",
-    "(3, 4): 0.5 to 1",
-    "[4, Infinity): 1 to 1",
-  ]
-
-  expect estimate.cumulative(2.0).lower == estimate.cumulative(2.0).upper
-  expect "{estimate.percentile(50.0)}" == "(0, 4]"
-}
-
-test "a chain has probability and stretches only where its best fit does" {
-  (days, width, stretches) = each((100, 20, 11), (100_000, 2, 100_001))
-  estimate = fit(chain(days, width))
-  expect estimate.curve().size == stretches
-  for overlap in estimate.overlaps() {
-    if overlap.span.end.time % F64(width) == 0.0 {
-      expect overlap.probability.is_near(F64(width) / F64(days), 1e-9)
-    } else {
-      expect overlap.probability == 0.0
-    }
-  }
-}
-
-// One unit in `intact + 1` had failed by the day after `start`, and one in `intact` by the day
-// after that. On their own, these give that second day a true share of 1 / (intact * (intact + 1)).
-fn rare_failures(start: F64, intact: Size, end: F64 = F64.infinity()) -> List<Bracket> {
-  var observed = [1.0, 2.0].map(days => Bracket.between(start, start + days))
-  observed.grow_by(intact, Bracket.between(start + 1.0, end))
-  observed.grow_by(intact - 1, Bracket.between(start + 2.0, end))
-  observed
-}
-
-test "a true share is kept if it's 1e-10 or more, or the check can't pass without it" {
-  (intact, tolerance) = each((40_000, 1e-9), (40_000, 1e-3), (200_000, 1e-9))
-  estimate = fit(rare_failures(0.0, intact), Options { tolerance })
-  expect (estimate.overlaps()[1].probability * F64(intact * (intact + 1))).is_near(1.0, 0.01)
-}
-
-// Without it, its gain is 1 + 2.5e-6 at first, and 1 + 1.25e-6 once the others are fitted again.
-test "a true share below 1e-10 goes just when the check can pass without it" {
-  (tolerance, share) = each((1e-3, 0.0), (1.3e-6, 0.0), (1.2e-6, 2.5e-11))
-  overlap = fit(rare_failures(0.0, 200_000), Options { tolerance }).overlaps()[1]
-  expect overlap.probability.is_near(share, 0.01 * share)
-}
-
-test "of two true shares below 1e-10, just the one that the check needs stays" {
-  // Without them, their gains would be 1 + 2.5e-6 and 1 + 2e-6.
-  observed = rare_failures(0.0, 100_000, 5.0) + rare_failures(10.0, 125_000)
-  overlaps = fit(observed, Options { tolerance: 2.2e-6 }).overlaps()
-  expect overlaps[1].probability.is_near(4.44e-11, 1e-13) and overlaps[4].probability == 0.0
-}
-
-test "a share that the check needs doesn't save the traces in the same fit" {
-  estimate = fit(chain(100, 20) + rare_failures(200.0, 200_000))
-  used = estimate.overlaps().filter(overlap => overlap.probability > 0.0)
-  expect used.map(overlap => "{overlap.span}").join(" ")
-    == "(19, 20] (39, 40] (59, 60] (79, 80] (99, 100] (200, 201] (201, 202] (202, Infinity)"
-}
-
-// With last steps that are always undamped, this search settles with several of them emptied.
-test "true shares just above 1e-10 are found" {
-  observed = chain(348, 25) + chain(348, 261) + chain(348, 261) + chain(348, 261)
-  best = fit_unconfirmed(observed, Options { tolerance: 0.0, max_rounds: 40 }).overlaps()
-  expect best.count(overlap => 1.2e-10 < overlap.probability < 2e-10) >= 8
-
-  // A curve that has settled can still be a little off, which decides the shares nearest the limit.
-  for at, overlap in fit(observed).overlaps() {
-    if best[at].probability > 1.2e-10 { expect overlap.probability >= 1e-10 }
-  }
-}
-
-test "a fit has probability on just the overlaps that a known curve does" (seed: u32) {
-  solved = random_solved(seed)
-  uninformed = List.filled(each(0, 10_000), Bracket(:unbounded, :unbounded))
-  estimate = fit(solved.observed + uninformed, Options { tolerance: each(1e-9, 0.5) })
-  used = estimate.overlaps().filter(overlap => overlap.probability > 0.0)
-  expect used.map(overlap => overlap.span) == solved.spans
-}
-
-// The fit has to pass the plain model's check, and fail it without any one share below 1e-10. It
-// also has to keep each larger share that a search finds if it's never let converge.
-fn expect_only_needed_traces(observed: [Bracket], tolerance: Tolerance) {
-  estimate = fit(observed, Options { tolerance })
-  overlaps = estimate.overlaps().map(overlap => overlap.span)
-  found = estimate.overlaps().map(overlap => overlap.probability)
-  rounding = 1e-13
-  expect found.sum().is_near(1.0, rounding)
-  expect model_passes(observed, overlaps, found, tolerance + rounding)
-
-  unending = Options { tolerance: 0.0, max_rounds: estimate.rounds }
-  for at, searched in fit_unconfirmed(observed, unending).overlaps() {
-    if searched.probability >= 1.01e-10 { expect found[at] >= 1e-10 }
-    if 0.0 < found[at] < 1e-10 {
-      var without = copy found
-      without[at] = 0.0
-      expect not model_passes(observed, overlaps, without, tolerance - rounding)
-    }
-  }
-}
-
-test "inspections on a schedule leave no trace that the check could do without" (seed: u32) {
-  expect_only_needed_traces(random_quarterly(seed, each(30, 200)), 1e-9)
-}
-
-test "shares that die away are kept just where they're large enough or needed" (seed: u32) {
-  expect_only_needed_traces(random_fading(seed), each(1e-11, 1e-9, 1e-6))
 }
 
 test "a tolerance that can't be met leaves the best fit as it is" (

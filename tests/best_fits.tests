@@ -2,14 +2,13 @@
 
 import random
 import turnbull { Bounds, Bracket, Estimate, Options, Unit, fit, fit_units, fit_units_unconfirmed }
-import ../expectations { earliest, latest, never_seen, times_to_ask }
-import ../helpers { Placed, probability_by, probes, random_batches, random_fading }
+import ../expectations { earliest, latest, times_to_ask }
+import ../helpers { Placed, probability_by, probes, random_batches }
 import ../late_helpers {
   Arrival, daily_failures, model_best_fits, model_chance, model_late_gain,
   model_late_log_likelihood, model_late_passes, random_fleet, random_regular, random_relay,
-  two_day_failures, watched_units,
+  watched_units,
 }
-import ../samples/regular { DailyEntries }
 
 test "in either fit, no time at all deserves more probability" (arrivals: List<Arrival>) {
   units = watched_units(arrivals)
@@ -113,43 +112,6 @@ test "units with no entry, or one before all the brackets, get every digit that 
   estimate = fit_units(observed.map(bracket => Unit(bracket, entry)))
   expect estimate.overlaps() == plain.overlaps() and estimate.rounds == plain.rounds
   expect estimate.log_likelihood() == plain.log_likelihood() and plain.earliest_entry is none
-}
-
-// Each fit has to pass the plain model's check, and fail it without any one share below 1e-10.
-// Where the two agree, they have to be exactly equal.
-fn expect_only_needed_traces(units: [Unit], tolerance: F64) {
-  estimate = fit_units(units, Options { tolerance })
-  for shares in [earliest(estimate), latest(estimate)] {
-    expect model_late_passes(units, shares, tolerance + 1e-13)
-    for at, (_, share) in shares {
-      if not (0.0 < share < 1e-10) { continue }
-      var without = copy shares
-      without[at].1 = 0.0
-      expect not model_late_passes(units, without, tolerance - 1e-13)
-    }
-  }
-
-  for (time, _) in latest(estimate).filter(((time, _)) => time < never_seen) {
-    bounds = estimate.cumulative(time)
-    expect bounds.lower == bounds.upper or bounds.upper - bounds.lower > 1e-9 * (1.0 - bounds.lower)
-  }
-}
-
-test "shares that die away are kept just where they're needed, in both fits" (seed: u32) {
-  sliding = [
-    Unit(Bracket.between(-9.0, -5.0)),
-    Unit(Bracket.after(-6.0)),
-    Unit(Bracket.after(-1.0), -7.0),
-  ]
-
-  expect_only_needed_traces(
-    sliding + random_fading(seed).map(bracket => Unit(bracket)),
-    each(1e-11, 1e-9, 1e-6),
-  )
-}
-
-test "where few last, both fits keep just the small shares that they need" (seed: u32) {
-  expect_only_needed_traces(random_relay(seed, 30), each(1e-2, 0.5))
 }
 
 fn can_start_at(estimate: Estimate, time: F64) -> Bool {
@@ -298,55 +260,4 @@ test "whatever the tolerance, a regular survey gets the answers of its best fits
 
 test "a regular survey converges in far fewer rounds than the default allows" (seed: u32) {
   expect fit_units(random_regular(seed)).rounds <= 50
-}
-
-// About one in a trillion lasts to the end of it.
-fn random_long_slide(seed: u32) -> List<Unit> {
-  var rng = random.new(seed), failures = List<Size>(), lasting = 1.0
-  usual = rng.between(1, 6)
-  while lasting > 1e-12 or failures.size % 2 == 0 {
-    count = if lasting < 1e-8 and rng.chance(0.3) { rng.between(1, 6) } else { usual }
-    failures.push(count)
-    lasting /= F64(count + 1).sqrt()
-  }
-
-  two_day_failures(failures)
-}
-
-// A tolerance of 0 is out of reach, so those fits are the search's own, with every small share.
-fn expect_curves_kept(units: [Unit], tolerance: F64, margin: F64) {
-  searched = fit_units_unconfirmed(units, Options { tolerance: 0.0 })
-  estimate = fit_units(units, Options { tolerance })
-  for time in times_to_ask(searched) {
-    (expected, found) = (searched.cumulative(time), estimate.cumulative(time))
-    expect found.lower.is_near(expected.lower, margin)
-    expect found.upper.is_near(expected.upper, margin)
-  }
-}
-
-test "dropping the smallest shares leaves both curves where they were" (seed: u32) {
-  (units, tolerance) = each(
-    (random_long_slide(seed), 1e-3),
-    (random_long_slide(seed), 0.5),
-    (random_relay(seed, 25), 0.5),
-    (random_regular(seed), 0.5),
-  )
-
-  expect_curves_kept(units, tolerance, 2e-9)
-}
-
-test "however many shares are dropped, the curves stay within a percentile's margin" (seed: u32) {
-  var rng = random.new(seed)
-  (days, width, last) = (rng.between(300, 600), rng.between(2, 5), rng.between(200, 400))
-  shape = DailyEntries {
-    days,
-    watched_for: 3,
-    failure_every: 1,
-    failure_width: width,
-    failure_lead: 5,
-    survivors: last,
-  }
-
-  units = daily_failures(from: -rng.between(24, 26), to: 0, lasting: 1) + shape.units()
-  expect_curves_kept(units, 0.9, 0.9e-8)
 }

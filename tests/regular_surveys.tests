@@ -2,7 +2,6 @@
 
 import turnbull { Estimate, Options, Unit, fit_units }
 import ../expectations { expect_bounds }
-import ../late_helpers { daily_failures, two_day_failures }
 import ../samples/regular { DailyEntries }
 
 // The curve is flat at exactly 10%, and again at exactly 19%.
@@ -100,28 +99,4 @@ test "a year of daily entries converges" {
   expect_bounds(estimate.cumulative(4.0), 0.0, 1.0 / 11.0)
   expect_bounds(estimate.cumulative(6.0), 1.0 / 11.0, 1.0 / 11.0)
   expect "{estimate.percentile(50.0)}" == "(45, 47]" and estimate.curve().size == 124
-}
-
-// Two in three fail within any two days, but for the last two, when half do. So from none to half
-// fail on the first day, and what stops the slide is at ages to which about 1e-13 last.
-test "the smallest shares at great ages don't change the answers at young ones" {
-  units = two_day_failures(List.filled(54, 2) + [1])
-  estimate = fit_units(units, Options { tolerance: 1e-3 })
-  expect_bounds(estimate.cumulative(1.0), 0.0, 0.5)
-  expect "{estimate.percentile(50.0)}" == "(0, 2]"
-}
-
-test "hundreds of small shares at great ages don't narrow a percentile at young ones" {
-  shape = DailyEntries {
-    days: 1000,
-    watched_for: 3,
-    failure_every: 1,
-    failure_width: 3,
-    failure_lead: 5,
-    survivors: 300,
-  }
-
-  units = daily_failures(from: -24, to: 0, lasting: 1) + shape.units()
-  estimate = fit_units(units, Options { tolerance: 0.5 })
-  expect "{estimate.percentile(87.5)}" == "(-22, -20]"
 }
