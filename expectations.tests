@@ -1,11 +1,16 @@
 // Ways to read an estimate, and to compare it with answers that are known.
 
-import ./helpers { Placed }
+import ./helpers { Placed, probes_in }
 import ./turnbull { Bounds, Bracket, Estimate }
 
 pub fn spans(estimate: Estimate) -> Text { estimate.overlaps().map(o => "{o.span}").join(" ") }
 
 pub fn shown(bounds: Bounds) -> Text { "{bounds.lower.round_to(8)} to {bounds.upper.round_to(8)}" }
+
+// Puts each overlap's probability at one time inside it.
+pub fn placed(estimate: Estimate) -> Placed {
+  estimate.overlaps().map(overlap => (probes_in(overlap.span)[0], overlap.probability))
+}
 
 // Ends are at least half a day apart, so a quarter of a day from an open end is as near as matters.
 fn first_time(span: Bracket) -> F64 {

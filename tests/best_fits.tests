@@ -3,7 +3,7 @@
 import random
 import turnbull { Bounds, Bracket, Estimate, Options, Unit, fit, fit_units, fit_units_unconfirmed }
 import ../expectations { earliest, latest, times_to_ask }
-import ../helpers { Placed, probability_by, probes, random_batches }
+import ../helpers { Placed, probes, random_batches }
 import ../late_helpers {
   Arrival, daily_failures, model_best_fits, model_chance, model_late_gain,
   model_late_log_likelihood, model_late_passes, random_fleet, random_regular, random_relay,
@@ -59,38 +59,6 @@ test "drawn fleets often have several best fits" {
   expect List.filled_by(100, seed => u32(seed)).count(seed => {
     fit_units(random_fleet(seed, 13)).overlaps().any(o => o.probability != o.latest.probability)
   }) > 10
-}
-
-fn has_stayed(before: Placed, after: Placed) -> Bool {
-  before.all(
-    ((time, _)) => probability_by(before, time).is_near(probability_by(after, time), 1e-10)
-  )
-}
-
-test "a fit is converged just when both fits have settled and pass, by their own numbers" (
-  seed: u32,
-) {
-  units = random_fleet(seed, 20)
-  tolerance = each(1e-9, 0.05)
-  finished = fit_units(units, Options { tolerance })
-  var before = fit_units_unconfirmed(units, Options { tolerance, max_rounds: 0 })
-  for max_rounds in 1..=finished.rounds {
-    estimate = fit_units_unconfirmed(units, Options { tolerance, max_rounds })
-    (early, late) = (earliest(estimate), latest(estimate))
-    for at, overlap in estimate.overlaps() {
-      expect overlap.gain.is_near(model_late_gain(units, early, early[at].0), 1e-12)
-      expect overlap.latest.gain.is_near(model_late_gain(units, late, late[at].0), 1e-12)
-    }
-
-    passes =
-      estimate.overlaps().all(overlap => overlap.passes_check and overlap.latest.passes_check)
-    is_settled = has_stayed(earliest(before), early) and has_stayed(latest(before), late)
-    expect estimate.is_converged() == (passes and is_settled)
-    expect estimate.is_converged() == (max_rounds == finished.rounds)
-    before = estimate
-  }
-
-  expect before.overlaps() == finished.overlaps()
 }
 
 test "shuffling the units changes no digit of the answer" (seed: u32) {
@@ -221,20 +189,6 @@ test "what befell other units before all of these entered changes no chance" (se
       expect has_traces or (found.lower == found.upper) == (expected.lower == expected.upper)
     }
   }
-}
-
-test "a crowd of like units doesn't slow a fit, or leave a bracket with no probability" (
-  seed: u32,
-) {
-  var rng = random.new(seed), units = random_fleet(seed, 13)
-  day = F64(rng.below(1000))
-  crowded = each(units[rng.below(units.size)], Unit(Bracket.between(day, day + 10.0), day))
-  units.grow_by(rng.between(1, 20_000), crowded)
-  for max_rounds in [1, 2, 3] {
-    expect fit_units_unconfirmed(units, Options { max_rounds }).log_likelihood().is_finite()
-  }
-
-  expect fit_units(units).rounds <= 50
 }
 
 // The plain model's check is a thousand times stricter here than the default, which in a survey

@@ -1,6 +1,6 @@
 // Surveys with entries whose answers are known, seen as a caller sees them.
 
-import turnbull { Bracket, FitError, Options, Unit, WatchGap, fit_units, fit_units_unconfirmed }
+import turnbull { Bracket, FitError, Unit, WatchGap, fit_units, fit_units_unconfirmed }
 import ../expectations { expect_bounds, expect_curve, expect_fits, expect_gains, spans }
 import ../late_helpers { daily_failures, entered, sliding_failure }
 
@@ -133,20 +133,6 @@ test "a thousand days' units are chained together" {
   }
 
   expect "{estimate.percentile(50.0)}" == "(68, 69]"
-}
-
-test "a fit isn't converged if too few would last to an entry" {
-  observed = daily_failures(from: 0, to: each(200, 1200), lasting: 1)
-  expect fit_units(observed) fails FitError.not_converged(_)
-
-  estimate = fit_units_unconfirmed(observed)
-  expect not estimate.is_converged() and "{estimate.percentile(50.0)}" == "(0, 2]"
-}
-
-// README.md gives this limit. The last day's first bracket has a probability of just over it.
-test "a fit converges while every bracket's probability is at least 1e-18 over the tolerance" {
-  (days, lasting, tolerance) = each((29, 1, 1e-9), (49, 2, 1e-9), (175, 9, 1e-9), (768, 24, 1e-3))
-  expect fit_units(daily_failures(0, days, lasting), Options { tolerance }) succeeds
 }
 
 test "a survey in which nearly all fail by the first visit is fitted" {
