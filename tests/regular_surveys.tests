@@ -1,7 +1,8 @@
 // Very regular surveys, in which it's a close call whether each overlap is empty.
 
 import turnbull { Estimate, Options, Unit, fit_units }
-import ../expectations { expect_bounds }
+import ../expectations { earliest, expect_bounds, latest, times_to_ask }
+import ../late_helpers { model_late_passes, random_regular }
 import ../samples/regular { DailyEntries }
 
 // The curve is flat at exactly 10%, and again at exactly 19%.
@@ -99,4 +100,29 @@ test "a year of daily entries converges" {
   expect_bounds(estimate.cumulative(4.0), 0.0, 1.0 / 11.0)
   expect_bounds(estimate.cumulative(6.0), 1.0 / 11.0, 1.0 / 11.0)
   expect "{estimate.percentile(50.0)}" == "(45, 47]" and estimate.curve().size == 124
+}
+
+// The plain model's check is a thousand times stricter here than the default, which in a survey
+// this small leaves no room to be far from the best fits.
+test "whatever the tolerance, a regular survey gets the answers of its best fits" (seed: u32) {
+  units = random_regular(seed)
+  best = fit_units(units, Options { tolerance: 1e-12, max_rounds: 20_000 })
+  expect model_late_passes(units, earliest(best), 2e-12)
+    and model_late_passes(units, latest(best), 2e-12)
+
+  for tolerance in [1e-9, 1e-6, 0.5] {
+    estimate = fit_units(units, Options { tolerance, max_rounds: 20_000 })
+    for time in times_to_ask(best) {
+      (expected, found) = (best.cumulative(time), estimate.cumulative(time))
+      expect found.lower.is_near(expected.lower, 1e-9) and found.upper.is_near(expected.upper, 1e-9)
+      expect found.lower == found.upper or expected.upper - expected.lower > 1e-11
+      if 0.0 < expected.lower < 1.0 {
+        expect estimate.percentile(100.0 * expected.lower).contains(time)
+      }
+    }
+  }
+}
+
+test "a regular survey converges in far fewer rounds than the default allows" (seed: u32) {
+  expect fit_units(random_regular(seed)).rounds <= 50
 }
