@@ -25,7 +25,7 @@ test "fleets reach a best fit in a few rounds" (seed: u32) {
   expect_best_within(20, random_fleet(seed, each(30, 300)))
 }
 
-// Without Newton's step, this takes thousands of rounds.
+// Without Newton's step, the rounds only creep here.
 test "a long chain of short brackets reaches a best fit in a few rounds" {
   var rng = random.new(1)
   expect_best_within(40, List.filled_by(2000, day => {

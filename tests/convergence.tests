@@ -181,7 +181,7 @@ test "a fit is converged just when both fits have settled and pass, by their own
   expect before.overlaps() == finished.overlaps()
 }
 
-// Without Newton's step, this takes thousands of rounds.
+// Without Newton's step, the rounds creep until the interior-point method takes over after 40.
 test "a long chain of short brackets converges in a few rounds" {
   var observed = List<Bracket>()
   for day in 0..200 {
@@ -191,7 +191,7 @@ test "a long chain of short brackets converges in a few rounds" {
   expect fit(observed).rounds <= 30
 }
 
-// Without damping, Newton's step empties too many overlaps, and this takes hundreds of rounds.
+// Without damping, Newton's step empties too many overlaps, and the rounds creep here too.
 test "a chain among much longer brackets converges in a few rounds" {
   expect fit(chain(5000, 3) + chain(5000, 8284)).rounds <= 30
 }

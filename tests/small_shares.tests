@@ -46,7 +46,7 @@ test "an overlap that the best fit leaves empty has no trace of probability" {
   expect "{estimate.percentile(50.0)}" == "(0, 4]"
 }
 
-// With damped steps to the very end, the search leaves more than 1e-10 on these, which would stay.
+// A search that stopped short could leave more than 1e-10 on these, which would then stay.
 test "brackets that say nothing don't leave traces on a chain's empty overlaps" {
   estimate = fit(chain(2500, 2) + List.filled(500_000, Bracket.after(0.0)))
   for at, overlap in estimate.overlaps() {
@@ -111,7 +111,7 @@ test "a share that the check needs doesn't save the traces in the same fit" {
     == "(19, 20] (39, 40] (59, 60] (79, 80] (99, 100] (200, 201] (201, 202] (202, Infinity)"
 }
 
-// With last steps that are always undamped, this search settles with several of them emptied.
+// A step that overshoots can empty several of them, and the search mustn't end there.
 test "true shares just above 1e-10 are found" {
   observed = chain(348, 25) + chain(348, 261) + chain(348, 261) + chain(348, 261)
   best = fit_unconfirmed(observed, Options { tolerance: 0.0, max_rounds: 40 }).overlaps()
