@@ -20,16 +20,12 @@ None.
 - Times are compared exactly, so 0.1 + 0.2 and 0.3 are different times. Negative zero is zero.
 - A bracket that's open at both ends isn't refused just because no float lies between them.
 - An infinite end is an unbounded one, whether it's written as open or closed.
-- Every bracket counts once, so repeat one for each unit that it stands for. Their order doesn't change any digit of the answer.
 - A unit with no entry is never left out, even if its bracket is (-Infinity, Infinity).
-- The curve counts as being at a percentile when it's within 1e-8 of it, whatever the tolerance.
 - Where the curve is flat at a percentile, the range runs from the overlap before the flat part through the overlap after it.
 - Percentile 0 starts with the first overlap, and percentile 100 ends with the last. If the first overlap is empty, percentile 0 runs on through the first one that has probability in the latest fit.
 - A curve in which no unit lasts beyond the first time has no say in the chance of failing. So from inside the last overlap to its end, both values are 1.
-- A share below 1e-10 also stays if doing without it would take a larger one below 1e-10.
-- The limit applies to the shares that the search finishes with, so a true share that's very near it may land on the wrong side.
+- A share below 1e-10 also stays if doing without it would take a larger one below 1e-10. That limit applies to the shares that the search finishes with, so a true share that's very near it may land on the wrong side.
 - Shares are only dropped once the search is finished and the check passes, so an estimate that isn't converged can have traces. If dropping them moves the curve by more than 1e-10, the fit takes one more round.
 - An estimate that isn't converged has an earliest and a latest fit too. They fit as well as each other, but they needn't take in the best fits.
 - The search is the same at every tolerance from 4e-11 up, so a looser one saves no rounds, unless dropping shares takes one.
 - A tolerance below about 1e-12 may be out of reach of the arithmetic. The fit then uses all its rounds, and isn't converged.
-- A NaN query, a second time before the first, a percent outside 0 to 100, and a tolerance that isn't at least 0 and below 1 are the caller's mistakes, and panic.
